@@ -1,0 +1,86 @@
+// Parentage records, and the CSV that they are loaded from and printed as.
+import bytes { Bytes }
+import csv
+import unicode
+import ./failures { Mistake }
+
+pub data Record { parent: Text, child: Text }
+
+pub Record is Ordered
+
+// The records are kept sorted and without repeats, so the same ones are always saved as the same
+// bytes, in whatever order they were loaded.
+pub type Records { pub readonly all: List<Record> = [] }
+
+pub Records is Bytes { is_saved = true }
+
+pub fn Records.new() -> Records { Records {} }
+
+pub fn Records.add(edit self, take more: List<Record>) {
+  @all.append(more)
+  @all.sort()
+  @all.dedup()
+}
+
+// Returns false if there is no such record.
+pub fn Records.remove(edit self, record: Record) -> Bool {
+  at = @all.find(record) else return false
+  @all.remove(at)
+  true
+}
+
+pub fn Records.to_csv(self) -> Text {
+  var writer = csv.Writer.for_programs(',', line_ending: :lf)
+  writer.write_row(["parent", "child"])
+  for record in @all { writer.write_row([record.parent, record.child]) }
+  writer.take_text()
+}
+
+// Returns the one spelling by which a person is known, so that stray spaces and the two ways of
+// encoding an accent don't split someone in two.
+pub fn parse_name(written: Str) -> Text {
+  name = unicode.trim(written)
+  if name.is_empty() { fail Mistake { message: "a name can't be blank" } }
+  if name.chars.any(c => c is '\u{0}'..='\u{1f}' | '\u{7f}'..='\u{9f}') {
+    fail Mistake { message: "a name can't hold a line break or other control character" }
+  }
+
+  unicode.nfc(name)
+}
+
+pub fn parse_record(parent: Str, child: Str) -> Record {
+  Record { parent: parse_name(parent), child: parse_name(child) }
+}
+
+// The header has to name both columns, since a guess at their order could turn the tree over.
+pub fn parse_csv(text: Str) -> List<Record> {
+  read_rows(text) catch csv.ParseError(e) { fail Mistake { message: "{e}" } }
+}
+
+fn read_rows(text: Str) -> List<Record> {
+  var reader = csv.reader(text, ','), records = List<Record>()
+  header = if reader.next() { reader.row.map(cell => cell.trim().lower_ascii()) } else { [] }
+  parent_column = find_column(header, "parent")
+  child_column = find_column(header, "child")
+  while reader.next() {
+    line = reader.line
+    if reader.row.all(cell => cell.is_blank()) { continue }
+    if reader.row.size != header.size {
+      message = "line {line}: expected {header.size} cells, but found {reader.row.size}"
+      fail Mistake { message }
+    }
+
+    record = parse_record(reader.row[parent_column], reader.row[child_column]) catch e {
+      fail Mistake { message: "line {line}: {e.message}" }
+    }
+
+    records.push(record)
+  }
+
+  records
+}
+
+fn find_column(header: [Text], name: Str) -> Int {
+  if header.count(cell => cell == name) == 1 and header.find(name) is some(at) { return at }
+  fail Mistake { message: "the first line has to name the columns, with one called {name}" }
+}

@@ -1,0 +1,37 @@
+const ann_bo = Record { parent: "Ann", child: "Bo" }
+
+fn mistake_in(text: Str) -> Text {
+  _ = parse_csv(text) catch e { return e.message }
+  "no mistake"
+}
+
+test "columns are found by name, and blank rows are skipped" {
+  expect parse_csv("\u{feff}Child,note, PARENT\r\n Bo ,heir,Ann\r\n\r\n,,\r\n") == [ann_bo]
+}
+
+test "both encodings of an accent name the same person" {
+  expect parse_name("E\u{301}owyn") == parse_name("\u{c9}owyn")
+}
+
+test mistake_in {
+  ""                         => "the first line has to name the columns, with one called parent"
+  "Ann,Bo\n"                 => "the first line has to name the columns, with one called parent"
+  "parent,child,child\n"     => "the first line has to name the columns, with one called child"
+  "parent,child\nA,B\nA,B,C" => "line 3: expected 2 cells, but found 3"
+  "parent,child\n\nA, \n"    => "line 3: a name can't be blank"
+  "parent,child\n\"A\nB\",C" => "line 2: a name can't hold a line break or other control character"
+}
+
+test "order and repeats make no difference" (some_records: List<Record>) {
+  var once = Records.new(), twice = Records.new()
+  once.add(some_records)
+  twice.add(some_records.reversed())
+  twice.add(some_records)
+  expect once == twice and Set.of(once.all) == Set.of(some_records)
+}
+
+test "printed records load again" {
+  var records = Records.new()
+  records.add([ann_bo, Record { parent: `Cy, "the Bald"`, child: "=Di" }])
+  expect parse_csv(records.to_csv()) == records.all
+}

@@ -1,0 +1,50 @@
+// The folder that holds a dynasty. Each small file in it is replaced whole, and ends in a checksum.
+import bytes
+import crc
+import io
+import ./failures { Damaged, Mistake, Remedy }
+import ./records { Records }
+
+pub type Store { folder: Path }
+
+pub fn Store.create(folder: Path) -> Store {
+  io.make_folders(folder)
+  Store { folder }
+}
+
+// A command that only asks needs an existing store, so that a typo doesn't look like an empty one.
+pub fn Store.open(folder: Path) -> Store {
+  if not io.exists(folder) {
+    fail Mistake { message: "there is no store at {folder}; load some records to make one" }
+  }
+
+  Store { folder }
+}
+
+// Waits until no other command is changing the store, and keeps them out until it's dropped.
+pub fn Store.lock(self) -> io.Lock { io.lock("{@folder}/") }
+
+pub fn Store.records(self) -> Records {
+  saved = @read("records.bin", :reload_records) else return Records.new()
+  bytes.try_decode<Records>(saved)
+    else fail Damaged { file: "records.bin", remedy: :reload_records }
+}
+
+pub fn Store.save_records(self, records: Records) { @save("records.bin", bytes.encode(records)) }
+
+// Returns none if the file has never been saved.
+fn Store.read(self, file: Str, remedy: Remedy) -> List<u8>? {
+  var contents = io.read("{@folder}/{file}") catch io.Error { reason: :missing, .. } { return none }
+  size = contents.size - 4
+  if size < 0 or contents.le32(size) != crc.crc32c(0, contents[..size]) {
+    fail Damaged { file, remedy }
+  }
+
+  contents.truncate(size)
+  contents
+}
+
+fn Store.save(self, file: Str, take contents: List<u8>) {
+  contents.put_le32(crc.crc32c(0, contents))
+  io.save("{@folder}/{file}", contents)
+}
