@@ -2,6 +2,7 @@
 import cli
 import io
 import ./failures { Damaged, Mistake }
+import ./loops
 import ./records { Record, Records }
 import ./store { Store }
 
@@ -13,6 +14,7 @@ type Command =
   | add(parent: Text, child: Text)  // add one record
   | remove(parent: Text, child: Text)  // remove one record
   | records  // print the records as CSV
+  | loops  // list the people who are their own ancestors, and the records at fault
 
 data Load {
   replace: Bool,  // drop all the records that the store has now
@@ -40,6 +42,7 @@ fn dispatch(folder: Path, command: Command) {
     :add(parent, child) => add_records(folder, [records.parse_record(parent, child)], false)
     :remove(parent, child) => remove_record(folder, records.parse_record(parent, child))
     :records => io.write_stdout(Store.open(folder).records().to_csv())
+    :loops => print_loops(Store.open(folder).records())
   }
 }
 
@@ -70,6 +73,15 @@ fn remove_record(folder: Path, record: Record) {
 fn save_records(dynasty: Store, kept: Records) {
   dynasty.save_records(kept)
   Console.print("the store has {kept.all.size.with_noun("record", "records")}")
+  warn_of_loops(kept)
+}
+
+fn print_loops(kept: Records) {
+  io.with_stdout(add => for found in loops.find(kept) { add(found.details()) })
+}
+
+fn warn_of_loops(kept: Records) {
+  for found in loops.find(kept) { warn("warning: {found.summary()}") }
 }
 
 fn warn(message: Str) { io.print_error("kin: {message}") }

@@ -73,3 +73,13 @@ test "whatever fails, the records are the old ones or the new ones" with scenari
 test "two changes to the records at once are both kept" with scenarios {
   with_family(() => check_concurrent("db add Di Ed", "db remove Ann Bo", reads: ["db records"]))
 }
+
+test "a loop is reported as soon as it's made, and until it's mended" with scenarios {
+  with_family(() => {
+    expect run_command("db add Cy Bo").stderr == "kin: warning: Bo, Cy are their own ancestors\n"
+    expect output_of("db loops")
+      == "Bo, Cy are their own ancestors:\n  Bo is a parent of Cy\n  Cy is a parent of Bo\n"
+    expect run_command("db remove Cy Bo").stderr == ""
+    expect output_of("db loops") == ""
+  })
+}
