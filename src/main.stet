@@ -4,6 +4,7 @@ import io
 import ./failures { Damaged, Mistake }
 import ./loops
 import ./records { Record, Records }
+import ./rules { Rules }
 import ./store { Store }
 
 // Keeps a dynasty's parentage records in the folder STORE, and answers questions about them.
@@ -14,6 +15,7 @@ type Command =
   | add(parent: Text, child: Text)  // add one record
   | remove(parent: Text, child: Text)  // remove one record
   | records  // print the records as CSV
+  | rules(file: cli.File?)  // replace the rules with those in a file, or print them
   | loops  // list the people who are their own ancestors, and the records at fault
 
 data Load {
@@ -42,6 +44,8 @@ fn dispatch(folder: Path, command: Command) {
     :add(parent, child) => add_records(folder, [records.parse_record(parent, child)], false)
     :remove(parent, child) => remove_record(folder, records.parse_record(parent, child))
     :records => io.write_stdout(Store.open(folder).records().to_csv())
+    :rules(some(file)) => set_rules(folder, read_rules(file))
+    :rules(none) => io.write_stdout(Store.open(folder).rules().text)
     :loops => print_loops(Store.open(folder).records())
   }
 }
@@ -49,6 +53,18 @@ fn dispatch(folder: Path, command: Command) {
 fn read_records(file: cli.File) -> List<Record> {
   text = io.read_text(file.path())
   records.parse_csv(text) catch e { fail Mistake { message: "{file.text()}: {e.message}" } }
+}
+
+fn read_rules(file: cli.File) -> Rules {
+  text = io.read_text(file.path())
+  Rules.parse(text) catch e { fail Mistake { message: "{file.text()}: {e.message}" } }
+}
+
+fn set_rules(folder: Path, rules: Rules) {
+  dynasty = Store.create(folder)
+  _lock = dynasty.lock()
+  dynasty.save_rules(rules)
+  Console.print("the store has {rules.all.size.with_noun("rule", "rules")}")
 }
 
 fn add_records(folder: Path, take more: List<Record>, replaces: Bool) {

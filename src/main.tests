@@ -5,12 +5,23 @@ import server/scenarios {
 
 const family = "parent,child\nAnn,Bo\nBo,Cy\nCy,Di\n"
 
-// Runs a test's commands on a machine whose store, db, has the family's records.
+const ancestry = """
+  ancestor(a, d) if parent(a, d).
+  ancestor(a, d) if parent(a, c) and ancestor(c, d).
+  """
+
+// Runs a test's commands on a machine whose store, db, has the family's records and those rules.
 fn with_family(scene: fn()) {
   scenarios.run(main, autostart: false, files: [("family.csv", family)], () => {
     expect output_of("db load family.csv") == "the store has 3 records\n"
+    set_rules_to(ancestry)
     scene()
   })
+}
+
+fn set_rules_to(text: Str) {
+  write_file("new.rules", text)
+  _ = output_of("db rules new.rules")
 }
 
 // Runs a command that has to succeed.
@@ -81,5 +92,25 @@ test "a loop is reported as soon as it's made, and until it's mended" with scena
       == "Bo, Cy are their own ancestors:\n  Bo is a parent of Cy\n  Cy is a parent of Bo\n"
     expect run_command("db remove Cy Bo").stderr == ""
     expect output_of("db loops") == ""
+  })
+}
+
+test "rules are replaced whole, unless the new ones have a mistake" with scenarios {
+  with_family(() => {
+    write_file("bad.rules", "heir(x) if royal(x).")
+    expect run_command("db rules bad.rules")
+      == refusal(1, "bad.rules: line 1: no rule defines royal")
+    expect output_of("db rules") == ancestry
+
+    write_file("good.rules", `royal("Ann").`)
+    check_all_or_nothing("db rules good.rules", reads: ["db rules"])
+  })
+}
+
+test "damaged rules are reported" (position: u8) with scenarios {
+  with_family(() => {
+    flip_a_bit("db/rules.bin", position)
+    expect run_command("db rules")
+      == refusal(3, "the store's file rules.bin is damaged; set the rules again")
   })
 }

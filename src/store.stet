@@ -4,6 +4,7 @@ import crc
 import io
 import ./failures { Damaged, Mistake, Remedy }
 import ./records { Records }
+import ./rules { Rules }
 
 pub type Store { folder: Path }
 
@@ -31,6 +32,14 @@ pub fn Store.records(self) -> Records {
 }
 
 pub fn Store.save_records(self, records: Records) { @save("records.bin", bytes.encode(records)) }
+
+pub fn Store.rules(self) -> Rules {
+  saved = @read("rules.bin", :reload_rules) else []
+  damaged = Damaged { file: "rules.bin", remedy: :reload_rules }
+  Rules.parse(saved.utf8() else fail damaged) catch _ { fail damaged }
+}
+
+pub fn Store.save_rules(self, rules: Rules) { @save("rules.bin", copy rules.text.bytes) }
 
 // Returns none if the file has never been saved.
 fn Store.read(self, file: Str, remedy: Remedy) -> List<u8>? {

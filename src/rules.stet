@@ -1,0 +1,62 @@
+// A set of rules that is known to make sense.
+//
+// A rule can only relate people who are named in the records or the rules, since every variable
+// has to be found by an atom. So there are finitely many facts to derive, and evaluation ends even
+// if the records have loops.
+import ./failures { Mistake }
+import ./syntax { Atom, Rule }
+
+// The relation that holds the records.
+pub const parent = "parent"
+
+pub type Rules {
+  pub readonly text: Text,
+  pub readonly all: List<Rule>,
+  pub readonly widths: Map<Text, Size>,  // How many people each relation relates.
+}
+
+pub fn Rules.parse(text: Str) -> Rules {
+  var rules = Rules { text, all: syntax.parse_rules(text), widths: Map() }
+  rules.widths[parent] = 2
+  for rule in rules.all {
+    _ = rules.widths.get_or_insert(rule.head.relation, rule.head.terms.size)
+  }
+
+  for rule in rules.all {
+    rules.check_rule(rule) catch e { fail Mistake { message: "line {rule.line}: {e.message}" } }
+  }
+
+  rules
+}
+
+pub fn Rules.check_atom(self, atom: Atom) {
+  width = @widths.get(atom.relation)
+    else fail Mistake { message: "no rule defines {atom.relation}" }
+  if width != atom.terms.size {
+    people = width.with_noun("person", "people")
+    fail Mistake { message: "{atom.relation} takes {people}, but has {atom.terms.size} here" }
+  }
+}
+
+fn Rules.check_rule(self, rule: Rule) {
+  // Otherwise a rule could make a loop that the records don't show.
+  if rule.head.relation == parent {
+    fail Mistake { message: "parent comes from the records, so a rule can't define it" }
+  }
+
+  if rule.body.is_empty() and not rule.differences.is_empty() {
+    fail Mistake { message: "a rule needs a condition other than !=" }
+  }
+
+  @check_atom(rule.head)
+  for atom in rule.body { @check_atom(atom) }
+  for term in rule.head.terms + rule.differences.flat_map(((left, right)) => [left, right]) {
+    match term {
+      :name(_) => {}
+      :anyone => fail Mistake { message: "_ can't be in a conclusion or beside !=" }
+      :variable(variable) => if not rule.body.any(atom => atom.terms.has(term)) {
+        fail Mistake { message: "no condition says who {variable} is" }
+      }
+    }
+  }
+}

@@ -1,0 +1,111 @@
+// Parses the rule language. rules.stet checks that what was parsed makes sense.
+//
+//   rule      = atom [ "if" condition { "and" condition } ] "."
+//   condition = atom | term "!=" term
+//   atom      = word "(" term { "," term } ")"
+//   term      = word | "_" | a name in double quotes
+import scan { Scanner }
+import ./failures { Mistake }
+import ./records
+
+pub type Term = variable(Text) | name(Text) | anyone
+
+pub data Atom { relation: Text, terms: List<Term> }
+
+// The head holds wherever every atom of the body does, and each pair of `differences` is two
+// different people. A rule that has no body states a fact.
+pub data Rule { line: Int, head: Atom, body: List<Atom> = [], differences: List<(Term, Term)> = [] }
+
+const word_bytes = ascii_set_where(c => c is 'a'..='z' | 'A'..='Z' | '0'..='9' | '_')
+
+pub fn parse_rules(text: Str) -> List<Rule> {
+  var scanner = scan.new(text.trim_prefix("\u{feff}"), scan.Comments { line: "#" })
+  var rules = List<Rule>()
+  lines = scan.LineIndex.new(scanner.text)
+  while scanner.skip_to_token() is not none {
+    line = lines.line_at(scanner.offset())
+    rules.push(read_rule(edit scanner, line) catch e { fail mistake(e) })
+  }
+
+  rules
+}
+
+// A query is one atom.
+pub fn parse_query(text: Str) -> Atom {
+  var scanner = scan.new(text)
+  read_query(edit scanner) catch e { fail mistake(e) }
+}
+
+fn mistake(error: scan.ParseError) -> Mistake {
+  Mistake { message: "line {error.line}, column {error.column}: {error.message}" }
+}
+
+fn read_query(edit scanner: Scanner) -> Atom {
+  atom = read_atom(edit scanner)
+  _ = scanner.eat_token(".")
+  scanner.expect_end()
+  atom
+}
+
+fn read_rule(edit scanner: Scanner, line: Int) -> Rule {
+  var rule = Rule { line, head: read_atom(edit scanner) }
+  var joining_word = "if"
+  while scanner.eat_keyword(joining_word, word_bytes) {
+    read_condition(edit scanner, edit rule)
+    joining_word = "and"
+  }
+
+  if not scanner.eat_token(".") {
+    fail scanner.error("expected '{joining_word}' or a full stop")
+  }
+
+  rule
+}
+
+fn read_condition(edit scanner: Scanner, edit rule: Rule) {
+  var ahead = copy scanner
+  _ = ahead.eat_word(word_bytes)
+  if ahead.eat_token("(") {
+    rule.body.push(read_atom(edit scanner))
+    return
+  }
+
+  left = read_term(edit scanner)
+  scanner.expect_token("!=")
+  rule.differences.push((left, read_term(edit scanner)))
+}
+
+fn read_atom(edit scanner: Scanner) -> Atom {
+  relation = read_word(edit scanner, "a relation, in lower case")
+  scanner.expect_token("(")
+  var terms: List<Term> = [read_term(edit scanner)]
+  while scanner.eat_token(",") { terms.push(read_term(edit scanner)) }
+  scanner.expect_token(")")
+  Atom { relation, terms }
+}
+
+fn read_term(edit scanner: Scanner) -> Term {
+  if scanner.skip_to_token() == '"' { return :name(read_name(edit scanner)) }
+  if scanner.eat_keyword("_", word_bytes) { return :anyone }
+  :variable(read_word(edit scanner, "a variable in lower case, or a name in double quotes"))
+}
+
+// A word can't begin with a capital, so a name that lacks its quotes isn't taken for a variable.
+fn read_word(edit scanner: Scanner, expected: Str) -> Text {
+  if scanner.skip_to_token() is not some('a'..='z') { fail scanner.error("expected {expected}") }
+  scanner.eat_word(word_bytes)
+}
+
+// As in CSV, a quote inside a name is written twice.
+fn read_name(edit scanner: Scanner) -> Text {
+  start = scanner.offset()
+  var parts = List<Text>()
+  while scanner.eat("\"") {
+    parts.push(scanner.eat_until('"'))
+    if not scanner.eat("\"") {
+      fail scanner.error_at(start, "this name has no closing quote")
+    }
+  }
+
+  records.parse_name(parts.join("\"")) catch e { fail scanner.error_at(start, e.message) }
+}
