@@ -9,4 +9,5 @@ pub data Damaged { file: Text, remedy: Remedy }
 pub table Remedy | advice: Str {
   reload_records | "load the records again, with --replace"
   reload_rules   | "set the rules again"
+  restart        | "derive the facts again, with run --restart"
 }
