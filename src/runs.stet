@@ -42,6 +42,8 @@ pub fn Workspace.new(folder: Path, tag: u32, buffer_rows: Positive, existing: [R
 
 fn Workspace.path(self, run: Run) -> Path { "{@folder}/{run.file_name()}" }
 
+pub fn Workspace.discard(self, spill: Run) { io.remove(@path(spill), durable: false) }
+
 // The checksum also covers where the block belongs, so one that's in the wrong place is refused.
 fn checksum(tag: u32, run: Run, block: Size, contents: [u8]) -> u32 {
   place = crc.crc32c(crc.crc32c(tag, u64(run.number).le_bytes()), u64(block).le_bytes())
@@ -82,6 +84,13 @@ pub fn Writer.finish(take self) -> Run? {
   if @run.rows == 0 { return none }
   @flush()
   @file.sync()
+  @run
+}
+
+// Ends a run that is only needed within this round, and so needn't survive a crash.
+pub fn Writer.finish_spill(take self) -> Run {
+  @flush()
+  (take @file).close()
   @run
 }
 

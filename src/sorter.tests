@@ -1,0 +1,30 @@
+import io
+import system { FakeDisk }
+import ./helpers { Few, Tiny, new_workspace }
+
+with Fs, Disk, FileInfo, FileControl = FakeDisk.new()
+
+fn check_sorting(rows: [List<Person>], width: Positive, buffer_rows: Positive) {
+  var space = new_workspace(buffer_rows), sorter = Sorter.new(width), seen = List<List<Person>>()
+  for row in rows {
+    sorter.push(edit space, row)
+    expect sorter.buffer.size < buffer_rows * width and sorter.spills.size < max_spills
+  }
+
+  sorter.finish(edit space).each(row => seen.push(row))
+  expect seen == Set.of(rows).keys().sorted()
+  expect io.list_names("facts").is_empty()
+}
+
+test "rows come out in order, each once" (rows: List<[Few; 4]>, width: Tiny, buffer_rows: Tiny) {
+  check_sorting(rows.map(row => row[..width].map(few => Person(few))), width, buffer_rows)
+}
+
+test "pairs of any size are sorted" (pairs: List<(Person, Person)>) {
+  check_sorting(pairs.map(((a, b)) => copy [a, b][..]), 2, 1000)
+}
+
+test "spills are merged when there are many" {
+  rows = List.filled_by(300, n => copy [u32(n * 7 % 11), u32(n * 5 % 23)][..])
+  check_sorting(rows, 2, each(1, 3))
+}
