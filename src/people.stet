@@ -6,9 +6,9 @@ pub type Person = u32
 
 pub type People { names: List<Text>, numbers: Map<Text, Person> }
 
-// Numbers everyone in the records.
-pub fn People.of(records: Records) -> People {
-  var everyone = Set<Text>()
+// Numbers everyone in the records, and these others.
+pub fn People.of(records: Records, others: [Text] = []) -> People {
+  var everyone = Set.of(others)
   for record in records.all {
     everyone.add(record.parent)
     everyone.add(record.child)

@@ -29,6 +29,24 @@ pub fn Rules.parse(text: Str) -> Rules {
   rules
 }
 
+// Everyone whom the rules name.
+pub fn Rules.names(self) -> List<Text> {
+  terms = @all.flat_map(rule => {
+    rule.head.terms + rule.body.flat_map(atom => atom.terms) + rule.compared_terms()
+  })
+
+  terms.filter_map(term => if term is :name(name) { name } else { none })
+}
+
+pub fn Rules.is_derived(self, relation: Str) -> Bool {
+  @all.any(rule => rule.head.relation == relation and not rule.body.is_empty())
+}
+
+// Whether the relation may have facts before the first round.
+pub fn Rules.has_given_facts(self, relation: Str) -> Bool {
+  relation == parent or @all.any(rule => rule.head.relation == relation and rule.body.is_empty())
+}
+
 pub fn Rules.check_atom(self, atom: Atom) {
   width = @widths.get(atom.relation)
     else fail Mistake { message: "no rule defines {atom.relation}" }
@@ -50,7 +68,7 @@ fn Rules.check_rule(self, rule: Rule) {
 
   @check_atom(rule.head)
   for atom in rule.body { @check_atom(atom) }
-  for term in rule.head.terms + rule.differences.flat_map(((left, right)) => [left, right]) {
+  for term in rule.head.terms + rule.compared_terms() {
     match term {
       :name(_) => {}
       :anyone => fail Mistake { message: "_ can't be in a conclusion or beside !=" }

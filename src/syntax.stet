@@ -16,6 +16,10 @@ pub data Atom { relation: Text, terms: List<Term> }
 // different people. A rule that has no body states a fact.
 pub data Rule { line: Int, head: Atom, body: List<Atom> = [], differences: List<(Term, Term)> = [] }
 
+pub fn Rule.compared_terms(self) -> List<Term> {
+  @differences.flat_map(((left, right)) => [left, right])
+}
+
 const word_bytes = ascii_set_where(c => c is 'a'..='z' | 'A'..='Z' | '0'..='9' | '_')
 
 pub fn parse_rules(text: Str) -> List<Rule> {

@@ -1,0 +1,176 @@
+// Turns rules into the joins that each round runs, and lists the indexes that those read.
+//
+// A rule gets one join for each atom of its body, which begins with that atom's new facts. Each
+// step of a join takes rows of the people found so far, looks each row up in one index, and passes
+// on just the people who are still needed.
+import ./people { People, Person }
+import ./rules { Rules }
+import ./syntax { Atom, Rule, Term }
+
+// An index has all of a relation's facts, with their columns in this order.
+pub data Layout { relation: Text, columns: List<Size> }
+
+// Every relation has a main index, which has the columns in the order that they're written.
+pub fn Layout.main(relation: Str, width: Size) -> Layout {
+  Layout { relation, columns: List.filled_by(width, column => column) }
+}
+
+// A fact is new if the previous round found it.
+pub table Age | takes_old: Bool | takes_new: Bool {
+  older       | true            | false
+  newest      | false           | true
+  either      | true            | true
+}
+
+// Which facts an atom reads, in the join that begins with the atom at `new_at`.
+fn age_of(at: Int, new_at: Int) -> Age {
+  if at < new_at { :older } else if at == new_at { :newest } else { :either }
+}
+
+// Where a step finds a person: in the plan itself, in the row that it took, or in the fact.
+pub type Source = person(Person) | input(Size) | fact(Size)
+
+pub data Check { left: Source, right: Source, are_same: Bool }
+
+// A fact matches an input row if their first `key_size` people are the same, and the checks pass.
+pub data Step {
+  layout: Layout,
+  age: Age,
+  key_size: Size,
+  checks: List<Check>,
+  output: List<Source>,
+}
+
+// `seed` is the first step's only input row. The last step's output rows are facts of `relation`.
+pub data Join { relation: Text, seed: List<Person>, steps: List<Step> }
+
+pub data Plan { layouts: List<Layout>, joins: List<Join> }
+
+pub fn Plan.of(rules: Rules, people: People) -> Plan {
+  var layouts = rules.widths.map((relation, width) => Layout.main(relation, width))
+  var joins = List<Join>()
+  for rule in rules.all {
+    for new_at in 0..rule.body.size {
+      if not can_match(rules, rule, new_at) { continue }
+      join = plan_join(rule, new_at, people)
+      for step in join.steps { layouts.push_unique(step.layout) }
+      joins.push(join)
+    }
+  }
+
+  Plan { layouts, joins }
+}
+
+// A relation that nothing derives is only new in round 1, when no fact is old and only the given
+// ones exist. Leaving out the joins that can't match then saves keeping indexes for them.
+fn can_match(rules: Rules, rule: Rule, new_at: Int) -> Bool {
+  rules.is_derived(rule.body[new_at].relation)
+    or (new_at == 0 and rule.body.all(atom => rules.has_given_facts(atom.relation)))
+}
+
+fn plan_join(rule: Rule, new_at: Size, people: People) -> Join {
+  // These are the conditions that no step has dealt with yet.
+  var atoms_left = List.filled_by(rule.body.size, at => at), differences = copy rule.differences
+  var at = new_at, steps = List<Step>()
+  var input = input_terms(rule.body[at], [], [])
+  seed = input.map(term => if term is :name(name) { people.number(name) } else { placeholder })
+  loop {
+    atoms_left.retain(other => other != at)
+    atom = rule.body[at]
+    key = key_columns(atom, input)
+    columns = key + List.filled_by(atom.terms.size, c => Size(c)).filter(c => not key.has(c))
+    scope = Scope { input, fact: columns.map(column => atom.terms[column]), people }
+    checks = scope.repeated_variables(key.size) + scope.take_differences(edit differences)
+
+    known = scope.input + scope.fact
+
+    // The atom with the most people known is likely to match the fewest facts.
+    next = atoms_left.min_by(other => -key_columns(rule.body[other], known).size)
+    output = if next is some(next_at) {
+      needed = rule.head.terms
+        + atoms_left.flat_map(other => rule.body[other].terms)
+        + differences.flat_map(((left, right)) => [left, right])
+      input_terms(rule.body[next_at], known, needed)
+    } else {
+      rule.head.terms
+    }
+
+    steps.push(Step {
+      layout: Layout { relation: atom.relation, columns },
+      age: age_of(at, new_at),
+      key_size: key.size,
+      checks,
+      output: output.map(term => scope.source(term)),
+    })
+
+    at = next else return Join { relation: rule.head.relation, seed, steps }
+    input = output
+  }
+}
+
+fn is_known(term: Term, known: [Term]) -> Bool {
+  match term {
+    :name(_) => true
+    :variable(_) => known.has(term)
+    :anyone => false
+  }
+}
+
+// The columns that an atom can be looked up by.
+fn key_columns(atom: Atom, known: [Term]) -> List<Size> {
+  List.filled_by(atom.terms.size, c => Size(c)).filter(c => is_known(atom.terms[c], known))
+}
+
+// A row can't be empty, so one that has nobody to pass on holds this, which nothing reads.
+const placeholder: Person = 0
+
+// What a step's input rows hold: the atom's key, and then the other variables that are needed.
+fn input_terms(atom: Atom, known: [Term], needed: [Term]) -> List<Term> {
+  var terms = key_columns(atom, known).map(column => atom.terms[column])
+  for term in known {
+    if term is :variable(_) and needed.has(term) { terms.push_unique(term) }
+  }
+
+  if terms.is_empty() { [:anyone] } else { terms }
+}
+
+// What each column of a step's input rows and facts stands for.
+type Scope { input: List<Term>, fact: List<Term>, people: read People }
+
+fn Scope.source(self, term: Term) -> Source {
+  match term {
+    :name(name) => :person(@people.number(name))
+    :anyone => :person(placeholder)
+    :variable(_) => {
+      if @input.find(term) is some(column) { return :input(column) }
+      :fact(@fact.find(term) else panic("a rule's variables are all found by its atoms"))
+    }
+  }
+}
+
+// A variable that first appears twice in one atom has to be the same person both times.
+fn Scope.repeated_variables(self, key_size: Size) -> List<Check> {
+  var checks = List<Check>()
+  for column in key_size..@fact.size {
+    if @fact[column] is :variable(_) and @fact[..column].find(@fact[column]) is some(first) {
+      checks.push(Check { left: :fact(first), right: :fact(column), are_same: true })
+    }
+  }
+
+  checks
+}
+
+// Takes the differences whose two sides are both known by this step.
+fn Scope.take_differences(self, edit differences: List<(Term, Term)>) -> List<Check> {
+  known = @input + @fact
+  var checks = List<Check>()
+  for (left, right) in replace(edit differences, []) {
+    if is_known(left, known) and is_known(right, known) {
+      checks.push(Check { left: @source(left), right: @source(right), are_same: false })
+    } else {
+      differences.push((left, right))
+    }
+  }
+
+  checks
+}
