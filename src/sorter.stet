@@ -8,12 +8,14 @@ import ./runs { Positive, Run, Workspace }
 const max_spills = 32
 
 pub type Sorter {
-  width: Positive,
+  pub readonly width: Positive,
   buffer: List<Person> = [],  // The latest rows, end to end.
   spills: List<Run> = [],
 }
 
 pub fn Sorter.new(width: Positive) -> Sorter { Sorter { width } }
+
+pub fn Sorter.is_empty(self) -> Bool { @buffer.is_empty() and @spills.is_empty() }
 
 pub fn Sorter.push(edit self, edit space: Workspace, row: [Person]) {
   require row.size == @width

@@ -1,0 +1,38 @@
+// The state of an evaluation between two rounds, which is all that it needs to go on.
+import bytes { Bytes }
+import ./inputs { Fingerprint }
+import ./plan { Age, Layout }
+import ./runs { Run }
+
+// No two of an index's runs share a fact. `newest` has those that the latest round found.
+pub data Index { older: List<Run> = [], newest: Run? = none }
+
+pub fn Index.runs(self, age: Age) -> List<Run> {
+  var runs = if age.takes_old { copy @older } else { [] }
+  if age.takes_new and @newest is some(run) { runs.push(run) }
+  runs
+}
+
+pub data Progress {
+  fingerprint: Fingerprint,  // Of the inputs that these facts were derived from.
+  round: Size,               // Round 0 only takes in the given facts.
+  indexes: Map<Layout, Index>,
+}
+
+pub Progress is Bytes { is_saved = true }
+
+pub fn Progress.runs(self, layout: Layout, age: Age) -> List<Run> {
+  index = @indexes.get(layout) else panic("the same inputs always need the same indexes")
+  index.runs(age)
+}
+
+pub fn Progress.all_runs(self) -> List<Run> {
+  @indexes.values().flat_map(index => index.runs(:either))
+}
+
+pub fn Progress.count(self, layout: Layout, age: Age) -> Int {
+  @runs(layout, age).sum(run => run.rows)
+}
+
+// Evaluation is over once a round has found nothing new.
+pub fn Progress.is_finished(self) -> Bool { @indexes.all((_, index) => index.newest is none) }

@@ -1,0 +1,45 @@
+import system { FakeDisk }
+import ./helpers { new_workspace }
+import ./records { Record, Records }
+import ./rules { Rules }
+
+with Fs, Disk, FileInfo, FileControl = FakeDisk.new()
+
+const linear = "up(a, d) if parent(a, d). up(a, d) if parent(a, m) and up(m, d)."
+const doubling = "up(a, d) if parent(a, d). up(a, d) if up(a, m) and up(m, d)."
+
+fn evaluate(links: [(Int, Int)], rules_text: Str) -> List<Round> {
+  var records = Records.new()
+  records.add(links.map(((parent, child)) => Record { parent: "p{parent}", child: "p{child}" }))
+  inputs = Inputs.new(records, Rules.parse(rules_text))
+  var space = new_workspace(8)
+  var all: List<Round> = [first(edit space, inputs)]
+  while not all[all.size - 1].progress.is_finished() {
+    all.push(next(edit space, inputs, all[all.size - 1].progress))
+  }
+
+  all
+}
+
+fn line_of(people: Size) -> List<(Int, Int)> { List.filled_by(people - 1, n => (n, n + 1)) }
+
+test "a round derives nothing from old facts alone" {
+  all = evaluate(line_of(6), linear)
+  expect all.map(round => round.new_facts) == [5, 5, 4, 3, 2, 1, 0]
+  expect all.all(round => round.derived == round.new_facts)
+}
+
+test "two new facts are only combined once" {
+  all = evaluate(line_of(10), doubling)
+  expect all.map(round => round.new_facts) == [9, 9, 8, 13, 14, 1, 0]
+
+  // The first rule applies to each record, and the second to each choice of three people.
+  expect all[1..].sum(round => round.derived) == 9 + 10 * 9 * 8 / 6
+}
+
+test "a loop ends when everyone in it is everyone's ancestor" {
+  all = evaluate(line_of(5) + [(4, 0)], each(linear, doubling))
+  expect all[all.size - 1].progress.count(Layout.main("up", 2), :either) == 5 * 5
+}
+
+test "with no facts there is only round 0" { expect evaluate([], linear).size == 1 }
