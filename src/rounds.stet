@@ -70,7 +70,7 @@ fn Round.add_facts(edit self, edit space: Workspace, main: Layout, take found: S
   if fresh is some(run) { @new_facts += run.rows }
   for layout in @progress.indexes.keys() {
     if layout.relation != main.relation { continue }
-    older = @progress.runs(layout, :either)
+    older = compact(edit space, @progress.runs(layout, :either))
     newest = if layout != main and fresh is some(run) {
       write_reordered(edit space, run, layout.columns)
     } else {
@@ -97,4 +97,31 @@ fn write_reordered(edit space: Workspace, run: Run, columns: [Size]) -> Run? {
   })
 
   write_unknown(edit space, sorter, [])
+}
+
+// Merges an index's latest runs, so that it doesn't gain a file in every round.
+fn compact(edit space: Workspace, take all: List<Run>) -> List<Run> {
+  start = merge_start(all.map(run => run.rows))
+  if all.size - start < 2 { return all }
+
+  latest = all.split_off(start)
+  var writer = space.writer(latest[0].width)
+  Merge.of(space, latest).each_in_order([], row => writer.push(row))
+  all.push(writer.finish() else panic("an index has no empty runs"))
+  all
+}
+
+// Returns where the runs that should be merged into one begin. Each run then has over twice the
+// rows of the next, so an index of n facts has about log n files.
+fn merge_start(sizes: [Size]) -> Size {
+  claim result <= sizes.size
+  claim result == 0 or sizes[result - 1] > 2 * sizes[result..].sum()
+
+  var start = sizes.size, merged = 0
+  while start > 0 and (start == sizes.size or sizes[start - 1] <= 2 * merged) {
+    start -= 1
+    merged += sizes[start]
+  }
+
+  start
 }

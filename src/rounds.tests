@@ -43,3 +43,11 @@ test "a loop ends when everyone in it is everyone's ancestor" {
 }
 
 test "with no facts there is only round 0" { expect evaluate([], linear).size == 1 }
+
+test "each of an index's older runs is over twice the size of the next" {
+  for round in evaluate(line_of(30), each(linear, doubling)) {
+    for _, index in round.progress.indexes {
+      for at in 1..index.older.size { expect index.older[at - 1].rows > 2 * index.older[at].rows }
+    }
+  }
+}
