@@ -1,14 +1,22 @@
 // kin STORE COMMAND: the command line, and what each command prints.
 import cli
 import io
+import ./evaluation { Evaluation }
 import ./failures { Damaged, Mistake }
 import ./loops
 import ./records { Record, Records }
 import ./rules { Rules }
+import ./runs { Positive }
 import ./store { Store }
 
 // Keeps a dynasty's parentage records in the folder STORE, and answers questions about them.
-data Options { store: cli.File, command: Command }
+data Options {
+  store: cli.File,
+  buffer: BufferRows = 1_000_000,  // how many rows one sort may hold in memory
+  command: Command,
+}
+
+type BufferRows = Int where 1 <= it <= u32.max_value()
 
 type Command =
   | load(file: cli.File, Load)  // add the records in a CSV file with columns parent and child
@@ -16,18 +24,28 @@ type Command =
   | remove(parent: Text, child: Text)  // remove one record
   | records  // print the records as CSV
   | rules(file: cli.File?)  // replace the rules with those in a file, or print them
+  | run(Run)  // derive all that follows from the rules, going on from the last completed round
   | loops  // list the people who are their own ancestors, and the records at fault
 
 data Load {
   replace: Bool,  // drop all the records that the store has now
 }
 
-Options is cli.Cli { store as "STORE", command as "COMMAND" }
+data Run {
+  rounds: Size?,  // pause after this many more rounds
+  restart: Bool,  // throw away what has been derived so far
+}
+
+Options is cli.Cli {
+  store as "STORE", buffer as "--buffer ROWS", command as "COMMAND"
+}
+
 Load is cli.Cli
+Run is cli.Cli
 
 fn main() -> u8 {
   options = cli.read<Options>("kin") catch e { return cli.report(e) }
-  dispatch(options.store.path(), options.command) catch failure {
+  dispatch(options.store.path(), options.command, options.buffer) catch failure {
     return match failure {
       Mistake(e) => report(1, e.message)
       io.Error(e) => report(2, e.unquoted())
@@ -38,14 +56,15 @@ fn main() -> u8 {
   0
 }
 
-fn dispatch(folder: Path, command: Command) {
+fn dispatch(folder: Path, command: Command, buffer_rows: Positive) {
   match command {
     :load(file, load) => add_records(folder, read_records(file), load.replace)
     :add(parent, child) => add_records(folder, [records.parse_record(parent, child)], false)
     :remove(parent, child) => remove_record(folder, records.parse_record(parent, child))
-    :records => io.write_stdout(Store.open(folder).records().to_csv())
+    :records => print(Store.open(folder).records().to_csv())
     :rules(some(file)) => set_rules(folder, read_rules(file))
-    :rules(none) => io.write_stdout(Store.open(folder).rules().text)
+    :rules(none) => print(Store.open(folder).rules().text)
+    :run(run) => run_rounds(Store.open(folder), run, buffer_rows)
     :loops => print_loops(Store.open(folder).records())
   }
 }
@@ -92,6 +111,33 @@ fn save_records(dynasty: Store, kept: Records) {
   warn_of_loops(kept)
 }
 
+fn run_rounds(dynasty: Store, options: Run, buffer_rows: Positive) {
+  _lock = dynasty.lock()
+  if options.restart { dynasty.forget_progress() }
+  var evaluation = begin_evaluation(dynasty, buffer_rows), completed = 0
+  if evaluation.start is :resumed and not evaluation.progress.is_finished() {
+    print("resuming after round {evaluation.progress.round}\n")
+  }
+
+  while not evaluation.progress.is_finished() and completed != options.rounds {
+    round = evaluation.advance()
+    completed += 1
+    print("round {round.progress.round}: {round.derived} derived, {round.new_facts} new\n")
+  }
+
+  print("{evaluation.progress.summary()}\n")
+}
+
+fn begin_evaluation(dynasty: Store, buffer_rows: Positive) -> Evaluation {
+  evaluation = Evaluation.begin(dynasty, buffer_rows)
+  if evaluation.start is :inputs_changed {
+    warn("the records or rules have changed, so evaluation starts over")
+  }
+
+  warn_of_loops(evaluation.inputs.records)
+  evaluation
+}
+
 fn print_loops(kept: Records) {
   io.with_stdout(add => for found in loops.find(kept) { add(found.details()) })
 }
@@ -99,6 +145,9 @@ fn print_loops(kept: Records) {
 fn warn_of_loops(kept: Records) {
   for found in loops.find(kept) { warn("warning: {found.summary()}") }
 }
+
+// Unlike Console.print, this shows the text at once even in a pipe.
+fn print(text: Str) { io.with_stdout(add => add(text)) }
 
 fn warn(message: Str) { io.print_error("kin: {message}") }
 

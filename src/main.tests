@@ -114,3 +114,65 @@ test "damaged rules are reported" (position: u8) with scenarios {
       == refusal(3, "the store's file rules.bin is damaged; set the rules again")
   })
 }
+
+const family_rounds = [
+  "round 1: 3 derived, 3 new\n",
+  "round 2: 2 derived, 2 new\n",
+  "round 3: 1 derived, 1 new\n",
+  "round 4: 0 derived, 0 new\n",
+]
+
+const finished = "finished in round 4\n"
+const starts_over = "kin: the records or rules have changed, so evaluation starts over\n"
+
+test "a run goes on from the last completed round" with scenarios {
+  with_family(() => {
+    done = each(0..4)
+    expect output_of("db run --rounds {done}")
+      == "{family_rounds[..done].join("")}unfinished after round {done}\n"
+    expect output_of("db run")
+      == "resuming after round {done}\n{family_rounds[done..].join("")}{finished}"
+    expect output_of("db run") == finished
+    expect output_of("db run --restart") == family_rounds.join("") + finished
+  })
+}
+
+test "a run starts over after any change to the records or rules" with scenarios {
+  with_family(() => {
+    _ = output_of(each("db run --rounds 2", "db run"))
+    write_file("renamed.csv", family.replace("Di", "Do"))
+    write_file("other.rules", "ancestor(a, d) if parent(d, a).")
+    _ = output_of(
+      each(
+        "db add Di Ed",
+        "db remove Ann Bo",
+        "db load --replace renamed.csv",
+        "db rules other.rules",
+      )
+    )
+    outcome = run_command("db run")
+    expect outcome.stderr == starts_over and outcome.stdout.starts_with("round 1:")
+  })
+}
+
+test "a change that is undone costs no progress" with scenarios {
+  with_family(() => {
+    for command in ["run", "remove Ann Bo", "load family.csv", "rules new.rules"] {
+      _ = output_of("db {command}")
+    }
+
+    expect run_command("db run") == CommandResult { stdout: finished }
+  })
+}
+
+test "damaged progress is reported, and a restart mends it" (position: u8) with scenarios {
+  with_family(() => {
+    _ = output_of("db run --rounds 2")
+    flip_a_bit("db/progress.bin", position)
+    expect run_command("db run") == refusal(
+      3,
+      "the store's file progress.bin is damaged; derive the facts again, with run --restart",
+    )
+    expect output_of("db run --restart").ends_with(finished)
+  })
+}

@@ -87,7 +87,7 @@ fn plan_join(rule: Rule, new_at: Size, people: People) -> Join {
     // The atom with the most people known is likely to match the fewest facts.
     next = atoms_left.min_by(other => -key_columns(rule.body[other], known).size)
     output = if next is some(next_at) {
-      needed = rule.head.terms
+      needed = copy rule.head.terms
         + atoms_left.flat_map(other => rule.body[other].terms)
         + differences.flat_map(((left, right)) => [left, right])
       input_terms(rule.body[next_at], known, needed)

@@ -36,3 +36,7 @@ pub fn Progress.count(self, layout: Layout, age: Age) -> Int {
 
 // Evaluation is over once a round has found nothing new.
 pub fn Progress.is_finished(self) -> Bool { @indexes.all((_, index) => index.newest is none) }
+
+pub fn Progress.summary(self) -> Text {
+  if @is_finished() { "finished in round {@round}" } else { "unfinished after round {@round}" }
+}

@@ -26,6 +26,10 @@ pub Run is Bytes
 
 pub fn Run.file_name(self) -> Text { "{@number}.run" }
 
+pub fn is_file_name(name: Str) -> Bool {
+  name.strip_suffix(".run") is some(number) and number.to_u64() is not none
+}
+
 // The folder that holds one evaluation's runs.
 pub type Workspace {
   folder: Path,

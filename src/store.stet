@@ -1,10 +1,18 @@
 // The folder that holds a dynasty. Each small file in it is replaced whole, and ends in a checksum.
+//
+//   records.bin   the records
+//   rules.bin     the text of the rules
+//   progress.bin  the last completed round: which inputs it was for, and which runs hold its facts
+//   facts/N.run   the runs
 import bytes
 import crc
 import io
 import ./failures { Damaged, Mistake, Remedy }
+import ./inputs { Fingerprint }
+import ./progress { Progress }
 import ./records { Records }
 import ./rules { Rules }
+import ./runs { Positive, Run, Workspace }
 
 pub type Store { folder: Path }
 
@@ -40,6 +48,46 @@ pub fn Store.rules(self) -> Rules {
 }
 
 pub fn Store.save_rules(self, rules: Rules) { @save("rules.bin", copy rules.text.bytes) }
+
+pub fn Store.progress(self) -> Progress? {
+  saved = try @read("progress.bin", :restart)
+  damaged = Damaged { file: "progress.bin", remedy: :restart }
+  bytes.try_decode<Progress>(saved) else fail damaged
+}
+
+pub fn Store.save_progress(self, progress: Progress) {
+  @save("progress.bin", bytes.encode(progress))
+}
+
+pub fn Store.forget_progress(self) { io.remove("{@folder}/progress.bin") }
+
+// Makes the latest saves durable.
+pub fn Store.sync(self) { io.sync(@folder) }
+
+pub fn Store.sync_run_names(self) { io.sync(@facts()) }
+
+pub fn Store.workspace(
+  self,
+  fingerprint: Fingerprint,
+  buffer_rows: Positive,
+  existing: [Run],
+) -> Workspace {
+  io.make_folders(@facts())
+  Workspace.new(@facts(), fingerprint.load_le32(0), buffer_rows, existing)
+}
+
+// Clears away the runs that were merged into others, or were left by a round that didn't complete.
+pub fn Store.remove_runs_except(self, kept: [Run]) {
+  if not io.exists(@facts()) { return }
+  kept_names = Set.of(kept.map(run => run.file_name()))
+  for name in io.list_names(@facts()) {
+    if runs.is_file_name(name) and not kept_names.has(name) {
+      io.remove("{@facts()}/{name}", durable: false)
+    }
+  }
+}
+
+fn Store.facts(self) -> Path { "{@folder}/facts" }
 
 // Returns none if the file has never been saved.
 fn Store.read(self, file: Str, remedy: Remedy) -> List<u8>? {
