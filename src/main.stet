@@ -4,10 +4,13 @@ import io
 import ./evaluation { Evaluation }
 import ./failures { Damaged, Mistake }
 import ./loops
+import ./people { People }
+import ./query { Answers }
 import ./records { Record, Records }
 import ./rules { Rules }
 import ./runs { Positive }
 import ./store { Store }
+import ./syntax
 
 // Keeps a dynasty's parentage records in the folder STORE, and answers questions about them.
 data Options {
@@ -15,6 +18,8 @@ data Options {
   buffer: BufferRows = 1_000_000,  // how many rows one sort may hold in memory
   command: Command,
 }
+
+const print_bytes = 1 << 16  // Answers are printed in pieces of about this size.
 
 type BufferRows = Int where 1 <= it <= u32.max_value()
 
@@ -25,6 +30,7 @@ type Command =
   | records  // print the records as CSV
   | rules(file: cli.File?)  // replace the rules with those in a file, or print them
   | run(Run)  // derive all that follows from the rules, going on from the last completed round
+  | query(pattern: Text, Query)  // print the facts that match, as in ancestor(x, "Ann")
   | loops  // list the people who are their own ancestors, and the records at fault
 
 data Load {
@@ -36,12 +42,17 @@ data Run {
   restart: Bool,  // throw away what has been derived so far
 }
 
+data Query {
+  count: Bool,  // print only how many there are
+}
+
 Options is cli.Cli {
   store as "STORE", buffer as "--buffer ROWS", command as "COMMAND"
 }
 
 Load is cli.Cli
 Run is cli.Cli
+Query is cli.Cli
 
 fn main() -> u8 {
   options = cli.read<Options>("kin") catch e { return cli.report(e) }
@@ -65,6 +76,7 @@ fn dispatch(folder: Path, command: Command, buffer_rows: Positive) {
     :rules(some(file)) => set_rules(folder, read_rules(file))
     :rules(none) => print(Store.open(folder).rules().text)
     :run(run) => run_rounds(Store.open(folder), run, buffer_rows)
+    :query(pattern, options) => run_query(Store.open(folder), pattern, options, buffer_rows)
     :loops => print_loops(Store.open(folder).records())
   }
 }
@@ -126,6 +138,44 @@ fn run_rounds(dynasty: Store, options: Run, buffer_rows: Positive) {
   }
 
   print("{evaluation.progress.summary()}\n")
+}
+
+fn run_query(dynasty: Store, pattern: Str, options: Query, buffer_rows: Positive) {
+  atom = syntax.parse_query(pattern) catch e { fail Mistake { message: "the query: {e.message}" } }
+  lock = dynasty.lock()
+  dynasty.rules().check_atom(atom)
+  var evaluation = begin_evaluation(dynasty, buffer_rows)
+  while not evaluation.progress.is_finished() { _ = evaluation.advance() }
+  answers = Answers.open(evaluation, atom)
+  _ = take lock  // Whoever reads the answers may be slow, or may be running other commands.
+
+  people = evaluation.inputs.people
+  for term in atom.terms {
+    if term is :name(name) and people.find(name) is none { warn("warning: nobody is named {name}") }
+  }
+
+  if options.count { print_count(answers) } else { print_answers(answers, people) }
+}
+
+fn print_count(take answers: Answers) {
+  var count = 0
+  answers.each(_ => count += 1)
+  print("{count}\n")
+}
+
+fn print_answers(take answers: Answers, people: People) {
+  cells = people.csv_cells()
+  var lines = ""
+  answers.each(fact => {
+    for column, person in fact {
+      lines.add(cells[person])
+      lines.push(if column == fact.size - 1 { '\n' } else { ',' })
+    }
+
+    if lines.size >= print_bytes { print(replace(edit lines, "")) }
+  })
+
+  print(lines)
 }
 
 fn begin_evaluation(dynasty: Store, buffer_rows: Positive) -> Evaluation {

@@ -176,3 +176,52 @@ test "damaged progress is reported, and a restart mends it" (position: u8) with 
     expect output_of("db run --restart").ends_with(finished)
   })
 }
+
+const all_ancestors = "db query 'ancestor(a, d)'"
+const family_ancestors = "Ann,Bo\nAnn,Cy\nAnn,Di\nBo,Cy\nBo,Di\nCy,Di\n"
+
+test "a query prints the facts that match, in order" with scenarios {
+  with_family(() => {
+    expect run_command(all_ancestors) == CommandResult { stdout: family_ancestors }
+    expect output_of(`db query 'ancestor("Bo", _)'`) == "Bo,Cy\nBo,Di\n"
+    expect output_of(`db query 'ancestor(x, "Cy").'`) == "Ann,Cy\nBo,Cy\n"
+    expect output_of(`db query 'ancestor("Di", "Ann")'`) == ""
+    expect output_of(`db query --count 'ancestor(_, _)'`) == "6\n"
+
+    _ = output_of(`db add Di 'Ed, "the Red"'`)
+    expect output_of(`db query 'parent(x, "Ed, ""the Red""")'`) == `Di,"Ed, ""the Red"""` + "\n"
+  })
+}
+
+test "a mistake in a query is pointed out" with scenarios {
+  with_family(() => {
+    expect run_command("db query 'uncle(a, b)'") == refusal(1, "no rule defines uncle")
+    expect run_command("db query 'ancestor(a)'")
+      == refusal(1, "ancestor takes 2 people, but has 1 here")
+    expect run_command("db query ancestor")
+      == refusal(1, "the query: line 1, column 9: expected `(`")
+    expect run_command(`db query 'ancestor("Zed", x)'`)
+      == CommandResult { stderr: "kin: warning: nobody is named Zed\n" }
+  })
+}
+
+test "a query over a loop ends, and names the people in it" with scenarios {
+  with_family(() => {
+    _ = output_of("db add Cy Bo")
+    expect run_command("db query 'ancestor(x, x)'") == CommandResult {
+      stdout: "Bo,Bo\nCy,Cy\n",
+      stderr: "kin: warning: Bo, Cy are their own ancestors\n",
+    }
+  })
+}
+
+test "a damaged run is never taken for an answer" (position: u8) with scenarios {
+  with_family(() => {
+    _ = output_of("db run")
+    flip_a_bit("db/facts/0.run", position)
+    expect run_command("db query 'parent(a, b)'") == refusal(
+      3,
+      "the store's file facts/0.run is damaged; derive the facts again, with run --restart",
+    )
+  })
+}

@@ -3,7 +3,9 @@ import ./people { Person }
 import ./runs { Cursor, Run, Workspace }
 
 // The runs' files are open, so it doesn't matter if they are removed.
-pub type Merge { cursors: List<Cursor> = [] }
+pub type Merge { cursors: List<Cursor> }
+
+pub fn Merge.empty() -> Merge { Merge { cursors: [] } }
 
 pub fn Merge.of(space: Workspace, runs: [Run]) -> Merge {
   Merge { cursors: runs.map(run => space.open(run)) }

@@ -1,5 +1,6 @@
 // The engine works on numbers instead of names. People are numbered in the order of their names, so
 // rows that are sorted by number are also sorted by name.
+import csv
 import ./records { Records }
 
 pub type Person = u32
@@ -22,7 +23,14 @@ pub fn People.of(records: Records, others: [Text] = []) -> People {
 
 pub fn People.count(self) -> Size { @names.size }
 
-pub fn People.name(self, person: Person) -> Str { @names[person] }
+// Each person's name as a cell of CSV, by number.
+pub fn People.csv_cells(self) -> List<Text> {
+  var writer = csv.Writer.for_programs(',', line_ending: :lf)
+  @names.map(name => {
+    writer.write_cell(name)
+    copy writer.take_text().trim_suffix("\n")
+  })
+}
 
 pub fn People.find(self, name: Str) -> Person? { try @numbers.get(name) }
 

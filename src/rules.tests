@@ -32,8 +32,8 @@ fn mistake_in(text: Str) -> Text {
 
 test mistake_in {
   ""                                 => "no mistake"
-  "a(x) :- parent(x, y)."            => "line 1, column 6: expected 'if' or a full stop"
-  "a(x) if parent(x, y)"             => "line 1, column 21: expected 'and' or a full stop"
+  "a(x) :- parent(x, y)."            => "line 1, column 6: expected `if` or a full stop"
+  "a(x) if parent(x, y)"             => "line 1, column 21: expected `and` or a full stop"
   `a("Bo).`                          => "line 1, column 3: this name has no closing quote"
   `a("").`                           => "line 1, column 3: a name can't be blank"
   "a(Bo)."                           => "line 1, column 3: expected a variable in lower case, or a name in double quotes"

@@ -60,7 +60,7 @@ fn read_rule(edit scanner: Scanner, line: Int) -> Rule {
   }
 
   if not scanner.eat_token(".") {
-    fail scanner.error("expected '{joining_word}' or a full stop")
+    fail scanner.error("expected `{joining_word}` or a full stop")
   }
 
   rule
