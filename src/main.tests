@@ -1,7 +1,9 @@
 // These tests run the real main on a simulated machine.
+import random
 import server/scenarios {
   CommandResult, check_all_or_nothing, check_concurrent, read_file_bytes, run_command, write_file,
 }
+import ./model { Clause, Pattern, Relation }
 
 const family = "parent,child\nAnn,Bo\nBo,Cy\nCy,Di\n"
 
@@ -223,5 +225,67 @@ test "a damaged run is never taken for an answer" (position: u8) with scenarios 
       3,
       "the store's file facts/0.run is damaged; derive the facts again, with run --restart",
     )
+  })
+}
+
+// What the model believes that the store holds.
+type World { records: List<(Text, Text)>, clauses: List<Clause> }
+
+fn World.random(edit rng: random.Rng) -> World {
+  records = List.filled_by(rng.below(7), _ => model.random_record(edit rng))
+  World { records, clauses: model.random_clauses(edit rng) }
+}
+
+fn World.save(self) {
+  write_file("world.csv", "parent,child\n" + @records.map(((p, c)) => "{p},{c}\n").join(""))
+  _ = output_of("db load --replace world.csv")
+  set_rules_to(@clauses.map(clause => clause.written()).join("\n"))
+}
+
+// Expects the model's answers for every relation, and for one query that picks among them.
+fn World.check_answers(self, edit rng: random.Rng, db: Str) {
+  expected = model.solve(@records, @clauses)
+  for relation in Relation.all {
+    everything = Pattern { relation, terms: List.filled(relation.width, "_") }
+    for query in [everything, model.random_pattern(edit rng, relation)] {
+      expect output_of("{db} query '{query.written()}'") == expected.answers(query)
+    }
+  }
+}
+
+// With a small buffer, even these few facts spill to disk and take several blocks.
+fn random_options(edit rng: random.Rng) -> Text { "db --buffer {[1, 2, 5, 1000][rng.below(4)]}" }
+
+test "each round and each answer is the model's" (seed: u64) with scenarios {
+  set_time_limit(120s)
+  var rng = random.new(seed)
+  with_family(() => {
+    world = World.random(edit rng)
+    world.save()
+    rounds = output_of("{random_options(edit rng)} run").lines().filter(l => l.starts_with("round"))
+    expect rounds.map(line => copy line.cut_text(", ").1 else "")
+      == model.solve(world.records, world.clauses).new_facts.map(count => "{count} new")
+    world.check_answers(edit rng, "db")
+  })
+}
+
+test "changes between rounds never leave a stale answer" (seed: u64) with scenarios {
+  set_time_limit(120s)
+  var rng = random.new(seed)
+  with_family(() => {
+    var world = World.random(edit rng)
+    for _ in 0..4 {
+      world.save()
+      _ = output_of("{random_options(edit rng)} run --rounds {rng.below(4)}")
+      match rng.below(4) {
+        0 => world.records.push(model.random_record(edit rng))
+        1 => _ = world.records.pop()
+        2 => world.clauses = model.random_clauses(edit rng)
+        else => {}
+      }
+    }
+
+    world.save()
+    world.check_answers(edit rng, random_options(edit rng))
   })
 }

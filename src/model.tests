@@ -1,0 +1,123 @@
+// Makes up dynasties and rules, and works out their facts in the slowest and plainest way: by
+// trying every person for every variable, round after round. It calls nothing of the engine's.
+import random { Rng }
+
+pub const names: List<Text> = ["Ann", "Bo", "Cy", "Di"]
+const variables: List<Text> = ["x", "y", "z", "w"]
+
+pub table Relation | width: Size {
+  parent           | 2
+  solo             | 1
+  duo              | 2
+  pair             | 2
+  trio             | 3
+}
+
+// A term is a variable, a name or _.
+pub data Pattern { relation: Relation, terms: List<Text> }
+pub data Clause { head: Pattern, body: List<Pattern>, differences: List<(Text, Text)> }
+pub type Fact = (Relation, List<Text>)
+
+fn pick(edit rng: Rng, choices: [Text]) -> Text { choices[rng.below(choices.size)] }
+
+pub fn random_record(edit rng: Rng) -> (Text, Text) {
+  (pick(edit rng, names), pick(edit rng, names))
+}
+
+// Usually one of the variables, if there are any.
+fn random_term(edit rng: Rng, among: [Text]) -> Text {
+  if among.is_empty() or rng.below(8) == 0 { pick(edit rng, names) } else { pick(edit rng, among) }
+}
+
+pub fn random_pattern(edit rng: Rng, relation: Relation) -> Pattern {
+  terms = List.filled_by(relation.width, _ => random_term(edit rng, variables + ["_"]))
+  Pattern { relation, terms }
+}
+
+fn random_clause(edit rng: Rng, relation: Relation) -> Clause {
+  body = List.filled_by([0, 1, 1, 1, 2, 2, 2, 3][rng.below(8)], _ => {
+    used = if rng.below(3) == 0 { Relation.parent } else { Relation.all[rng.below(5)] }
+    random_pattern(edit rng, used)
+  })
+
+  bound = variables.filter(variable => body.any(pattern => pattern.terms.has(variable)))
+  head = Pattern {
+    relation,
+    terms: List.filled_by(relation.width, _ => random_term(edit rng, bound)),
+  }
+
+  differences = List.filled_by(if body.is_empty() { 0 } else { rng.below(5) / 2 }, _ => {
+    (random_term(edit rng, bound), random_term(edit rng, bound))
+  })
+
+  Clause { head, body, differences: differences.filter(((left, right)) => left != right) }
+}
+
+pub fn random_clauses(edit rng: Rng) -> List<Clause> {
+  Relation.all[1..].flat_map(relation => {
+    List.filled_by(1 + rng.below(3), _ => random_clause(edit rng, relation))
+  })
+}
+
+fn written(term: Text) -> Text {
+  if names.has(term) { "\"{term}\"" } else { term }
+}
+
+pub fn Pattern.written(self) -> Text {
+  "{@relation.name}({@terms.map(term => written(term)).join(", ")})"
+}
+
+pub fn Clause.written(self) -> Text {
+  conditions = @body.map(pattern => pattern.written())
+    + @differences.map(((left, right)) => "{written(left)} != {written(right)}")
+  if conditions.is_empty() { return "{@head.written()}." }
+  "{@head.written()} if {conditions.join(" and ")}."
+}
+
+// An assignment is a number whose digits say who each variable is.
+const assignments = names.size.pow(variables.size)
+
+fn value_of(term: Text, assignment: Int) -> Str {
+  place = variables.find(term) else return term
+  names[assignment / names.size.pow(place) % names.size]
+}
+
+fn fits(pattern: Pattern, assignment: Int, fact: Fact) -> Bool {
+  fact.0 == pattern.relation
+    and every at, term in pattern.terms { term == "_" or value_of(term, assignment) == fact.1[at] }
+}
+
+fn conclusions(clause: Clause, known: Set<Fact>) -> List<Fact> {
+  var found = List<Fact>()
+  for assignment in 0..assignments {
+    if clause.body.all(pattern => known.any(fact => fits(pattern, assignment, fact)))
+        and clause.differences.all(((a, b)) => value_of(a, assignment) != value_of(b, assignment)) {
+      found.push((clause.head.relation, clause.head.terms.map(t => copy value_of(t, assignment))))
+    }
+  }
+
+  found
+}
+
+// `new_facts` has a count for each round after round 0.
+pub data Outcome { facts: Set<Fact>, new_facts: List<Int> }
+
+pub fn solve(records: [(Text, Text)], clauses: [Clause]) -> Outcome {
+  var facts = Set<Fact>(), new_facts = List<Int>()
+  for (parent, child) in records { facts.add((:parent, [parent, child])) }
+  for clause in clauses { facts.extend(conclusions(clause, Set())) }
+  var size_before = 0
+  while facts.size > size_before {
+    size_before = facts.size
+    facts.extend(clauses.flat_map(clause => conclusions(clause, facts)))
+    new_facts.push(facts.size - size_before)
+  }
+
+  Outcome { facts, new_facts }
+}
+
+// What a query should print.
+pub fn Outcome.answers(self, query: Pattern) -> Text {
+  matching = @facts.filter(fact => any n in 0..assignments { fits(query, n, fact) })
+  matching.map(fact => "{fact.1.join(",")}\n").sorted().join("")
+}
