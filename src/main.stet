@@ -3,8 +3,10 @@ import cli
 import io
 import ./evaluation { Evaluation }
 import ./failures { Damaged, Mistake }
+import ./inputs { Inputs }
 import ./loops
 import ./people { People }
+import ./plan { Layout }
 import ./query { Answers }
 import ./records { Record, Records }
 import ./rules { Rules }
@@ -31,6 +33,7 @@ type Command =
   | rules(file: cli.File?)  // replace the rules with those in a file, or print them
   | run(Run)  // derive all that follows from the rules, going on from the last completed round
   | query(pattern: Text, Query)  // print the facts that match, as in ancestor(x, "Ann")
+  | status  // say how far evaluation has got, even while it is running
   | loops  // list the people who are their own ancestors, and the records at fault
 
 data Load {
@@ -77,6 +80,7 @@ fn dispatch(folder: Path, command: Command, buffer_rows: Positive) {
     :rules(none) => print(Store.open(folder).rules().text)
     :run(run) => run_rounds(Store.open(folder), run, buffer_rows)
     :query(pattern, options) => run_query(Store.open(folder), pattern, options, buffer_rows)
+    :status => print_status(Store.open(folder))
     :loops => print_loops(Store.open(folder).records())
   }
 }
@@ -186,6 +190,20 @@ fn begin_evaluation(dynasty: Store, buffer_rows: Positive) -> Evaluation {
 
   warn_of_loops(evaluation.inputs.records)
   evaluation
+}
+
+// This takes no lock, so that it can watch a run. Each file that it reads is replaced whole.
+fn print_status(dynasty: Store) {
+  inputs = Inputs.new(dynasty.records(), dynasty.rules())
+  progress = dynasty.progress() else return print("not started\n")
+  if progress.fingerprint != inputs.fingerprint {
+    return print("out of date: the records or rules have changed\n")
+  }
+
+  print("{progress.summary()}\n")
+  for relation, width in inputs.rules.widths {
+    print("{relation}: {progress.count(Layout.main(relation, width), :either)}\n")
+  }
 }
 
 fn print_loops(kept: Records) {

@@ -179,6 +179,18 @@ test "damaged progress is reported, and a restart mends it" (position: u8) with 
   })
 }
 
+test "status says how far evaluation has got" with scenarios {
+  with_family(() => {
+    expect output_of("db status") == "not started\n"
+    _ = output_of("db run --rounds 2")
+    expect output_of("db status") == "unfinished after round 2\nparent: 3\nancestor: 5\n"
+    _ = output_of("db run")
+    expect output_of("db status") == "{finished}parent: 3\nancestor: 6\n"
+    _ = output_of("db add Di Ed")
+    expect output_of("db status") == "out of date: the records or rules have changed\n"
+  })
+}
+
 const all_ancestors = "db query 'ancestor(a, d)'"
 const family_ancestors = "Ann,Bo\nAnn,Cy\nAnn,Di\nBo,Cy\nBo,Di\nCy,Di\n"
 
