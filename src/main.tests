@@ -1,7 +1,8 @@
 // These tests run the real main on a simulated machine.
 import random
 import server/scenarios {
-  CommandResult, check_all_or_nothing, check_concurrent, read_file_bytes, run_command, write_file,
+  CommandResult, check_all_or_nothing, check_concurrent, main_host, power_loss, read_file,
+  read_file_bytes, run_command, write_file,
 }
 import ./model { Clause, Pattern, Relation }
 
@@ -240,6 +241,89 @@ test "a damaged run is never taken for an answer" (position: u8) with scenarios 
   })
 }
 
+// This derives the same facts as `ancestry`, but needs a second index.
+const doubling_ancestry = """
+  ancestor(a, d) if parent(a, d).
+  ancestor(a, d) if ancestor(a, m) and ancestor(m, d).
+  """
+
+fn round_lines(output: Str) -> List<Text> {
+  output.lines().filter(line => line.starts_with("round")).map(line => copy line)
+}
+
+fn run_files() -> List<Text> {
+  main_host().edit_disk(disk => disk.files.keys().filter(path => path.contains("facts/")).sorted())
+}
+
+// `simulate` tries a kill, a power loss and a failing disk at each file operation.
+test "whatever stops a run, the next goes on from the last completed round" with scenarios {
+  set_time_limit(120s)
+  with_family(() => {
+    set_rules_to(doubling_ancestry)
+    uninterrupted = round_lines(output_of("db --buffer 2 run"))
+    files = run_files()
+    _ = output_of("db run --restart --rounds 0")
+
+    before = round_lines(simulate(() => run_command("db --buffer 2 run")).stdout)
+    after = round_lines(output_of("db --buffer 2 run"))
+    expect uninterrupted.first_items(before.size) == before
+    expect uninterrupted.last_items(after.size) == after
+
+    // No round is done twice, but one may have been completed and not reported.
+    expect uninterrupted.size - 1 <= before.size + after.size <= uninterrupted.size
+    expect run_files().size == files.size
+
+    power_loss()
+    expect output_of(all_ancestors) == family_ancestors
+  })
+}
+
+test "a query that is stopped twice and loses power still gives the same answers" with scenarios {
+  set_time_limit(120s)
+  with_family(() => {
+    simulate(
+      () => for _ in 0..2 {
+        outcome = run_command(all_ancestors)
+        expect outcome.exit_code != 3
+        expect outcome.exit_code != 0 or outcome.stdout == family_ancestors
+      }
+    )
+
+    power_loss()
+    expect output_of(all_ancestors) == family_ancestors
+  })
+}
+
+test "an interrupted fresh start mixes nothing, even if the change is undone" with scenarios {
+  set_time_limit(120s)
+  is_undone = each(false, true)
+  with_family(() => {
+    _ = output_of("db run")
+    _ = output_of("db remove Bo Cy")
+    _ = simulate(() => run_command("db run"))
+    if is_undone { _ = output_of("db add Bo Cy") }
+    expect output_of(all_ancestors) == if is_undone { family_ancestors } else { "Ann,Bo\nCy,Di\n" }
+  })
+}
+
+test "a query and another command at once act as if they took turns" with scenarios {
+  set_time_limit(120s)
+  other = each(all_ancestors, "db add Di Ed", "db run --restart", "db rules other.rules")
+  with_family(() => {
+    write_file("other.rules", "ancestor(a, d) if parent(d, a).")
+    check_concurrent(all_ancestors, other, reads: [all_ancestors])
+  })
+}
+
+test "the engine removes no file that isn't its own" with scenarios {
+  with_family(() => {
+    _ = output_of("db run --rounds 1")
+    write_file("db/facts/dry.run", "mine")
+    _ = output_of("db run --restart")
+    expect read_file("db/facts/dry.run") == "mine"
+  })
+}
+
 // What the model believes that the store holds.
 type World { records: List<(Text, Text)>, clauses: List<Clause> }
 
@@ -274,7 +358,7 @@ test "each round and each answer is the model's" (seed: u64) with scenarios {
   with_family(() => {
     world = World.random(edit rng)
     world.save()
-    rounds = output_of("{random_options(edit rng)} run").lines().filter(l => l.starts_with("round"))
+    rounds = round_lines(output_of("{random_options(edit rng)} run"))
     expect rounds.map(line => copy line.cut_text(", ").1 else "")
       == model.solve(world.records, world.clauses).new_facts.map(count => "{count} new")
     world.check_answers(edit rng, "db")
