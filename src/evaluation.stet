@@ -2,6 +2,7 @@
 //
 // A round is complete at the moment when its progress file replaces the one before. Its runs are
 // made durable before that, and the runs that it no longer needs are only removed afterward.
+import io
 import ./inputs { Inputs }
 import ./progress { Progress }
 import ./rounds { Round }
@@ -19,10 +20,29 @@ pub type Evaluation {
   pub readonly progress: Progress,
   pub readonly start: Start,
 }
+  // An evaluation never holds progress that was made for other records or rules.
+  claim @progress.fingerprint == @inputs.fingerprint
 
 // Goes on from the last completed round if the records and rules are still the same, and otherwise
 // starts over.
 pub fn Evaluation.begin(store: Store, buffer_rows: Positive) -> Evaluation {
+  claim if succeeds {
+    last Store.records returned now and identical(now, result.inputs.records)
+  }
+
+  claim if succeeds {
+    last Store.rules returned now and identical(now, result.inputs.rules)
+  }
+
+  // Progress for the same inputs is always taken up as it was saved, and never thrown away.
+  claim if succeeds
+      and last Store.progress returned some(saved)
+      and saved.fingerprint == result.inputs.fingerprint {
+    identical(result.progress, saved) and Store.forget_progress never called
+  }
+
+  claim before rounds.first(_, _) { Store.forget_progress returned _ }
+
   inputs = Inputs.new(store.records(), store.rules())
   saved = store.progress()
   if saved is some(progress) and progress.fingerprint == inputs.fingerprint {
@@ -45,6 +65,11 @@ pub fn Evaluation.begin(store: Store, buffer_rows: Positive) -> Evaluation {
 
 // Completes one more round.
 pub fn Evaluation.advance(edit self) -> Round {
+  claim if succeeds { @progress.round == old @progress.round + 1 }
+  claim if succeeds {
+    last Store.save_progress(_, saved) returned _ and identical(saved, @progress)
+  }
+
   round = rounds.next(edit @space, @inputs, @progress)
   commit(@store, round.progress)
   @progress = round.progress
@@ -52,6 +77,10 @@ pub fn Evaluation.advance(edit self) -> Round {
 }
 
 fn commit(store: Store, progress: Progress) {
+  claim before Store.save_progress(_, _) { io.sync returned _ }
+  claim before io.remove(_, _) { Store.save_progress returned _ }
+  claim before Store.remove_runs_except(_, kept) { kept == progress.all_runs() }
+
   store.sync_run_names()
   store.save_progress(progress)
   store.remove_runs_except(progress.all_runs())

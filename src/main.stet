@@ -21,6 +21,10 @@ data Options {
   command: Command,
 }
 
+// Progress is only saved, and runs are only removed, in the order that evaluation.stet describes.
+claim never uses Store.save_progress except [evaluation.commit]
+claim never uses Store.remove_run except [Store.remove_runs_except]
+
 const print_bytes = 1 << 16  // Answers are printed in pieces of about this size.
 
 type BufferRows = Int where 1 <= it <= u32.max_value()

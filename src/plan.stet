@@ -23,8 +23,22 @@ pub table Age | takes_old: Bool | takes_new: Bool {
 }
 
 // Which facts an atom reads, in the join that begins with the atom at `new_at`.
-fn age_of(at: Int, new_at: Int) -> Age {
+fn age_of(at: Size, new_at: Size) -> Age {
   if at < new_at { :older } else if at == new_at { :newest } else { :either }
+}
+
+// Whether the join that begins at `new_at` reads a combination of facts, one for each atom.
+spec fn tries(is_new: [Bool], new_at: Size) -> Bool {
+  every at in 0..is_new.size {
+    if is_new[at] { age_of(at, new_at).takes_new } else { age_of(at, new_at).takes_old }
+  }
+}
+
+// Of a rule's joins, only the one that begins at a combination's first new fact tries it. So a
+// combination is tried once if it has a new fact, and otherwise not at all.
+pub proof fn each_new_combination_is_tried_once(is_new: [Bool], new_at: Size) {
+  require new_at < is_new.size
+  claim tries(is_new, new_at) == (is_new.find(true) == new_at)
 }
 
 // Where a step finds a person: in the plan itself, in the row that it took, or in the fact.

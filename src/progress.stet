@@ -27,6 +27,10 @@ pub fn Progress.runs(self, layout: Layout, age: Age) -> List<Run> {
 }
 
 pub fn Progress.all_runs(self) -> List<Run> {
+  claim every _, index in @indexes {
+    index.older.all(run => result.has(run)) and (index.newest is not some(run) or result.has(run))
+  }
+
   @indexes.values().flat_map(index => index.runs(:either))
 }
 

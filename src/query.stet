@@ -13,6 +13,8 @@ pub type Answers { facts: Merge = Merge.empty(), filters: List<Filter> = [] }
 
 // The query has to have passed `Rules.check_atom`.
 pub fn Answers.open(evaluation: Evaluation, query: Atom) -> Answers {
+  proved require evaluation.progress.is_finished()
+
   var filters = List<Filter>()
   for column, term in query.terms {
     filters.push(match term {

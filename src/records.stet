@@ -17,6 +17,10 @@ pub Records is Bytes { is_saved = true }
 pub fn Records.new() -> Records { Records {} }
 
 pub fn Records.add(edit self, take more: List<Record>) {
+  claim every record: Record {
+    @all.has(record) == ((old @all).has(record) or (old more).has(record))
+  }
+
   @all.append(more)
   @all.sort()
   @all.dedup()

@@ -15,6 +15,8 @@ pub data Round { progress: Progress, derived: Int = 0, new_facts: Int = 0 }
 
 // Round 0 takes in the records, and the facts that the rules state.
 pub fn first(edit space: Workspace, inputs: Inputs) -> Round {
+  claim if succeeds { result.progress.fingerprint == inputs.fingerprint }
+
   indexes = Map.of(inputs.plan.layouts, layout => (layout, Index {}))
   var round = Round { progress: Progress { fingerprint: inputs.fingerprint, round: 0, indexes } }
   for relation, width in inputs.rules.widths {
@@ -31,6 +33,9 @@ pub fn first(edit space: Workspace, inputs: Inputs) -> Round {
 }
 
 pub fn next(edit space: Workspace, inputs: Inputs, before: Progress) -> Round {
+  claim if succeeds { result.progress.fingerprint == before.fingerprint }
+  claim if succeeds { result.progress.round == before.round + 1 }
+
   var round = Round { progress: Progress { ..before, round: before.round + 1 } }
   for relation, width in inputs.rules.widths {
     var found = Sorter.new(width)
@@ -66,6 +71,9 @@ fn each_given_fact<E>(inputs: Inputs, relation: Str, visit: fn([Person]) fails E
 
 // In each of a relation's indexes, what was new becomes old, and what's found and unknown is new.
 fn Round.add_facts(edit self, edit space: Workspace, main: Layout, take found: Sorter) {
+  claim @progress.fingerprint == old @progress.fingerprint
+  claim @progress.round == old @progress.round
+
   fresh = write_unknown(edit space, found, @progress.runs(main, :either))
   if fresh is some(run) { @new_facts += run.rows }
   for layout in @progress.indexes.keys() {

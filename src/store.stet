@@ -78,14 +78,18 @@ pub fn Store.workspace(
 
 // Clears away the runs that were merged into others, or were left by a round that didn't complete.
 pub fn Store.remove_runs_except(self, kept: [Run]) {
+  claim before Store.remove_run(_, name) {
+    every run in kept { run.file_name() != name }
+  }
+
   if not io.exists(@facts()) { return }
   kept_names = Set.of(kept.map(run => run.file_name()))
   for name in io.list_names(@facts()) {
-    if runs.is_file_name(name) and not kept_names.has(name) {
-      io.remove("{@facts()}/{name}", durable: false)
-    }
+    if runs.is_file_name(name) and not kept_names.has(name) { @remove_run(name) }
   }
 }
+
+fn Store.remove_run(self, name: Str) { io.remove("{@facts()}/{name}", durable: false) }
 
 fn Store.facts(self) -> Path { "{@folder}/facts" }
 
