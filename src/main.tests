@@ -68,6 +68,20 @@ test "a mistake in the records changes nothing" with scenarios {
   })
 }
 
+test "a folder that isn't a store is left alone" with scenarios {
+  with_family(() => {
+    expect run_command("db/.. run")
+      == refusal(1, "there is no store at db/..; load some records to make one")
+  })
+}
+
+test "records can be queried before there are any rules" with scenarios {
+  with_family(() => {
+    _ = output_of("bare load family.csv")
+    expect output_of(`bare query 'parent("Bo", c)'`) == "Bo,Cy\n"
+  })
+}
+
 test "damaged records are reported, and can be replaced" (position: u8) with scenarios {
   with_family(() => {
     flip_a_bit("db/records.bin", position)

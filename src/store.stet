@@ -23,7 +23,7 @@ pub fn Store.create(folder: Path) -> Store {
 
 // A command that only asks needs an existing store, so that a typo doesn't look like an empty one.
 pub fn Store.open(folder: Path) -> Store {
-  if not io.exists(folder) {
+  if not io.exists("{folder}/records.bin") and not io.exists("{folder}/rules.bin") {
     fail Mistake { message: "there is no store at {folder}; load some records to make one" }
   }
 
