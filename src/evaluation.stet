@@ -41,6 +41,11 @@ pub fn Evaluation.begin(store: Store, buffer_rows: Positive) -> Evaluation {
     identical(result.progress, saved) and Store.forget_progress never called
   }
 
+  claim before Store.remove_runs_except(_, kept) {
+    Store.forget_progress returned _
+      or (last Store.progress returned some(saved) and kept == saved.all_runs())
+  }
+
   claim before rounds.first(_, _) { Store.forget_progress returned _ }
 
   inputs = Inputs.new(store.records(), store.rules())

@@ -10,7 +10,8 @@ import ./plan { Layout }
 import ./query { Answers }
 import ./records { Record, Records }
 import ./rules { Rules }
-import ./runs { Positive }
+import ./runs { Positive, Workspace, Writer }
+import ./sorter { Sorter }
 import ./store { Store }
 import ./syntax
 
@@ -24,6 +25,10 @@ data Options {
 // Progress is only saved, and runs are only removed, in the order that evaluation.stet describes.
 claim never uses Store.save_progress except [evaluation.commit]
 claim never uses Store.remove_run except [Store.remove_runs_except]
+
+// Only a sort's own files go unsynced, or are removed in the middle of a round.
+claim never uses Writer.finish_spill except [Sorter.spill, Sorter.merge_smaller_spills]
+claim never uses Workspace.discard except [sorter.open_and_discard]
 
 const print_bytes = 1 << 16  // Answers are printed in pieces of about this size.
 

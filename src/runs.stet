@@ -84,6 +84,7 @@ pub fn Writer.push(edit self, row: [Person]) {
 // Makes the run's contents durable, though not yet its name. Returns none if it has no rows.
 pub fn Writer.finish(take self) -> Run? {
   claim if succeeds and result is not none { io.File.sync returned _ }
+  claim before io.File.sync(_) { Writer.flush returned _ }
 
   if @run.rows == 0 { return none }
   @flush()
