@@ -1,17 +1,17 @@
-# Notes
 
-## Open questions
-- Should a query still answer while the records have a loop? The spec only says that it ends and
-  that the people are reported. For now it answers from the records as they stand, warns on standard
-  error and exits with 0.
-- May the records themselves outgrow memory? The spec says that of results. For now the records and
-  people's names are read into memory, and derived facts never are.
 
-## Rules that must always hold
-1. I get every answer that follows from my records and rules, each once, and no others.
-2. A mistaken loop never makes a query run forever, and I'm told exactly who is in it.
-3. If the engine is killed, it goes on from its last completed round, and I get the same answers.
-4. Once I've changed a record or a rule, I never see a conclusion that was drawn from the old ones.
-5. A round only tries combinations that involve a fact from the round before.
-6. More results take more disk, and not more memory.
-7. A change that was confirmed is never lost, and a damaged file is reported instead of believed.
+## Other rules
+- Names are compared exactly, including case, once they are trimmed and put in Unicode's form NFC.
+  They sort by code point, and can't be blank or hold control characters.
+- A repeated record counts once, and a person may have any number of parents. A CSV file's other
+  columns and blank rows are ignored. A file that has a mistake isn't loaded at all.
+- Removing a record that isn't there is a mistake. Asking about an unknown name is only a warning.
+- A loop is a group of people who are all each other's ancestors. Their other descendants aren't in
+  it. Every command that changes the records or evaluates warns of each loop.
+- A rule can't define `parent`.
+- Any change to the rules' text, even to a comment, starts evaluation over. A change that is undone
+  before the next `run` or `query` doesn't.
+- Commands that change the store or evaluate wait their turn. `status`, `records`, `loops` and
+  printing the rules never wait, and a query lets others go on once it begins to print.
+- A round's line counts as "derived" every fact that it came up with, including repeats and known
+  ones. The last round is the one that finds nothing new.

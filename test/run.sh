@@ -1,8 +1,17 @@
 #!/bin/sh
-# Takes the built program, $PROGRAM, through a session. It runs in an empty folder.
+# Takes the built program, $PROGRAM, through the session in README.md. It runs in an empty folder.
 set -eu
 
-printf 'parent,child\nAnn,Bo\nBo,Cy\n' > family.csv
-"$PROGRAM" db load family.csv
-"$PROGRAM" db records | diff family.csv -
-"$PROGRAM" --help | grep -q usage
+project=$(dirname "$0")/..
+cp -R "$project/examples" .
+kin() { "$PROGRAM" "$@"; }
+
+sed -n '/^```console$/,/^```$/p' "$project/README.md" | grep -v '^```' > expected
+grep '^\$ ' expected | while read -r _ command; do
+  echo "\$ $command"
+  eval "$command" 2>&1
+done > actual
+test -s actual
+diff expected actual
+
+kin --help | grep -q usage

@@ -1,0 +1,9 @@
+parent,child
+Aldric,Berengar
+Aldric,Brenna
+Maud,Berengar
+Maud,Brenna
+Berengar,Cedric
+Brenna,Corvin the Bold
+Cedric,Dagny
+Corvin the Bold,Éowyn
