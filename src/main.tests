@@ -1,8 +1,9 @@
 // These tests run the real main on a simulated machine.
+import io
 import random
 import server/scenarios {
   CommandResult, check_all_or_nothing, check_concurrent, main_host, power_loss, read_file,
-  read_file_bytes, run_command, write_file,
+  read_file_bytes, run_command, start_command, write_file,
 }
 import ./model { Clause, Pattern, Relation }
 
@@ -326,6 +327,57 @@ test "a query and another command at once act as if they took turns" with scenar
   with_family(() => {
     write_file("other.rules", "ancestor(a, d) if parent(d, a).")
     check_concurrent(all_ancestors, other, reads: [all_ancestors])
+  })
+}
+
+// A whole restart would write the same files again, so this one stops once it has removed them.
+test "a query opens its files before another command can remove them" with scenarios {
+  with_family(() => {
+    _ = output_of("db run")
+    check_concurrent(all_ancestors, "db run --restart --rounds 0", reads: [all_ancestors])
+  })
+}
+
+// Runs the scene as if another command were in the middle of its turn.
+fn while_locked<R>(scene: fn() -> R) -> R {
+  main_host().run_function(() => {
+    _lock = io.lock("db/") catch e { panic("{e}") }
+    scene()
+  })
+}
+
+fn all_files() -> Map<Text, List<u8>> { main_host().edit_disk(disk => copy disk.files) }
+
+test "a command that changes the store or evaluates waits its turn" with scenarios {
+  command = each(
+    "db load other.csv",
+    "db load --replace other.csv",
+    "db add Di Ed",
+    "db remove Ann Bo",
+    "db rules other.rules",
+    "db run",
+    "db run --restart",
+    all_ancestors,
+  )
+  with_family(() => {
+    write_file("other.csv", "parent,child\nDi,Ed\n")
+    write_file("other.rules", "ancestor(a, d) if parent(d, a).")
+    _ = output_of("db run --rounds 1")
+    files = all_files()
+    waiting = while_locked(() => {
+      process = start_command(command)
+      expect process.wait_for_exit(5s) is none and all_files() == files
+      process
+    })
+
+    expect waiting.wait_for_exit(5s) == 0 and all_files() != files
+  })
+}
+
+test "a command that only looks never waits" with scenarios {
+  command = each("db status", "db records", "db loops", "db rules")
+  with_family(() => {
+    expect while_locked(() => start_command(command).wait_for_exit(5s)) == 0
   })
 }
 
