@@ -7,14 +7,14 @@ import ./inputs { Inputs }
 import ./progress { Progress }
 import ./rounds { Round }
 import ./runs { Positive, Workspace }
-import ./store { Store }
+import ./store { Store, Turn }
 
 // What an evaluation found in the store when it began.
 pub type Start = nothing_saved | resumed | inputs_changed
 
-// The store has to stay locked for as long as this is used.
+// This holds the turn, so no other command can change the inputs or remove the runs while it lasts.
 pub type Evaluation {
-  store: Store,
+  turn: Turn,
   pub readonly inputs: Inputs,
   pub readonly space: Workspace,
   pub readonly progress: Progress,
@@ -25,7 +25,7 @@ pub type Evaluation {
 
 // Goes on from the last completed round if the records and rules are still the same, and otherwise
 // starts over.
-pub fn Evaluation.begin(store: Store, buffer_rows: Positive) -> Evaluation {
+pub fn Evaluation.begin(take turn: Turn, buffer_rows: Positive) -> Evaluation {
   claim if succeeds {
     last Store.records returned now and identical(now, result.inputs.records)
   }
@@ -38,55 +38,58 @@ pub fn Evaluation.begin(store: Store, buffer_rows: Positive) -> Evaluation {
   claim if succeeds
       and last Store.progress returned some(saved)
       and saved.fingerprint == result.inputs.fingerprint {
-    identical(result.progress, saved) and Store.forget_progress never called
+    identical(result.progress, saved) and Turn.forget_progress never called
   }
 
-  claim before Store.remove_runs_except(_, kept) {
-    Store.forget_progress returned _
+  claim before Turn.remove_runs_except(_, kept) {
+    Turn.forget_progress returned _
       or (last Store.progress returned some(saved) and kept == saved.all_runs())
   }
 
-  claim before rounds.first(_, _) { Store.forget_progress returned _ }
+  claim before rounds.first(_, _) { Turn.forget_progress returned _ }
 
-  inputs = Inputs.new(store.records(), store.rules())
-  saved = store.progress()
+  inputs = Inputs.new(turn.store.records(), turn.store.rules())
+  saved = turn.store.progress()
   if saved is some(progress) and progress.fingerprint == inputs.fingerprint {
     // A command may have been killed before its progress was durable.
-    store.sync()
-    store.remove_runs_except(progress.all_runs())
-    space = store.workspace(inputs.fingerprint, buffer_rows, progress.all_runs())
-    return Evaluation { store, inputs, space, progress, start: :resumed }
+    turn.sync()
+    turn.remove_runs_except(progress.all_runs())
+    space = turn.workspace(inputs.fingerprint, buffer_rows, progress.all_runs())
+    return Evaluation { turn, inputs, space, progress, start: :resumed }
   }
 
   // The old progress goes before its runs do, since the inputs might be changed back.
-  store.forget_progress()
-  store.remove_runs_except([])
-  var space = store.workspace(inputs.fingerprint, buffer_rows, [])
+  turn.forget_progress()
+  turn.remove_runs_except([])
+  var space = turn.workspace(inputs.fingerprint, buffer_rows, [])
   progress = rounds.first(edit space, inputs).progress
-  commit(store, progress)
+  commit(turn, progress)
   start: Start = if saved is none { :nothing_saved } else { :inputs_changed }
-  Evaluation { store, inputs, space, progress, start }
+  Evaluation { turn, inputs, space, progress, start }
 }
 
 // Completes one more round.
 pub fn Evaluation.advance(edit self) -> Round {
   claim if succeeds { @progress.round == old @progress.round + 1 }
   claim if succeeds {
-    last Store.save_progress(_, saved) returned _ and identical(saved, @progress)
+    last Turn.save_progress(_, saved) returned _ and identical(saved, @progress)
   }
 
   round = rounds.next(edit @space, @inputs, @progress)
-  commit(@store, round.progress)
+  commit(@turn, round.progress)
   @progress = round.progress
   round
 }
 
-fn commit(store: Store, progress: Progress) {
-  claim before Store.save_progress(_, _) { io.sync returned _ }
-  claim before io.remove(_, _) { Store.save_progress returned _ }
-  claim before Store.remove_runs_except(_, kept) { kept == progress.all_runs() }
+// Ends the turn.
+pub fn Evaluation.end(take self) -> Inputs { take @inputs }
 
-  store.sync_run_names()
-  store.save_progress(progress)
-  store.remove_runs_except(progress.all_runs())
+fn commit(turn: Turn, progress: Progress) {
+  claim before Turn.save_progress(_, _) { io.sync returned _ }
+  claim before io.remove(_, _) { Turn.save_progress returned _ }
+  claim before Turn.remove_runs_except(_, kept) { kept == progress.all_runs() }
+
+  turn.sync_run_names()
+  turn.save_progress(progress)
+  turn.remove_runs_except(progress.all_runs())
 }

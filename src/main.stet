@@ -12,7 +12,7 @@ import ./records { Record, Records }
 import ./rules { Rules }
 import ./runs { Positive, Workspace, Writer }
 import ./sorter { Sorter }
-import ./store { Store }
+import ./store { Store, Turn }
 import ./syntax
 
 // Keeps a dynasty's parentage records in the folder STORE, and answers questions about them.
@@ -23,12 +23,28 @@ data Options {
 }
 
 // Progress is only saved, and runs are only removed, in the order that evaluation.stet describes.
-claim never uses Store.save_progress except [evaluation.commit]
-claim never uses Store.remove_run except [Store.remove_runs_except]
+claim never uses Turn.save_progress except [evaluation.commit]
+claim never uses Turn.remove_run except [Turn.remove_runs_except]
 
 // Only a sort's own files go unsynced, or are removed in the middle of a round.
 claim never uses Writer.finish_spill except [Sorter.spill, Sorter.merge_smaller_spills]
 claim never uses Workspace.discard except [sorter.open_and_discard]
+
+// The store is only changed in a turn, and what decides a change is read in that turn too.
+claim never uses files except [
+  files.read,
+  Store.create,
+  Store.wait_for_turn,
+  Turn.save_records,
+  Turn.save_rules,
+  Turn.forget_progress,
+  Evaluation.begin,
+  Evaluation.advance,
+]
+
+claim before Store.wait_for_turn(_) {
+  not (Store.records called or Store.rules called or Store.progress called)
+}
 
 const print_bytes = 1 << 16  // Answers are printed in pieces of about this size.
 
@@ -80,6 +96,9 @@ fn main() -> u8 {
 }
 
 fn dispatch(folder: Path, command: Command, buffer_rows: Positive) {
+  claim if command is :status | :records | :loops | :rules(none) { io.lock never called }
+  claim Store.wait_for_turn.calls.size <= 1
+
   match command {
     :load(file, load) => add_records(folder, read_records(file), load.replace)
     :add(parent, child) => add_records(folder, [records.parse_record(parent, child)], false)
@@ -105,41 +124,37 @@ fn read_rules(file: cli.File) -> Rules {
 }
 
 fn set_rules(folder: Path, rules: Rules) {
-  dynasty = Store.create(folder)
-  _lock = dynasty.lock()
-  dynasty.save_rules(rules)
+  Store.create(folder).wait_for_turn().save_rules(rules)
   Console.print("the store has {rules.all.size.with_noun("rule", "rules")}")
 }
 
 fn add_records(folder: Path, take more: List<Record>, replaces: Bool) {
-  dynasty = Store.create(folder)
-  _lock = dynasty.lock()
-  var kept = if replaces { Records.new() } else { dynasty.records() }
+  turn = Store.create(folder).wait_for_turn()
+  var kept = if replaces { Records.new() } else { turn.store.records() }
   kept.add(more)
-  save_records(dynasty, kept)
+  save_records(turn, kept)
 }
 
 fn remove_record(folder: Path, record: Record) {
-  dynasty = Store.open(folder)
-  _lock = dynasty.lock()
-  var kept = dynasty.records()
+  turn = Store.open(folder).wait_for_turn()
+  var kept = turn.store.records()
   if not kept.remove(record) {
     fail Mistake { message: "no record says that {record.parent} is a parent of {record.child}" }
   }
 
-  save_records(dynasty, kept)
+  save_records(turn, kept)
 }
 
-fn save_records(dynasty: Store, kept: Records) {
-  dynasty.save_records(kept)
+fn save_records(turn: Turn, kept: Records) {
+  turn.save_records(kept)
   Console.print("the store has {kept.all.size.with_noun("record", "records")}")
   warn_of_loops(kept)
 }
 
 fn run_rounds(dynasty: Store, options: Run, buffer_rows: Positive) {
-  _lock = dynasty.lock()
-  if options.restart { dynasty.forget_progress() }
-  var evaluation = begin_evaluation(dynasty, buffer_rows), completed = 0
+  turn = dynasty.wait_for_turn()
+  if options.restart { turn.forget_progress() }
+  var evaluation = begin_evaluation(turn, buffer_rows), completed = 0
   if evaluation.start is :resumed and not evaluation.progress.is_finished() {
     print("resuming after round {evaluation.progress.round}\n")
   }
@@ -154,15 +169,17 @@ fn run_rounds(dynasty: Store, options: Run, buffer_rows: Positive) {
 }
 
 fn run_query(dynasty: Store, pattern: Str, options: Query, buffer_rows: Positive) {
+  claim before print(_) { Evaluation.end returned _ }
+
   atom = syntax.parse_query(pattern) catch e { fail Mistake { message: "the query: {e.message}" } }
-  lock = dynasty.lock()
-  dynasty.rules().check_atom(atom)
-  var evaluation = begin_evaluation(dynasty, buffer_rows)
+  turn = dynasty.wait_for_turn()
+  turn.store.rules().check_atom(atom)
+  var evaluation = begin_evaluation(turn, buffer_rows)
   while not evaluation.progress.is_finished() { _ = evaluation.advance() }
   answers = Answers.open(evaluation, atom)
-  _ = take lock  // Whoever reads the answers may be slow, or may be running other commands.
 
-  people = evaluation.inputs.people
+  // The turn ends here, since whoever reads the answers may be slow, or running other commands.
+  people = evaluation.end().people
   for term in atom.terms {
     if term is :name(name) and people.find(name) is none { warn("warning: nobody is named {name}") }
   }
@@ -191,8 +208,8 @@ fn print_answers(take answers: Answers, people: People) {
   print(lines)
 }
 
-fn begin_evaluation(dynasty: Store, buffer_rows: Positive) -> Evaluation {
-  evaluation = Evaluation.begin(dynasty, buffer_rows)
+fn begin_evaluation(take turn: Turn, buffer_rows: Positive) -> Evaluation {
+  evaluation = Evaluation.begin(turn, buffer_rows)
   if evaluation.start is :inputs_changed {
     warn("the records or rules have changed, so evaluation starts over")
   }

@@ -14,7 +14,11 @@ import ./records { Records }
 import ./rules { Rules }
 import ./runs { Positive, Run, Workspace }
 
+// Anyone may read a store at any time. Only a Turn can change it.
 pub type Store { folder: Path }
+
+// No other command can change the store until this is dropped.
+pub type Turn { pub readonly store: Store, _lock: io.Lock }
 
 pub fn Store.create(folder: Path) -> Store {
   io.make_folders(folder)
@@ -30,8 +34,10 @@ pub fn Store.open(folder: Path) -> Store {
   Store { folder }
 }
 
-// Waits until no other command is changing the store, and keeps them out until it's dropped.
-pub fn Store.lock(self) -> io.Lock { io.lock("{@folder}/") }
+pub fn Store.wait_for_turn(take self) -> Turn {
+  lock = io.lock("{@folder}/")
+  Turn { store: self, _lock: lock }
+}
 
 pub fn Store.records(self) -> Records {
   saved = @read("records.bin", :reload_records) else return Records.new()
@@ -39,7 +45,7 @@ pub fn Store.records(self) -> Records {
     else fail Damaged { file: "records.bin", remedy: :reload_records }
 }
 
-pub fn Store.save_records(self, records: Records) { @save("records.bin", bytes.encode(records)) }
+pub fn Turn.save_records(self, records: Records) { @save("records.bin", bytes.encode(records)) }
 
 pub fn Store.rules(self) -> Rules {
   saved = @read("rules.bin", :reload_rules) else []
@@ -47,7 +53,7 @@ pub fn Store.rules(self) -> Rules {
   Rules.parse(saved.utf8() else fail damaged) catch _ { fail damaged }
 }
 
-pub fn Store.save_rules(self, rules: Rules) { @save("rules.bin", copy rules.text.bytes) }
+pub fn Turn.save_rules(self, rules: Rules) { @save("rules.bin", copy rules.text.bytes) }
 
 pub fn Store.progress(self) -> Progress? {
   saved = try @read("progress.bin", :restart)
@@ -55,18 +61,18 @@ pub fn Store.progress(self) -> Progress? {
   bytes.try_decode<Progress>(saved) else fail damaged
 }
 
-pub fn Store.save_progress(self, progress: Progress) {
+pub fn Turn.save_progress(self, progress: Progress) {
   @save("progress.bin", bytes.encode(progress))
 }
 
-pub fn Store.forget_progress(self) { io.remove("{@folder}/progress.bin") }
+pub fn Turn.forget_progress(self) { io.remove("{@store.folder}/progress.bin") }
 
 // Makes the latest saves durable.
-pub fn Store.sync(self) { io.sync(@folder) }
+pub fn Turn.sync(self) { io.sync(@store.folder) }
 
-pub fn Store.sync_run_names(self) { io.sync(@facts()) }
+pub fn Turn.sync_run_names(self) { io.sync(@facts()) }
 
-pub fn Store.workspace(
+pub fn Turn.workspace(
   self,
   fingerprint: Fingerprint,
   buffer_rows: Positive,
@@ -77,8 +83,8 @@ pub fn Store.workspace(
 }
 
 // Clears away the runs that were merged into others, or were left by a round that didn't complete.
-pub fn Store.remove_runs_except(self, kept: [Run]) {
-  claim before Store.remove_run(_, name) {
+pub fn Turn.remove_runs_except(self, kept: [Run]) {
+  claim before Turn.remove_run(_, name) {
     every run in kept { run.file_name() != name }
   }
 
@@ -89,9 +95,9 @@ pub fn Store.remove_runs_except(self, kept: [Run]) {
   }
 }
 
-fn Store.remove_run(self, name: Str) { io.remove("{@facts()}/{name}", durable: false) }
+fn Turn.remove_run(self, name: Str) { io.remove("{@facts()}/{name}", durable: false) }
 
-fn Store.facts(self) -> Path { "{@folder}/facts" }
+fn Turn.facts(self) -> Path { "{@store.folder}/facts" }
 
 // Returns none if the file has never been saved.
 fn Store.read(self, file: Str, remedy: Remedy) -> List<u8>? {
@@ -105,7 +111,7 @@ fn Store.read(self, file: Str, remedy: Remedy) -> List<u8>? {
   contents
 }
 
-fn Store.save(self, file: Str, take contents: List<u8>) {
+fn Turn.save(self, file: Str, take contents: List<u8>) {
   contents.put_le32(crc.crc32c(0, contents))
-  io.save("{@folder}/{file}", contents)
+  io.save("{@store.folder}/{file}", contents)
 }
