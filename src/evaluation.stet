@@ -41,9 +41,12 @@ pub fn Evaluation.begin(take turn: Turn, buffer_rows: Positive) -> Evaluation {
     identical(result.progress, saved) and Turn.forget_progress never called
   }
 
+  // No run is removed while a power loss could still bring back progress that lists it.
   claim before Turn.remove_runs_except(_, kept) {
     Turn.forget_progress returned _
-      or (last Store.progress returned some(saved) and kept == saved.all_runs())
+      or (Turn.sync returned _
+        and last Store.progress returned some(saved)
+        and kept == saved.all_runs())
   }
 
   claim before rounds.first(_, _) { Turn.forget_progress returned _ }
@@ -85,7 +88,7 @@ pub fn Evaluation.advance(edit self) -> Round {
 pub fn Evaluation.end(take self) -> Inputs { take @inputs }
 
 fn commit(turn: Turn, progress: Progress) {
-  claim before Turn.save_progress(_, _) { io.sync returned _ }
+  claim before Turn.save_progress(_, _) { Turn.sync_run_names returned _ }
   claim before io.remove(_, _) { Turn.save_progress returned _ }
   claim before Turn.remove_runs_except(_, kept) { kept == progress.all_runs() }
 

@@ -65,12 +65,28 @@ pub fn Turn.save_progress(self, progress: Progress) {
   @save("progress.bin", bytes.encode(progress))
 }
 
-pub fn Turn.forget_progress(self) { io.remove("{@store.folder}/progress.bin") }
+pub fn Turn.forget_progress(self) {
+  claim if succeeds { io.remove(durable: true) returned _ }
+
+  io.remove("{@store.folder}/progress.bin")
+}
 
 // Makes the latest saves durable.
-pub fn Turn.sync(self) { io.sync(@store.folder) }
+pub fn Turn.sync(self) {
+  claim if succeeds { has_synced(@store.folder) }
 
-pub fn Turn.sync_run_names(self) { io.sync(@facts()) }
+  io.sync(@store.folder)
+}
+
+pub fn Turn.sync_run_names(self) {
+  claim if succeeds { has_synced(@facts()) }
+
+  io.sync(@facts())
+}
+
+spec fn has_synced(folder: Path) -> Bool {
+  any io.sync(synced) returned _ { identical(synced, folder) }
+}
 
 pub fn Turn.workspace(
   self,
@@ -112,6 +128,8 @@ fn Store.read(self, file: Str, remedy: Remedy) -> List<u8>? {
 }
 
 fn Turn.save(self, file: Str, take contents: List<u8>) {
+  claim if succeeds { io.save(durable: true) returned _ }
+
   contents.put_le32(crc.crc32c(0, contents))
   io.save("{@store.folder}/{file}", contents)
 }
