@@ -23,6 +23,9 @@ pub type Evaluation {
   // An evaluation never holds progress that was made for other records or rules.
   claim @progress.fingerprint == @inputs.fingerprint
 
+  // Its runs' checksums depend on the fingerprint too, so a run for other inputs is refused.
+  claim @space.tag == little_endian(@inputs.fingerprint[..4])
+
 // Goes on from the last completed round if the records and rules are still the same, and otherwise
 // starts over.
 pub fn Evaluation.begin(take turn: Turn, buffer_rows: Positive) -> Evaluation {

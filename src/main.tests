@@ -256,6 +256,27 @@ test "a damaged run is never taken for an answer" (position: u8) with scenarios 
   })
 }
 
+// The other store's file has the same name, size and place, and its own checksums are right.
+test "a run that was made from other records or rules is refused" with scenarios {
+  are_records_changed = each(false, true)
+  with_family(() => {
+    write_file(
+      "other.csv",
+      if are_records_changed { "parent,child\nAnn,Cy\nCy,Bo\nBo,Di\n" } else { family },
+    )
+    write_file("other.rules", if are_records_changed { ancestry } else { "up(x) if parent(x, _)." })
+    for command in ["db run", "other load other.csv", "other rules other.rules", "other run"] {
+      _ = output_of(command)
+    }
+
+    write_file("db/facts/0.run", read_file_bytes("other/facts/0.run") else panic("no run"))
+    expect run_command("db query 'parent(a, b)'") == refusal(
+      3,
+      "the store's file facts/0.run is damaged; derive the facts again, with run --restart",
+    )
+  })
+}
+
 // This derives the same facts as `ancestry`, but needs a second index.
 const doubling_ancestry = """
   ancestor(a, d) if parent(a, d).

@@ -33,13 +33,16 @@ pub fn is_file_name(name: Str) -> Bool {
 // The folder that holds one evaluation's runs.
 pub type Workspace {
   folder: Path,
-  tag: u32,  // This goes into each checksum, so that another evaluation's file is refused.
+  // This goes into each checksum, so that another evaluation's file is refused.
+  pub readonly tag: u32,
   pub readonly buffer_rows: Positive,  // How many rows one sort may hold in memory.
   next_number: Size,
 }
 
 // `existing` are the runs that the folder already has.
 pub fn Workspace.new(folder: Path, tag: u32, buffer_rows: Positive, existing: [Run]) -> Workspace {
+  claim every run in existing { run.number < result.next_number }
+
   next_number = existing.map(run => run.number + 1).max() else 0
   Workspace { folder, tag, buffer_rows, next_number }
 }
