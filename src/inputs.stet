@@ -19,6 +19,10 @@ pub type Inputs {
   pub readonly plan: Plan,
   pub readonly fingerprint: Fingerprint,
 }
+  // Every record and every byte of the rules goes into the fingerprint.
+  claim @fingerprint == sha256.sha256_of(
+    [engine_version] + sha256.sha256_of(bytes.written(@records)) + sha256.sha256_of(@rules.text)
+  )
 
 pub fn Inputs.new(take records: Records, take rules: Rules) -> Inputs {
   var hash = sha256.Sha256.new()

@@ -56,12 +56,25 @@ pub fn Store.rules(self) -> Rules {
 pub fn Turn.save_rules(self, rules: Rules) { @save("rules.bin", copy rules.text.bytes) }
 
 pub fn Store.progress(self) -> Progress? {
+  // Progress is read back just as it was saved, and is only missing if its file is.
+  claim every saved: Progress {
+    if last io.read returned contents and is_sealed(contents, saved) {
+      succeeds and result == saved
+    }
+  }
+
+  claim if succeeds and result is none { io.read failed io.Error { reason: :missing, .. } }
+
   saved = try @read("progress.bin", :restart)
   damaged = Damaged { file: "progress.bin", remedy: :restart }
   bytes.try_decode<Progress>(saved) else fail damaged
 }
 
 pub fn Turn.save_progress(self, progress: Progress) {
+  claim if succeeds {
+    last io.save(_, contents) returned _ and is_sealed(contents, progress)
+  }
+
   @save("progress.bin", bytes.encode(progress))
 }
 
@@ -114,6 +127,14 @@ pub fn Turn.remove_runs_except(self, kept: [Run]) {
 fn Turn.remove_run(self, name: Str) { io.remove("{@facts()}/{name}", durable: false) }
 
 fn Turn.facts(self) -> Path { "{@store.folder}/facts" }
+
+// Whether a file's contents are this progress, followed by its checksum.
+spec fn is_sealed(contents: [u8], progress: Progress) -> Bool {
+  size = contents.size - 4
+  size >= 0
+    and bytes.spells(contents[..size], progress)
+    and little_endian(contents[size..]) == crc.crc32c_of(0, contents[..size])
+}
 
 // Returns none if the file has never been saved.
 fn Store.read(self, file: Str, remedy: Remedy) -> List<u8>? {
