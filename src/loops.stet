@@ -1,6 +1,6 @@
 // Finds the people whom mistaken records make their own ancestors. This reads only the records, so
 // it doesn't depend on the rules, and takes time in proportion to the number of records.
-import graph
+import ./cycles
 import ./people { People }
 import ./records { Record, Records }
 
@@ -11,13 +11,13 @@ pub data Loop { people: List<Text> = [], records: List<Record> = [] }
 // Returns the loops in the order of their first names.
 pub fn find(records: Records) -> List<Loop> {
   everyone = People.of(records)
-  edges = records.all.map(r => (Int(everyone.number(r.parent)), Int(everyone.number(r.child))))
-  tree = graph.Graph.from_edges(everyone.count(), edges) else panic("over a billion records")
-  loop_of = tree.cycles()
+  links = records.all.map(r => (Int(everyone.number(r.parent)), Int(everyone.number(r.child))))
+  leader_of = cycles.leaders(everyone.count(), links)
 
   var loops = Map<Int, Loop>()
-  for at, (parent, child) in edges {
-    if loop_of[parent] is some(id) and loop_of[child] == id {
+  for at, (parent, child) in links {
+    id = leader_of[parent]
+    if leader_of[child] == id {
       // Everyone in a loop is a parent in it, and the records are sorted by parent.
       edit found = loops.get_or_insert(id, Loop {})
       record = records.all[at]

@@ -1,0 +1,135 @@
+// Divides people into groups who can all reach each other by links from parent to child.
+//
+// The graph library proposes the groups, which it doesn't prove to be right. So they're checked, in
+// linear time, by a test that is proved to pass only the right ones.
+import graph { Graph }
+
+part proofs/cycles
+
+type Link = (Int, Int)
+
+// Whether a chain of at most this many links leads from one to the other.
+pub spec fn leads_within<T: Exact>(links: [(T, T)], from: T, to: T, most: Int) -> Bool {
+  from == to
+    or (most > 0
+      and any link in links { link.1 == to and leads_within(links, from, link.0, most - 1) })
+}
+
+pub spec data Length { links: Int }
+
+// Whether they are the same, or a chain of any length leads from one to the other.
+pub spec fn leads<T: Exact>(links: [(T, T)], from: T, to: T) -> Bool {
+  any length: Length { leads_within(links, from, to, length.links) }
+}
+
+// Returns each person's leader, who stands for their group.
+pub fn leaders(people: Size, links: [Link]) -> List<Size> {
+  claim result.size == people
+  claim every a in 0..people {
+    every b in 0..people {
+      (result[a] == result[b]) == (leads(links, a, b) and leads(links, b, a))
+    }
+  }
+
+  groups = graph_of(people, links).strongly_connected_components()
+  proposed = List.filled_by(people, person => Size(groups.root_of(person)))
+  if not are_right(links, proposed, groups.labels) {
+    panic("the graph library finds the right groups")
+  }
+
+  proposed
+}
+
+// No group is too small if every link between two goes down in rank, since then none leads back.
+// None is too large if all its people can be reached from its leader, and can reach the leader.
+fn are_right(links: [Link], leader_of: [Size], rank_of: [u32]) -> Bool {
+  claim if result {
+    every a in 0..leader_of.size {
+      every b in 0..leader_of.size {
+        (leader_of[a] == leader_of[b]) == (leads(links, a, b) and leads(links, b, a))
+      }
+    }
+  }
+
+  if not are_ranked(links, leader_of, rank_of) { return false }
+  inner = links.filter(link => leader_of[link.0] == leader_of[link.1])
+  backward = inner.map(link => (link.1, link.0))
+  if not leaders_reach_all(inner, leader_of) or not leaders_reach_all(backward, leader_of) {
+    return false
+  }
+
+  prove every a in 0..leader_of.size {
+    leads(links, leader_of[a], a) and leads(links, a, leader_of[a])
+  } by {
+    carries_over(inner, links, n => n, leader_of[a], a)
+    reverses(backward, links, leader_of[a], a)
+  }
+
+  prove every a in 0..leader_of.size {
+    every b in 0..leader_of.size {
+      (leader_of[a] == leader_of[b]) == (leads(links, a, b) and leads(links, b, a))
+    }
+  } by {
+    joins_up(links, a, leader_of[a], b)
+    joins_up(links, b, leader_of[b], a)
+    never_rises(links, leader_of, rank_of, a, b)
+    never_rises(links, leader_of, rank_of, b, a)
+  }
+
+  true
+}
+
+fn are_ranked(links: [Link], leader_of: [Size], rank_of: [u32]) -> Bool {
+  claim result == is_ranking(links, leader_of, rank_of)
+
+  leader_of.all(leader => leader < rank_of.size) and links.all(((parent, child)) => {
+    0 <= parent < leader_of.size
+      and 0 <= child < leader_of.size
+      and (leader_of[parent] == leader_of[child]
+        or rank_of[leader_of[parent]] > rank_of[leader_of[child]])
+  })
+}
+
+fn leaders_reach_all(links: [Link], leader_of: [Size]) -> Bool {
+  proved require every link in links {
+    0 <= link.0 < leader_of.size
+      and 0 <= link.1 < leader_of.size
+      and leader_of[link.0] == leader_of[link.1]
+  }
+
+  claim if result {
+    every person in 0..leader_of.size { leads(links, leader_of[person], person) }
+  }
+
+  starts =
+    List.filled_by(leader_of.size, person => person).filter(person => leader_of[person] == person)
+  tree = graph_of(leader_of.size, links)
+  var is_reached = List.filled(leader_of.size, false)
+  order = tree.reachable(starts)
+  for at, person in order {
+    invariant is_reached.size == leader_of.size
+    invariant every earlier in 0..at { is_reached[Int(order[earlier])] }
+    invariant every n in 0..leader_of.size {
+      if is_reached[n] { leads(links, leader_of[n], n) }
+    }
+
+    prove starts.has(Int(person))
+      or any earlier in 0..at { links.has((Int(order[earlier]), Int(person))) }
+    proof starts_anywhere(links, Int(person))
+    prove every earlier in 0..at {
+      if links.has((Int(order[earlier]), Int(person))) {
+        leads(links, leader_of[Int(person)], Int(person))
+      }
+    } by {
+      extends(links, leader_of[Int(person)], Int(order[earlier]), Int(person))
+    }
+
+    is_reached[Int(person)] = true
+  }
+
+  is_reached.all(is_set => is_set)
+}
+
+fn graph_of(people: Size, links: [Link]) -> Graph {
+  Graph.from_edges(people, links) else panic("over a billion records")
+}
