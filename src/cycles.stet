@@ -10,6 +10,8 @@ type Link = (Int, Int)
 
 // Whether a chain of at most this many links leads from one to the other.
 pub spec fn leads_within<T: Exact>(links: [(T, T)], from: T, to: T, most: Int) -> Bool {
+  decreases max(most, 0)
+
   from == to
     or (most > 0
       and any link in links { link.1 == to and leads_within(links, from, link.0, most - 1) })

@@ -5,7 +5,8 @@ import ./records { Records }
 
 pub type Person = u32
 
-pub type People { names: List<Text>, numbers: Map<Text, Person> }
+pub type People { pub readonly names: List<Text>, numbers: Map<Text, Person> }
+  claim every name, number in @numbers { @names.get(number) == name }
 
 // Numbers everyone in the records, and these others.
 pub fn People.of(records: Records, others: [Text] = []) -> People {
@@ -36,5 +37,7 @@ pub fn People.find(self, name: Str) -> Person? { try @numbers.get(name) }
 
 // The name has to be one of those that were numbered.
 pub fn People.number(self, name: Str) -> Person {
+  claim @find(name) == result and @names.get(result) == name
+
   @find(name) else panic("everyone who is named has a number")
 }
