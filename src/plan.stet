@@ -48,6 +48,7 @@ pub data Check { left: Source, right: Source, are_same: Bool }
 
 // A fact matches an input row if their first `key_size` people are the same, and the checks pass.
 pub data Step {
+  atom: ProofOnly<Size>,  // Its place in the rule's body.
   layout: Layout,
   age: Age,
   key_size: Size,
@@ -60,11 +61,53 @@ pub data Join { relation: Text, seed: List<Person>, steps: List<Step> }
 
 pub data Plan { layouts: List<Layout>, joins: List<Join> }
 
+// Whether this is the rule's join that begins at `new_at`, with one step for each of its atoms.
+spec fn is_join_of(join: Join, rule: Rule, new_at: Size) -> Bool {
+  join.relation == rule.head.relation
+    and join.steps.size == rule.body.size
+    and every at in 0..rule.body.size { has_step_for(join.steps, rule, new_at, at) }
+}
+
+spec fn has_step_for(steps: [Step], rule: Rule, new_at: Size, at: Size) -> Bool {
+  at < rule.body.size and any step in steps {
+    step.atom == at
+      and step.layout.relation == rule.body[at].relation
+      and step.age == age_of(at, new_at)
+  }
+}
+
+// Whether a round could meet such a combination of facts. Round 1 has only the given facts, which
+// are all new. After that, a fact is only new if a rule derived it.
+spec fn can_occur(rules: Rules, rule: Rule, is_new: [Bool]) -> Bool {
+  is_new.size == rule.body.size
+    and ((every at, atom in rule.body { is_new[at] and rules.gives(atom.relation) })
+      or every at, atom in rule.body {
+        if is_new[at] { rules.derives(atom.relation) }
+      })
+}
+
 pub fn Plan.of(rules: Rules, people: People) -> Plan {
+  // No join that could match is left out: some join tries each combination that has a new fact.
+  claim every rule in rules.all {
+    every is_new: List<Bool> {
+      if can_occur(rules, rule, is_new) and is_new.find(true) is some(first) {
+        tries(is_new, first) and any join in result.joins { is_join_of(join, rule, first) }
+      }
+    }
+  }
+
+  claim are_from_rules(result.joins, rules)
+
   var layouts = rules.widths.map((relation, width) => Layout.main(relation, width))
   var joins = List<Join>()
-  for rule in rules.all {
+  for number, rule in rules.all {
+    invariant every done in rules.all[..number] { has_joins(joins, rules, done, done.body.size) }
+    invariant are_from_rules(joins, rules)
+
     for new_at in 0..rule.body.size {
+      invariant every done in rules.all[..number] { has_joins(joins, rules, done, done.body.size) }
+      invariant has_joins(joins, rules, rule, new_at) and are_from_rules(joins, rules)
+
       if not can_match(rules, rule, new_at) { continue }
       join = plan_join(rule, new_at, people)
       for step in join.steps { layouts.push_unique(step.layout) }
@@ -75,6 +118,23 @@ pub fn Plan.of(rules: Rules, people: People) -> Plan {
   Plan { layouts, joins }
 }
 
+spec fn has_joins(joins: [Join], rules: Rules, rule: Rule, count: Size) -> Bool {
+  count <= rule.body.size and every new_at in 0..count {
+    if rules.derives(rule.body[new_at].relation)
+        or (new_at == 0 and every atom in rule.body { rules.gives(atom.relation) }) {
+      any join in joins { is_join_of(join, rule, new_at) }
+    }
+  }
+}
+
+spec fn are_from_rules(joins: [Join], rules: Rules) -> Bool {
+  every join in joins {
+    any rule in rules.all {
+      any new_at in 0..rule.body.size { is_join_of(join, rule, new_at) }
+    }
+  }
+}
+
 // A relation that nothing derives is only new in round 1, when no fact is old and only the given
 // ones exist. Leaving out the joins that can't match then saves keeping indexes for them.
 fn can_match(rules: Rules, rule: Rule, new_at: Int) -> Bool {
@@ -83,13 +143,21 @@ fn can_match(rules: Rules, rule: Rule, new_at: Int) -> Bool {
 }
 
 fn plan_join(rule: Rule, new_at: Size, people: People) -> Join {
+  claim is_join_of(result, rule, new_at)
+
   // These are the conditions that no step has dealt with yet.
   var atoms_left = List.filled_by(rule.body.size, at => at), differences = copy rule.differences
   var at = new_at, steps = List<Step>()
   var input = input_terms(rule.body[at], [], [])
   seed = input.map(term => if term is :name(name) { people.number(name) } else { placeholder })
   loop {
-    atoms_left.retain(other => other != at)
+    invariant atoms_left.has(at)
+    invariant steps.size + atoms_left.size == rule.body.size
+    invariant every other in 0..rule.body.size {
+      atoms_left.has(other) or has_step_for(steps, rule, new_at, other)
+    }
+
+    atoms_left.remove(atoms_left.find(at) else panic("the next atom is one of those left"))
     atom = rule.body[at]
     key = key_columns(atom, input)
     columns = key + List.filled_by(atom.terms.size, c => Size(c)).filter(c => not key.has(c))
@@ -110,6 +178,7 @@ fn plan_join(rule: Rule, new_at: Size, people: People) -> Join {
     }
 
     steps.push(Step {
+      atom: proof_only(at),
       layout: Layout { relation: atom.relation, columns },
       age: age_of(at, new_at),
       key_size: key.size,

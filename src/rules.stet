@@ -38,12 +38,24 @@ pub fn Rules.names(self) -> List<Text> {
   terms.filter_map(term => if term is :name(name) { name } else { none })
 }
 
+pub spec fn Rules.derives(self, relation: Text) -> Bool {
+  any rule in @all { rule.head.relation == relation and rule.body.size > 0 }
+}
+
+pub spec fn Rules.gives(self, relation: Text) -> Bool {
+  relation == parent or any rule in @all { rule.head.relation == relation and rule.body.size == 0 }
+}
+
 pub fn Rules.is_derived(self, relation: Str) -> Bool {
+  claim result == @derives(relation)
+
   @all.any(rule => rule.head.relation == relation and not rule.body.is_empty())
 }
 
 // Whether the relation may have facts before the first round.
 pub fn Rules.has_given_facts(self, relation: Str) -> Bool {
+  claim result == @gives(relation)
+
   relation == parent or @all.any(rule => rule.head.relation == relation and rule.body.is_empty())
 }
 
