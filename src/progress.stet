@@ -2,7 +2,7 @@
 import bytes { Bytes }
 import ./inputs { Fingerprint }
 import ./plan { Age, Layout }
-import ./runs { Run }
+import ./runs { Run, total_rows }
 
 // No two of an index's runs share a fact. `newest` has those that the latest round found.
 pub data Index { older: List<Run> = [], newest: Run? = none }
@@ -34,9 +34,7 @@ pub fn Progress.all_runs(self) -> List<Run> {
   @indexes.values().flat_map(index => index.runs(:either))
 }
 
-pub fn Progress.count(self, layout: Layout, age: Age) -> Int {
-  @runs(layout, age).sum(run => run.rows)
-}
+pub fn Progress.count(self, layout: Layout, age: Age) -> Int { total_rows(@runs(layout, age)) }
 
 // Evaluation is over once a round has found nothing new.
 pub fn Progress.is_finished(self) -> Bool { @indexes.all((_, index) => index.newest is none) }

@@ -7,8 +7,8 @@ import ./people { Person }
 import ./plan { Layout }
 import ./progress { Index, Progress }
 import ./rules
-import ./runs { Run, Workspace }
-import ./sorter { Sorter }
+import ./runs { Positive, Run, Workspace, Writer }
+import ./sorter { SortedRows, Sorter }
 
 // `derived` counts every fact that the round came up with, including repeats and known ones.
 pub data Round { progress: Progress, derived: Int = 0, new_facts: Int = 0 }
@@ -36,7 +36,11 @@ pub fn next(edit space: Workspace, inputs: Inputs, before: Progress) -> Round {
   claim if succeeds { result.progress.fingerprint == before.fingerprint }
   claim if succeeds { result.progress.round == before.round + 1 }
 
-  var round = Round { progress: Progress { ..before, round: before.round + 1 } }
+  indexes = age_facts(edit space, before)
+  var round = Round {
+    progress: Progress { fingerprint: before.fingerprint, round: before.round + 1, indexes },
+  }
+
   for relation, width in inputs.rules.widths {
     var found = Sorter.new(width)
     for join in inputs.plan.joins {
@@ -69,42 +73,58 @@ fn each_given_fact<E>(inputs: Inputs, relation: Str, visit: fn([Person]) fails E
   }
 }
 
-// In each of a relation's indexes, what was new becomes old, and what's found and unknown is new.
+// What was new becomes old, in every index.
+fn age_facts(edit space: Workspace, before: Progress) -> Map<Layout, Index> {
+  var aged = Map<Layout, Index>()
+  for layout, index in before.indexes {
+    aged[layout] = Index { older: compact(edit space, index.runs(:either)) }
+  }
+
+  aged
+}
+
+// What's found and unknown becomes new, in each of a relation's indexes.
 fn Round.add_facts(edit self, edit space: Workspace, main: Layout, take found: Sorter) {
   claim @progress.fingerprint == old @progress.fingerprint
   claim @progress.round == old @progress.round
 
-  fresh = write_unknown(edit space, found, @progress.runs(main, :either))
-  if fresh is some(run) { @new_facts += run.rows }
-  for layout in @progress.indexes.keys() {
-    if layout.relation != main.relation { continue }
-    older = compact(edit space, @progress.runs(layout, :either))
-    newest = if layout != main and fresh is some(run) {
-      write_reordered(edit space, run, layout.columns)
-    } else {
-      fresh
+  if found.is_empty() { return }
+  rows = found.finish(edit space)
+  fresh =
+    write_unknown(edit space, rows, main.columns.size, @progress.runs(main, :older)) else return
+  @new_facts += fresh.rows
+  for layout, edit index in @progress.indexes {
+    if layout == main {
+      index.newest = fresh
+    } else if layout.relation == main.relation {
+      index.newest = write_reordered(edit space, fresh, layout.columns)
     }
-
-    @progress.indexes[layout] = Index { older, newest }
   }
 }
 
 // Writes the rows that none of the known runs has. Dropping the rest is what makes a loop end.
-fn write_unknown(edit space: Workspace, take found: Sorter, known_runs: [Run]) -> Run? {
-  if found.is_empty() { return none }
-  var known = Merge.of(space, known_runs), writer = space.writer(found.width)
-  found.finish(edit space).each(row => if not known.has(row) { writer.push(row) })
+fn write_unknown(
+  edit space: Workspace,
+  take rows: SortedRows,
+  width: Positive,
+  known_runs: [Run],
+) -> Run? {
+  var known = Merge.of(space, known_runs), writer = space.writer(width)
+  rows.each(row => if not known.has(row) { writer.push(row) })
   writer.finish()
 }
 
-fn write_reordered(edit space: Workspace, run: Run, columns: [Size]) -> Run? {
+fn write_reordered(edit space: Workspace, run: Run, columns: [Size]) -> Run {
   var sorter = Sorter.new(run.width), reordered = List.filled(run.width, Person(0))
   Merge.of(space, [run]).each_in_order([], row => {
     for at, column in columns { reordered[at] = row[column] }
     sorter.push(edit space, reordered)
   })
 
-  write_unknown(edit space, sorter, [])
+  rows = sorter.finish(edit space)
+  var writer = space.writer(run.width)
+  rows.each(row => writer.push(row))
+  finish_copy(writer, [run])
 }
 
 // Merges an index's latest runs, so that it doesn't gain a file in every round.
@@ -113,10 +133,22 @@ fn compact(edit space: Workspace, take all: List<Run>) -> List<Run> {
   if all.size - start < 2 { return all }
 
   latest = all.split_off(start)
-  var writer = space.writer(latest[0].width)
-  Merge.of(space, latest).each_in_order([], row => writer.push(row))
-  all.push(writer.finish() else panic("an index has no empty runs"))
+  all.push(merge_runs(edit space, latest))
   all
+}
+
+fn merge_runs(edit space: Workspace, parts: [Run]) -> Run {
+  var writer = space.writer(parts[0].width)
+  Merge.of(space, parts).each_in_order([], row => writer.push(row))
+  finish_copy(writer, parts)
+}
+
+// Ends a run that was copied from these. Repeats are dropped on the way, so it would come up short
+// if a fact had been lost, or if one that was known had been taken for new.
+fn finish_copy(take writer: Writer, originals: [Run]) -> Run {
+  written = writer.finish() else panic("an index has no empty runs")
+  if written.rows != runs.total_rows(originals) { panic("an index has each of its facts once") }
+  written
 }
 
 // Returns where the runs that should be merged into one begin. Each run then has over twice the

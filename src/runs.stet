@@ -26,6 +26,8 @@ pub Run is Bytes
 
 pub fn Run.file_name(self) -> Text { "{@number}.run" }
 
+pub fn total_rows(all: [Run]) -> Int { all.sum(run => run.rows) }
+
 pub fn is_file_name(name: Str) -> Bool {
   name.strip_suffix(".run") is some(number) and number.to_u64() is not none
 }
