@@ -7,7 +7,17 @@ import ./runs { Run, total_rows }
 // No two of an index's runs share a fact. `newest` has those that the latest round found.
 pub data Index { older: List<Run> = [], newest: Run? = none }
 
+pub spec fn Index.all(self) -> [Run] {
+  if @newest is some(run) { @older + [run] } else { @older }
+}
+
 pub fn Index.runs(self, age: Age) -> List<Run> {
+  claim match age {
+    :older => result == @older
+    :newest => result == @all()[@older.size..]
+    :either => result == @all()
+  }
+
   var runs = if age.takes_old { copy @older } else { [] }
   if age.takes_new and @newest is some(run) { runs.push(run) }
   runs

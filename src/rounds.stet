@@ -13,6 +13,20 @@ import ./sorter { SortedRows, Sorter }
 // `derived` counts every fact that the round came up with, including repeats and known ones.
 pub data Round { progress: Progress, derived: Int = 0, new_facts: Int = 0 }
 
+// Whether these runs have all the facts of the earlier ones. Each of those is either still there,
+// or went into a merge that is, and there are as many facts in all.
+spec fn carries_on(earlier: [Run], now: [Run]) -> Bool {
+  now.sum(run => run.rows) == earlier.sum(run => run.rows) and every run in earlier {
+    now.has(run) or any merge_runs(_, parts) returned merged { parts.has(run) and now.has(merged) }
+  }
+}
+
+spec fn keeps_every_fact(before: Map<Layout, Index>, after: Map<Layout, Index>) -> Bool {
+  (every layout, _ in after { before.has(layout) }) and every layout, was in before {
+    after.get(layout) is some(now) and carries_on(was.all(), now.older)
+  }
+}
+
 // Round 0 takes in the records, and the facts that the rules state.
 pub fn first(edit space: Workspace, inputs: Inputs) -> Round {
   claim if succeeds { result.progress.fingerprint == inputs.fingerprint }
@@ -36,12 +50,17 @@ pub fn next(edit space: Workspace, inputs: Inputs, before: Progress) -> Round {
   claim if succeeds { result.progress.fingerprint == before.fingerprint }
   claim if succeeds { result.progress.round == before.round + 1 }
 
+  // A round keeps every fact that was known, as an old one.
+  claim if succeeds { keeps_every_fact(before.indexes, result.progress.indexes) }
+
   indexes = age_facts(edit space, before)
   var round = Round {
     progress: Progress { fingerprint: before.fingerprint, round: before.round + 1, indexes },
   }
 
   for relation, width in inputs.rules.widths {
+    invariant keeps_every_fact(before.indexes, round.progress.indexes)
+
     var found = Sorter.new(width)
     for join in inputs.plan.joins {
       if join.relation == relation {
@@ -75,18 +94,35 @@ fn each_given_fact<E>(inputs: Inputs, relation: Str, visit: fn([Person]) fails E
 
 // What was new becomes old, in every index.
 fn age_facts(edit space: Workspace, before: Progress) -> Map<Layout, Index> {
+  claim if succeeds { keeps_every_fact(before.indexes, result) }
+  claim if succeeds {
+    every _, index in result { index.newest is none }
+  }
+
   var aged = Map<Layout, Index>()
   for layout, index in before.indexes {
+    invariant every done, _ in aged { before.indexes.has(done) and not _rest.has(done) }
+    invariant every _, now in aged { now.newest is none }
+    invariant every done, was in before.indexes {
+      _rest.has(done) or (aged.get(done) is some(now) and carries_on(was.all(), now.older))
+    }
+
     aged[layout] = Index { older: compact(edit space, index.runs(:either)) }
   }
 
   aged
 }
 
+spec fn has_same_old_facts(before: Map<Layout, Index>, after: Map<Layout, Index>) -> Bool {
+  (every layout, _ in after { before.has(layout) })
+    and every layout, was in before { after.get(layout) is some(now) and now.older == was.older }
+}
+
 // What's found and unknown becomes new, in each of a relation's indexes.
 fn Round.add_facts(edit self, edit space: Workspace, main: Layout, take found: Sorter) {
   claim @progress.fingerprint == old @progress.fingerprint
   claim @progress.round == old @progress.round
+  claim has_same_old_facts(old @progress.indexes, @progress.indexes)
 
   if found.is_empty() { return }
   rows = found.finish(edit space)
@@ -129,6 +165,8 @@ fn write_reordered(edit space: Workspace, run: Run, columns: [Size]) -> Run {
 
 // Merges an index's latest runs, so that it doesn't gain a file in every round.
 fn compact(edit space: Workspace, take all: List<Run>) -> List<Run> {
+  claim if succeeds { carries_on(old all, result) }
+
   start = merge_start(all.map(run => run.rows))
   if all.size - start < 2 { return all }
 
@@ -138,6 +176,8 @@ fn compact(edit space: Workspace, take all: List<Run>) -> List<Run> {
 }
 
 fn merge_runs(edit space: Workspace, parts: [Run]) -> Run {
+  claim if succeeds { result.rows == parts.sum(run => run.rows) }
+
   var writer = space.writer(parts[0].width)
   Merge.of(space, parts).each_in_order([], row => writer.push(row))
   finish_copy(writer, parts)
