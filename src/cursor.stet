@@ -4,7 +4,7 @@ part of runs
 pub type Cursor {
   file: io.File,
   tag: u32,
-  run: Run,
+  pub readonly run: Run,
   pub readonly position: Size = 0,  // The number of the current row.
   block: List<Person> = [],
   block_start: Size = 0,  // The number of the block's first row.

@@ -74,8 +74,12 @@ pub fn Evaluation.begin(take turn: Turn, buffer_rows: Positive) -> Evaluation {
   Evaluation { turn, inputs, space, progress, start }
 }
 
+pub spec fn Evaluation.room(self) -> Int { @progress.room(@inputs.people.count()) }
+
 // Completes one more round.
 pub fn Evaluation.advance(edit self) -> Round {
+  proved require not @progress.is_finished()
+  claim if succeeds { 0 <= @room() < (old self).room() }
   claim if succeeds { @progress.round == old @progress.round + 1 }
   claim if succeeds {
     last Turn.save_progress(_, saved) returned _ and identical(saved, @progress)

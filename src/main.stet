@@ -160,6 +160,8 @@ fn run_rounds(dynasty: Store, options: Run, buffer_rows: Positive) {
   }
 
   while not evaluation.progress.is_finished() and completed != options.rounds {
+    decreases max(evaluation.room(), 0)
+
     round = evaluation.advance()
     completed += 1
     print("round {round.progress.round}: {round.derived} derived, {round.new_facts} new\n")
@@ -175,7 +177,12 @@ fn run_query(dynasty: Store, pattern: Str, options: Query, buffer_rows: Positive
   turn = dynasty.wait_for_turn()
   turn.store.rules().check_atom(atom)
   var evaluation = begin_evaluation(turn, buffer_rows)
-  while not evaluation.progress.is_finished() { _ = evaluation.advance() }
+  while not evaluation.progress.is_finished() {
+    decreases max(evaluation.room(), 0)
+
+    _ = evaluation.advance()
+  }
+
   answers = Answers.open(evaluation, atom)
 
   // The turn ends here, since whoever reads the answers may be slow, or running other commands.

@@ -7,7 +7,11 @@ pub type Merge { cursors: List<Cursor> }
 
 pub fn Merge.empty() -> Merge { Merge { cursors: [] } }
 
+pub spec fn Merge.runs(self) -> [Run] { @cursors.map(cursor => cursor.run) }
+
 pub fn Merge.of(space: Workspace, runs: [Run]) -> Merge {
+  claim if succeeds { result.runs() == runs }
+
   Merge { cursors: runs.map(run => space.open(run)) }
 }
 
@@ -55,6 +59,8 @@ pub fn Merge.each_match<E>(edit self, key: [Person], visit: fn([Person]) fails E
 
 // No row may sort before an earlier one that was asked about.
 pub fn Merge.has(edit self, row: [Person]) -> Bool {
+  claim @runs() == (old self).runs()
+
   for edit cursor in @cursors {
     cursor.seek(row)
     if cursor.starts_with(row) { return true }

@@ -15,6 +15,10 @@ pub fn Layout.main(relation: Str, width: Size) -> Layout {
   Layout { relation, columns: List.filled_by(width, column => column) }
 }
 
+pub spec fn Layout.is_main(self) -> Bool {
+  every at, column in @columns { column == at }
+}
+
 // A fact is new if the previous round found it.
 pub table Age | takes_old: Bool | takes_new: Bool {
   older       | true            | false

@@ -49,6 +49,33 @@ pub fn Progress.count(self, layout: Layout, age: Age) -> Int { total_rows(@runs(
 // Evaluation is over once a round has found nothing new.
 pub fn Progress.is_finished(self) -> Bool { @indexes.all((_, index) => index.newest is none) }
 
+pub spec fn Progress.old_facts(self, layout: Layout) -> Int {
+  if @indexes.get(layout) is some(index) { index.older.sum(run => run.rows) } else { 0 }
+}
+
+// How many more facts could become old, if this many people were all related in every way.
+pub spec fn Progress.room(self, people: Size) -> Int {
+  @indexes.keys().sum(layout => people.power(layout.columns.size) - @old_facts(layout))
+}
+
+// Whether no newest run is empty, and there are enough people for an index's facts to all differ.
+pub fn Progress.is_possible(self, people: Size) -> Bool {
+  claim if result {
+    every layout, index in @indexes {
+      index.newest?.rows != 0
+        and index.all().sum(run => run.rows) <= people.power(layout.columns.size)
+    }
+  }
+
+  for layout, index in @indexes {
+    if index.newest?.rows == 0 { return false }
+    facts = total_rows(index.runs(:either))
+    if people.checked_pow(layout.columns.size) is some(most) and facts > most { return false }
+  }
+
+  true
+}
+
 pub fn Progress.summary(self) -> Text {
   if @is_finished() { "finished in round {@round}" } else { "unfinished after round {@round}" }
 }

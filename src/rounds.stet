@@ -22,9 +22,25 @@ spec fn carries_on(earlier: [Run], now: [Run]) -> Bool {
 }
 
 spec fn keeps_every_fact(before: Map<Layout, Index>, after: Map<Layout, Index>) -> Bool {
-  (every layout, _ in after { before.has(layout) }) and every layout, was in before {
+  after.keys() == before.keys() and every layout, was in before {
     after.get(layout) is some(now) and carries_on(was.all(), now.older)
   }
+}
+
+// Whether an index's newest run, if any, has only what `write_unknown` found in none of the old
+// runs of the relation's main index. It's either that run itself, or a copy in another order.
+spec fn has_sifted_news(indexes: Map<Layout, Index>, layout: Layout) -> Bool {
+  indexes.get(layout)?.newest is not some(run)
+    or any write_unknown(_, _, _, known) returned some(fresh) {
+      (any main, index in indexes {
+        main.relation == layout.relation and main.is_main() and index.older == known
+      }) and is_copy_for(layout, fresh, run)
+    }
+}
+
+spec fn is_copy_for(layout: Layout, fresh: Run, run: Run) -> Bool {
+  run.rows == fresh.rows
+    and (run == fresh or write_reordered(run: fresh, columns: layout.columns) returned run)
 }
 
 // Round 0 takes in the records, and the facts that the rules state.
@@ -53,6 +69,17 @@ pub fn next(edit space: Workspace, inputs: Inputs, before: Progress) -> Round {
   // A round keeps every fact that was known, as an old one.
   claim if succeeds { keeps_every_fact(before.indexes, result.progress.indexes) }
 
+  // Rounds can't go on forever, since each leaves less room for facts than the one before.
+  claim if succeeds and not before.is_finished() {
+    0 <= result.progress.room(inputs.people.count()) < before.room(inputs.people.count())
+  }
+
+  // A relation's new facts have been sifted against all of its old ones.
+  claim if succeeds {
+    every layout, _ in result.progress.indexes { has_sifted_news(result.progress.indexes, layout) }
+  }
+
+  if not before.is_possible(inputs.people.count()) { panic("an index has each of its facts once") }
   indexes = age_facts(edit space, before)
   var round = Round {
     progress: Progress { fingerprint: before.fingerprint, round: before.round + 1, indexes },
@@ -60,6 +87,9 @@ pub fn next(edit space: Workspace, inputs: Inputs, before: Progress) -> Round {
 
   for relation, width in inputs.rules.widths {
     invariant keeps_every_fact(before.indexes, round.progress.indexes)
+    invariant every layout, _ in round.progress.indexes {
+      has_sifted_news(round.progress.indexes, layout)
+    }
 
     var found = Sorter.new(width)
     for join in inputs.plan.joins {
@@ -71,7 +101,22 @@ pub fn next(edit space: Workspace, inputs: Inputs, before: Progress) -> Round {
     round.add_facts(edit space, Layout.main(relation, width), found)
   }
 
+  proof room_shrinks(before, round.progress, inputs.people.count())
   round
+}
+
+proof fn room_shrinks(before: Progress, after: Progress, people: Size) {
+  require after.indexes.keys() == before.indexes.keys()
+  require every layout, was in before.indexes {
+    after.old_facts(layout) == was.all().sum(run => run.rows)
+  }
+
+  require every layout, index in before.indexes {
+    index.newest?.rows != 0
+      and index.all().sum(run => run.rows) <= people.power(layout.columns.size)
+  }
+
+  claim if not before.is_finished() { 0 <= after.room(people) < before.room(people) }
 }
 
 fn each_given_fact<E>(inputs: Inputs, relation: Str, visit: fn([Person]) fails E) {
@@ -99,10 +144,10 @@ fn age_facts(edit space: Workspace, before: Progress) -> Map<Layout, Index> {
     every _, index in result { index.newest is none }
   }
 
-  var aged = Map<Layout, Index>()
+  var aged = copy before.indexes
   for layout, index in before.indexes {
-    invariant every done, _ in aged { before.indexes.has(done) and not _rest.has(done) }
-    invariant every _, now in aged { now.newest is none }
+    invariant aged.keys() == before.indexes.keys()
+    invariant every done, now in aged { _rest.has(done) or now.newest is none }
     invariant every done, was in before.indexes {
       _rest.has(done) or (aged.get(done) is some(now) and carries_on(was.all(), now.older))
     }
@@ -114,15 +159,33 @@ fn age_facts(edit space: Workspace, before: Progress) -> Map<Layout, Index> {
 }
 
 spec fn has_same_old_facts(before: Map<Layout, Index>, after: Map<Layout, Index>) -> Bool {
-  (every layout, _ in after { before.has(layout) })
+  after.keys() == before.keys()
     and every layout, was in before { after.get(layout) is some(now) and now.older == was.older }
 }
 
 // What's found and unknown becomes new, in each of a relation's indexes.
 fn Round.add_facts(edit self, edit space: Workspace, main: Layout, take found: Sorter) {
+  proved require main.is_main()
   claim @progress.fingerprint == old @progress.fingerprint
   claim @progress.round == old @progress.round
   claim has_same_old_facts(old @progress.indexes, @progress.indexes)
+  claim every layout, index in @progress.indexes {
+    index == (old @progress.indexes)[layout]
+      or (layout.relation == main.relation
+        and not (old found).is_empty()
+        and has_sifted_news(@progress.indexes, layout))
+  }
+
+  // No index of the relation goes without the new facts.
+  claim if succeeds {
+    every write_unknown returned fresh {
+      every layout, index in @progress.indexes {
+        if layout.relation == main.relation and fresh is some(run) {
+          index.newest?.rows == run.rows
+        }
+      }
+    }
+  }
 
   if found.is_empty() { return }
   rows = found.finish(edit space)
@@ -130,6 +193,15 @@ fn Round.add_facts(edit self, edit space: Workspace, main: Layout, take found: S
     write_unknown(edit space, rows, main.columns.size, @progress.runs(main, :older)) else return
   @new_facts += fresh.rows
   for layout, edit index in @progress.indexes {
+    invariant has_same_old_facts(old @progress.indexes, @progress.indexes)
+    invariant every other, now in @progress.indexes {
+      if _rest.has(other) or other.relation != main.relation {
+        now == (old @progress.indexes)[other]
+      } else {
+        now.newest is some(run) and is_copy_for(other, fresh, run)
+      }
+    }
+
     if layout == main {
       index.newest = fresh
     } else if layout.relation == main.relation {
@@ -145,12 +217,20 @@ fn write_unknown(
   width: Positive,
   known_runs: [Run],
 ) -> Run? {
+  claim before Merge.has(known, _) { known.runs() == known_runs }
+  claim before Writer.push(_, row) { last Merge.has(_, asked) returned false and asked == row }
+  claim if succeeds {
+    after Merge.has(_, row) returned false { Writer.push(row: row) called }
+  }
+
   var known = Merge.of(space, known_runs), writer = space.writer(width)
   rows.each(row => if not known.has(row) { writer.push(row) })
   writer.finish()
 }
 
 fn write_reordered(edit space: Workspace, run: Run, columns: [Size]) -> Run {
+  claim if succeeds { result.rows == run.rows }
+
   var sorter = Sorter.new(run.width), reordered = List.filled(run.width, Person(0))
   Merge.of(space, [run]).each_in_order([], row => {
     for at, column in columns { reordered[at] = row[column] }
