@@ -19,6 +19,8 @@ pub type Inputs {
   pub readonly plan: Plan,
   pub readonly fingerprint: Fingerprint,
 }
+  claim @plan.is_for(@rules)
+
   // Every record and every byte of the rules goes into the fingerprint.
   claim @fingerprint == sha256.sha256_of(
     [engine_version] + sha256.sha256_of(bytes.written(@records)) + sha256.sha256_of(@rules.text)

@@ -81,7 +81,7 @@ spec fn has_step_for(steps: [Step], rule: Rule, new_at: Size, at: Size) -> Bool 
 }
 
 // Whether a round could meet such a combination of facts. Round 1 has only the given facts, which
-// are all new. After that, a fact is only new if a rule derived it.
+// are all new. After that, a fact is only new if a rule derived it. rounds.stet claims both.
 spec fn can_occur(rules: Rules, rule: Rule, is_new: [Bool]) -> Bool {
   is_new.size == rule.body.size
     and ((every at, atom in rule.body { is_new[at] and rules.gives(atom.relation) })
@@ -90,17 +90,19 @@ spec fn can_occur(rules: Rules, rule: Rule, is_new: [Bool]) -> Bool {
       })
 }
 
-pub fn Plan.of(rules: Rules, people: People) -> Plan {
-  // No join that could match is left out: some join tries each combination that has a new fact.
-  claim every rule in rules.all {
+// No join that could match is left out: some join tries each combination that has a new fact.
+pub spec fn Plan.is_for(self, rules: Rules) -> Bool {
+  are_from_rules(@joins, rules) and every rule in rules.all {
     every is_new: List<Bool> {
       if can_occur(rules, rule, is_new) and is_new.find(true) is some(first) {
-        tries(is_new, first) and any join in result.joins { is_join_of(join, rule, first) }
+        tries(is_new, first) and any join in @joins { is_join_of(join, rule, first) }
       }
     }
   }
+}
 
-  claim are_from_rules(result.joins, rules)
+pub fn Plan.of(rules: Rules, people: People) -> Plan {
+  claim result.is_for(rules)
 
   var layouts = rules.widths.map((relation, width) => Layout.main(relation, width))
   var joins = List<Join>()

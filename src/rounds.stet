@@ -4,7 +4,7 @@ import ./inputs { Inputs }
 import ./joins
 import ./merge { Merge }
 import ./people { Person }
-import ./plan { Layout }
+import ./plan { Join, Layout }
 import ./progress { Index, Progress }
 import ./rules
 import ./runs { Positive, Run, Workspace, Writer }
@@ -43,15 +43,39 @@ spec fn is_copy_for(layout: Layout, fresh: Run, run: Run) -> Bool {
     and (run == fresh or write_reordered(run: fresh, columns: layout.columns) returned run)
 }
 
+spec fn has_run(join: Join) -> Bool {
+  any joins.run(_, _, ran, _) returned _ { identical(ran, join) }
+}
+
+spec fn has_only_given_facts(progress: Progress, inputs: Inputs) -> Bool {
+  every layout, index in progress.indexes {
+    index.older.is_empty() and (index.newest is none or inputs.rules.gives(layout.relation))
+  }
+}
+
+spec fn has_only_derived_news(progress: Progress, inputs: Inputs) -> Bool {
+  every layout, index in progress.indexes {
+    index.newest is none or inputs.rules.derives(layout.relation)
+  }
+}
+
 // Round 0 takes in the records, and the facts that the rules state.
 pub fn first(edit space: Workspace, inputs: Inputs) -> Round {
   claim if succeeds { result.progress.fingerprint == inputs.fingerprint }
 
+  // The plan relies on this to leave out joins.
+  claim if succeeds { has_only_given_facts(result.progress, inputs) }
+
   indexes = Map.of(inputs.plan.layouts, layout => (layout, Index {}))
   var round = Round { progress: Progress { fingerprint: inputs.fingerprint, round: 0, indexes } }
   for relation, width in inputs.rules.widths {
+    invariant has_only_given_facts(round.progress, inputs)
+
     var found = Sorter.new(width)
     each_given_fact(inputs, relation, fact => {
+      invariant found.is_empty() or inputs.rules.gives(relation)
+      invariant has_only_given_facts(round.progress, inputs)
+
       found.push(edit space, fact)
       round.derived += 1
     })
@@ -79,6 +103,15 @@ pub fn next(edit space: Workspace, inputs: Inputs, before: Progress) -> Round {
     every layout, _ in result.progress.indexes { has_sifted_news(result.progress.indexes, layout) }
   }
 
+  // The plan relies on this to leave out joins.
+  claim if succeeds { has_only_derived_news(result.progress, inputs) }
+
+  // Every join is run, on the facts as the round before left them.
+  claim before joins.run(_, progress, _, _) { identical(progress, before) }
+  claim if succeeds {
+    every join in inputs.plan.joins { has_run(join) }
+  }
+
   if not before.is_possible(inputs.people.count()) { panic("an index has each of its facts once") }
   indexes = age_facts(edit space, before)
   var round = Round {
@@ -91,8 +124,14 @@ pub fn next(edit space: Workspace, inputs: Inputs, before: Progress) -> Round {
       has_sifted_news(round.progress.indexes, layout)
     }
 
+    invariant has_only_derived_news(round.progress, inputs)
+    invariant every join in inputs.plan.joins { _rest.has(join.relation) or has_run(join) }
+
     var found = Sorter.new(width)
-    for join in inputs.plan.joins {
+    for at, join in inputs.plan.joins {
+      invariant found.is_empty() or inputs.rules.derives(relation)
+      invariant every done in inputs.plan.joins[..at] { done.relation != relation or has_run(done) }
+
       if join.relation == relation {
         round.derived += joins.run(edit space, before, join, edit found)
       }

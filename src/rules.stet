@@ -14,14 +14,17 @@ pub type Rules {
   pub readonly all: List<Rule>,
   pub readonly widths: Map<Text, Size>,  // How many people each relation relates.
 }
+  claim every rule in @all { @widths.has(rule.head.relation) }
 
 pub fn Rules.parse(text: Str) -> Rules {
-  var rules = Rules { text, all: syntax.parse_rules(text), widths: Map() }
-  rules.widths[parent] = 2
-  for rule in rules.all {
-    _ = rules.widths.get_or_insert(rule.head.relation, rule.head.terms.size)
+  all = syntax.parse_rules(text)
+  var widths = Map<Text, Size>()
+  widths[parent] = 2
+  for rule in all {
+    _ = widths.get_or_insert(rule.head.relation, rule.head.terms.size)
   }
 
+  rules = Rules { text, all, widths }
   for rule in rules.all {
     rules.check_rule(rule) catch e { fail Mistake { message: "line {rule.line}: {e.message}" } }
   }
