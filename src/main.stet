@@ -99,6 +99,14 @@ fn dispatch(folder: Path, command: Command, buffer_rows: Positive) {
   claim if command is :status | :records | :loops | :rules(none) { io.lock never called }
   claim Store.wait_for_turn.calls.size <= 1
 
+  // A change is only confirmed once it's saved.
+  claim before Console.print(_) { Turn.save_records returned _ or Turn.save_rules returned _ }
+
+  claim if succeeds
+      and command is :load(_, _) | :add(_, _) | :remove(_, _) | :run(_) | :query(_, _) {
+    warn_of_loops returned _
+  }
+
   match command {
     :load(file, load) => add_records(folder, read_records(file), load.replace)
     :add(parent, child) => add_records(folder, [records.parse_record(parent, child)], false)
@@ -129,6 +137,14 @@ fn set_rules(folder: Path, rules: Rules) {
 }
 
 fn add_records(folder: Path, take more: List<Record>, replaces: Bool) {
+  claim before Turn.save_records(_, saved) {
+    every record: Record {
+      saved.all.has(record)
+        == ((old more).has(record)
+          or (not replaces and last Store.records returned was and was.all.has(record)))
+    }
+  }
+
   turn = Store.create(folder).wait_for_turn()
   var kept = if replaces { Records.new() } else { turn.store.records() }
   kept.add(more)
@@ -136,6 +152,12 @@ fn add_records(folder: Path, take more: List<Record>, replaces: Bool) {
 }
 
 fn remove_record(folder: Path, record: Record) {
+  claim before Turn.save_records(_, saved) {
+    last Store.records returned was and every other: Record {
+      saved.all.count_of(other) == was.all.count_of(other) - Int(other == record)
+    }
+  }
+
   turn = Store.open(folder).wait_for_turn()
   var kept = turn.store.records()
   if not kept.remove(record) {

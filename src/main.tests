@@ -99,6 +99,10 @@ test "whatever fails, the records are the old ones or the new ones" with scenari
   with_family(() => check_all_or_nothing("db add Di Ed", reads: ["db records"]))
 }
 
+test "whatever fails, a store's first records are all there or none is" with scenarios {
+  with_family(() => check_all_or_nothing("new load family.csv", reads: ["new records"]))
+}
+
 test "two changes to the records at once are both kept" with scenarios {
   with_family(() => check_concurrent("db add Di Ed", "db remove Ann Bo", reads: ["db records"]))
 }
@@ -110,6 +114,15 @@ test "a loop is reported as soon as it's made, and until it's mended" with scena
       == "Bo, Cy are their own ancestors:\n  Bo is a parent of Cy\n  Cy is a parent of Bo\n"
     expect run_command("db remove Cy Bo").stderr == ""
     expect output_of("db loops") == ""
+  })
+}
+
+test "each command that changes the records or evaluates warns of each loop" with scenarios {
+  command = each("db load family.csv", "db add Di Ed", "db remove Cy Di", "db run", all_ancestors)
+  with_family(() => {
+    for record in ["Ann Ann", "Cy Bo"] { _ = output_of("db add {record}") }
+    expect run_command(command).stderr
+      == "kin: warning: Ann is their own ancestor\nkin: warning: Bo, Cy are their own ancestors\n"
   })
 }
 
@@ -160,12 +173,14 @@ test "a run starts over after any change to the records or rules" with scenarios
     _ = output_of(each("db run --rounds 2", "db run"))
     write_file("renamed.csv", family.replace("Di", "Do"))
     write_file("other.rules", "ancestor(a, d) if parent(d, a).")
+    write_file("commented.rules", "{ancestry} # A comment.")
     _ = output_of(
       each(
         "db add Di Ed",
         "db remove Ann Bo",
         "db load --replace renamed.csv",
         "db rules other.rules",
+        "db rules commented.rules",
       )
     )
     outcome = run_command("db run")
@@ -220,6 +235,20 @@ test "a query prints the facts that match, in order" with scenarios {
 
     _ = output_of(`db add Di 'Ed, "the Red"'`)
     expect output_of(`db query 'parent(x, "Ed, ""the Red""")'`) == `Di,"Ed, ""the Red"""` + "\n"
+  })
+}
+
+test "names keep their case, are trimmed and normalized, and sort by code point" with scenarios {
+  with_family(() => {
+    for child in ["ann", "E\u{301}o", "\u{c9}o", "'\u{a0}Zed '", "Zed", "\u{10400}", "\u{ff21}"] {
+      _ = output_of("db add Di {child}")
+    }
+
+    expect output_of(`db query 'parent("Di", x)'`)
+      == "Di,Zed\nDi,ann\nDi,\u{c9}o\nDi,\u{ff21}\nDi,\u{10400}\n"
+    expect output_of("db query 'parent(x, \" E\u{301}o\")'") == "Di,\u{c9}o\n"
+    expect run_command("db add Di 'E\u{85}d'")
+      == refusal(1, "a name can't hold a line break or other control character")
   })
 }
 
@@ -342,6 +371,15 @@ test "an interrupted fresh start mixes nothing, even if the change is undone" wi
   })
 }
 
+test "an interrupted restart loses no answer" with scenarios {
+  set_time_limit(120s)
+  with_family(() => {
+    _ = output_of("db run")
+    _ = simulate(() => run_command("db --buffer 1 run --restart --rounds 0"))
+    expect output_of(all_ancestors) == family_ancestors
+  })
+}
+
 test "a query and another command at once act as if they took turns" with scenarios {
   set_time_limit(120s)
   other = each(all_ancestors, "db add Di Ed", "db run --restart", "db rules other.rules")
@@ -448,6 +486,25 @@ test "each round and each answer is the model's" (seed: u64) with scenarios {
     rounds = round_lines(output_of("{random_options(edit rng)} run"))
     expect rounds.map(line => copy line.cut_text(", ").1 else "")
       == model.solve(world.records, world.clauses).new_facts.map(count => "{count} new")
+    world.check_answers(edit rng, "db")
+  })
+}
+
+test "a run that's resumed after every round does just what an unbroken one does" (seed: u64)
+    with scenarios {
+  set_time_limit(120s)
+  var rng = random.new(seed)
+  with_family(() => {
+    world = World.random(edit rng)
+    world.save()
+    unbroken = round_lines(output_of("db run"))
+    _ = output_of("db run --restart --rounds 0")
+    for line in unbroken {
+      expect round_lines(output_of("{random_options(edit rng)} run --rounds 1")) == [line]
+      power_loss()
+    }
+
+    expect output_of("db run") == "finished in round {unbroken.size}\n"
     world.check_answers(edit rng, "db")
   })
 }

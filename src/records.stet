@@ -28,6 +28,11 @@ pub fn Records.add(edit self, take more: List<Record>) {
 
 // Returns false if there is no such record.
 pub fn Records.remove(edit self, record: Record) -> Bool {
+  claim result == (old @all).has(record)
+  claim every other: Record {
+    @all.count_of(other) == (old @all).count_of(other) - Int(result and other == record)
+  }
+
   at = @all.find(record) else return false
   @all.remove(at)
   true

@@ -35,3 +35,7 @@ test "printed records load again" {
   records.add([ann_bo, Record { parent: `Cy, "the Bald"`, child: "=Di" }])
   expect parse_csv(records.to_csv()) == records.all
 }
+
+test "a quote that is never closed is a mistake" {
+  expect parse_csv("parent,child\nAnn,Bo\n\"Cy,Di\n") fails Mistake { .. }
+}
