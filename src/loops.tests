@@ -22,6 +22,8 @@ test "people share a loop exactly if each is the other's ancestor" (
   links: List<(Someone, Someone)>,
 ) {
   found = find(records_of(links))
+  expect found.all(l => l.people == Set.of(l.people).keys().sorted() and l.records.is_sorted())
+  expect found.map(l => l.people).is_sorted()
   for x in Someone.all {
     for y in Someone.all {
       are_looped = leads_to(links, x, y) and leads_to(links, y, x)

@@ -210,6 +210,15 @@ test "damaged progress is reported, and a restart mends it" (position: u8) with 
   })
 }
 
+test "a file that's too short to hold a checksum is reported" with scenarios {
+  file = each("records.bin", "rules.bin", "progress.bin")
+  with_family(() => {
+    write_file("db/{file}", each("", "abc"))
+    outcome = run_command("db run")
+    expect outcome.exit_code == 3 and outcome.stderr.contains("{file} is damaged")
+  })
+}
+
 test "status says how far evaluation has got" with scenarios {
   with_family(() => {
     expect output_of("db status") == "not started\n"

@@ -47,7 +47,7 @@ test "a run that takes several writes can be searched" {
   }
 }
 
-type Damage = flip(u8) | cut(u8) | swap_blocks | remove | another_evaluation
+type Damage = flip(u8) | cut(u8) | swap_blocks | remove | another_run | another_evaluation
 
 test "a damaged run is reported" (damage: Damage) {
   var space = new_workspace(2)
@@ -57,6 +57,10 @@ test "a damaged run is reported" (damage: Damage) {
     :flip(at) => contents[Int(at) % contents.size] ^= 1
     :cut(at) => contents.truncate(Int(at) % contents.size)
     :swap_blocks => contents = contents[20..40] + contents[..20] + contents[40..]
+    :another_run => {
+      _ = write_run(edit space, sorted_rows([(0, 2), (1, 3), (2, 4), (3, 5), (4, 0)]))
+      contents = io.read("facts/1.run")
+    }
     :another_evaluation => space.tag += 1
     :remove => {}
   }

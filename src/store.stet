@@ -107,6 +107,8 @@ pub fn Turn.workspace(
   buffer_rows: Positive,
   existing: [Run],
 ) -> Workspace {
+  claim if succeeds { io.make_folders(durable: true) returned _ }
+
   io.make_folders(@facts())
   Workspace.new(@facts(), fingerprint.load_le32(0), buffer_rows, existing)
 }
