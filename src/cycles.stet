@@ -72,8 +72,11 @@ fn are_right(links: [Link], leader_of: [Size], rank_of: [u32]) -> Bool {
       (leader_of[a] == leader_of[b]) == (leads(links, a, b) and leads(links, b, a))
     }
   } by {
+    // People with one leader reach each other by way of that leader.
     joins_up(links, a, leader_of[a], b)
     joins_up(links, b, leader_of[b], a)
+
+    // People who reach each other can't differ in rank, so no link between them leaves a group.
     never_rises(links, leader_of, rank_of, a, b)
     never_rises(links, leader_of, rank_of, b, a)
   }
@@ -109,15 +112,11 @@ fn leaders_reach_all(links: [Link], leader_of: [Size]) -> Bool {
   var is_reached = List.filled(leader_of.size, false)
   order = tree.reachable(starts)
   for at, person in order {
-    invariant is_reached.size == leader_of.size
     invariant every earlier in 0..at { is_reached[Int(order[earlier])] }
     invariant every n in 0..leader_of.size {
       if is_reached[n] { leads(links, leader_of[n], n) }
     }
 
-    prove starts.has(Int(person))
-      or any earlier in 0..at { links.has((Int(order[earlier]), Int(person))) }
-    proof starts_anywhere(links, Int(person))
     prove every earlier in 0..at {
       if links.has((Int(order[earlier]), Int(person))) {
         leads(links, leader_of[Int(person)], Int(person))

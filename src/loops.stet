@@ -75,7 +75,6 @@ fn loop_ids(records: Records) -> List<Size?> {
   leader_of = cycles.leaders(everyone.count(), links)
   proof numbers_stand_for_names(records, everyone, links)
   prove every link in links { leads(links, link.0, link.1) } by {
-    cycles.starts_anywhere(links, link.0)
     cycles.extends(links, link.0, link.0, link.1)
   }
 

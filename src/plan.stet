@@ -157,7 +157,6 @@ fn plan_join(rule: Rule, new_at: Size, people: People) -> Join {
   var input = input_terms(rule.body[at], [], [])
   seed = input.map(term => if term is :name(name) { people.number(name) } else { placeholder })
   loop {
-    invariant atoms_left.has(at)
     invariant steps.size + atoms_left.size == rule.body.size
     invariant every other in 0..rule.body.size {
       atoms_left.has(other) or has_step_for(steps, rule, new_at, other)

@@ -10,6 +10,8 @@ import ./rules
 import ./runs { Positive, Run, Workspace, Writer }
 import ./sorter { SortedRows, Sorter }
 
+part proofs/rounds
+
 // `derived` counts every fact that the round came up with, including repeats and known ones.
 pub data Round { progress: Progress, derived: Int = 0, new_facts: Int = 0 }
 
@@ -142,20 +144,6 @@ pub fn next(edit space: Workspace, inputs: Inputs, before: Progress) -> Round {
 
   proof room_shrinks(before, round.progress, inputs.people.count())
   round
-}
-
-proof fn room_shrinks(before: Progress, after: Progress, people: Size) {
-  require after.indexes.keys() == before.indexes.keys()
-  require every layout, was in before.indexes {
-    after.old_facts(layout) == was.all().sum(run => run.rows)
-  }
-
-  require every layout, index in before.indexes {
-    index.newest?.rows != 0
-      and index.all().sum(run => run.rows) <= people.power(layout.columns.size)
-  }
-
-  claim if not before.is_finished() { 0 <= after.room(people) < before.room(people) }
 }
 
 fn each_given_fact<E>(inputs: Inputs, relation: Str, visit: fn([Person]) fails E) {

@@ -1,12 +1,6 @@
 // Lemmas about chains of links.
 part of cycles
 
-pub proof fn starts_anywhere<T: Exact>(links: [(T, T)], at: T) {
-  claim leads(links, at, at)
-
-  prove leads_within(links, at, at, Length { links: 0 }.links)
-}
-
 pub proof fn extends<T: Exact>(links: [(T, T)], from: T, via: T, to: T) {
   claim if leads(links, from, via) and links.has((via, to)) { leads(links, from, to) }
 
@@ -78,7 +72,6 @@ pub proof fn carries_over<T: Exact, U: Exact>(
   require every link in links { others.has((rename(link.0), rename(link.1))) }
   claim if leads(links, from, to) { leads(others, rename(from), rename(to)) }
 
-  starts_anywhere(others, rename(from))
   prove every link in links {
     if leads(others, rename(from), rename(link.0)) { leads(others, rename(from), rename(link.1)) }
   } by {
@@ -92,11 +85,9 @@ proof fn reverses(backward: [Link], links: [Link], from: Int, to: Int) {
   require every link in backward { links.has((link.1, link.0)) }
   claim if leads(backward, from, to) { leads(links, to, from) }
 
-  starts_anywhere(links, from)
   prove every link in backward {
     if leads(links, link.0, from) { leads(links, link.1, from) }
   } by {
-    starts_anywhere(links, link.1)
     extends(links, link.1, link.1, link.0)
     joins_up(links, link.1, link.0, from)
   }

@@ -75,7 +75,6 @@ proof fn are_parents_in_one_loop(records: Records, ids: [Size?], a: Text, b: Tex
 
   links = links_of(records)
   prove every link in links { leads(links, link.0, link.1) } by {
-    cycles.starts_anywhere(links, link.0)
     cycles.extends(links, link.0, link.0, link.1)
   }
 
@@ -86,8 +85,5 @@ proof fn are_parents_in_one_loop(records: Records, ids: [Size?], a: Text, b: Tex
       and (if leads(links, link.1, a) and leads(links, a, b) { leads(links, link.1, b) })
   } by {
     cycles.joins_up(links, link.0, link.1, b)
-    cycles.joins_up(links, link.0, link.1, a)
-    cycles.joins_up(links, link.1, b, a)
-    cycles.joins_up(links, link.1, a, b)
   }
 }
