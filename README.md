@@ -78,23 +78,55 @@ million people took 3 s and 320 MB of memory. Each round waits for the disk, so 
 2,000 generations took 12 s.
 
 ## What's proved and what's tested
-Proved:
-- An evaluation only takes up saved progress whose fingerprint is that of the records and rules it
-  has just read, and it never throws such progress away, unless you ask it to restart. That different
-  inputs have different fingerprints is only tested.
-- Answers are only read from progress in which no fact is still new.
-- Apart from a sort's scratch files, each file of facts is synced as it's finished, and a round saves
-  its progress before it clears any away. The clearing spares every file which that progress lists.
-- The way that a rule's joins divide facts into old and new gives each combination that has a new
-  fact to exactly one join, and any other to none. That the joins then read those facts is only tested.
-- Adding records to those that were read loses none and invents none.
+The proofs cover which files are read, written and kept, and in what order. They stop at the rows in
+those files: sorting, merging, searching and joining rows are only tested.
 
-Only tested:
-- The answers, and the number of new facts in each round, against a brute-force model on random
-  records and rules, with changes between rounds.
-- That evaluation ends on loops, and that exactly the people in them are reported.
-- Resuming with the same answers, after simulated kills, power losses and disk failures at each file
-  operation, and after real kills. So are two commands at once.
-- That memory stays small, on 22 million facts.
+### Loops
+- **Proved:** two people are found to share a loop exactly if each is the other's ancestor, so
+  someone is in one exactly if they are their own. This rests on a check of the graph library's
+  answer, which runs on every call and stops the program if it fails.
+- **Proved:** a `run` or `query` can't take rounds without end. Each round adds to the old facts, and
+  is refused if an index has more facts than its people could make, which is checked on every round.
+  That limit is huge for a large dynasty, so it says nothing of how long a query takes.
+- **Only tested:** that each single round ends, that neither check ever fails, the records that
+  `loops` lists, and the wording and order of the warnings.
 
-Checked at run time: the checksum of each file or block as it's read, and indexes and arithmetic.
+### Rounds
+- **Proved:** a round keeps every file of known facts, or else a merge of it, and has as many old
+  facts as were known before. The size of each merge is checked as it's made.
+- **Proved:** a fact is only written as new after a search of all its relation's old facts has missed
+  it, and every fact that the search misses is written. Each of the relation's indexes gets as many,
+  which is checked as they're copied.
+- **Proved:** each combination of facts that a round can meet, and that has a new fact, is given to
+  one of the plan's joins. So those that are left out couldn't have matched. The split into old and
+  new gives it to no other of the rule's joins, and gives none a combination of old facts alone.
+  Every round runs every join, on the facts that the round before left.
+- **Only tested:** that the search, the merges and the joins get the right rows. The answers and each
+  round's count of new facts are compared with a brute-force model, on random records and rules.
+
+### Resuming, and changed inputs
+- **Proved:** the bytes that are saved as progress read back as the same progress. An evaluation takes
+  it up only if its fingerprint is that of the records and rules just read, and then never throws it
+  away, unless you ask it to restart. Answers are only read once no fact is still new.
+- **Proved:** the fingerprint is a SHA-256 over all the records and the rules' whole text. An
+  evaluation's tag for its checksums is the first 32 bits of that. That a file with another tag is
+  refused is only tested.
+- **Proved:** apart from a sort's scratch files, each file of facts is synced as it's finished, and
+  their folder before the progress is saved. None is cleared away until the progress has been saved,
+  synced or removed for good, even on resuming. The clearing spares every file that it lists.
+- **Only tested:** that a resumed run does the same rounds and gives the same answers as an unbroken
+  one. That's tried after every round on random rules, after simulated kills, power losses and disk
+  failures at each file operation, after a kill followed by a power loss, and after real kills.
+
+### Changing the store
+- **Checked by the compiler:** the store's files are only changed through the value that holds its
+  lock, or by the evaluation that owns that value. A query has to have it to open its answers.
+- **Proved:** a command that takes the lock reads no records, rules or progress before it. `status`,
+  `records`, `loops` and printing the rules never take it.
+- **Proved:** `load`, `add` and `remove` save the records that they read with just the change asked
+  for, and no change is confirmed before it's saved. Reading the CSV file is only tested.
+- **Only tested:** that the lock keeps other commands waiting, that a query lets go of it before it
+  prints, and that a change is all or nothing whatever fails.
+
+That memory stays small is only tested, on 22 million facts. The checksum of each file or block is
+checked as it's read, and indexes and arithmetic are checked at run time too.
