@@ -89,7 +89,7 @@ those files: sorting, merging, searching and joining rows are only tested.
   is refused if an index has more facts than its people could make, which is checked on every round.
   That limit is huge for a large dynasty, so it says nothing of how long a query takes.
 - **Only tested:** that each single round ends, that neither check ever fails, the records that
-  `loops` lists, and the wording and order of the warnings.
+  `loops` lists, and that the warnings name everyone who was found.
 
 ### Rounds
 - **Proved:** a round keeps every file of known facts, or else a merge of it, and has as many old
@@ -124,7 +124,8 @@ those files: sorting, merging, searching and joining rows are only tested.
 - **Proved:** a command that takes the lock reads no records, rules or progress before it. `status`,
   `records`, `loops` and printing the rules never take it.
 - **Proved:** `load`, `add` and `remove` save the records that they read with just the change asked
-  for, and no change is confirmed before it's saved. Reading the CSV file is only tested.
+  for, and no change is confirmed before it's saved. Working out that change from the command line
+  and the CSV file is only tested.
 - **Only tested:** that the lock keeps other commands waiting, that a query lets go of it before it
   prints, and that a change is all or nothing whatever fails.
 
