@@ -51,3 +51,13 @@ test "each of an index's older runs is over twice the size of the next" {
     }
   }
 }
+
+// Pairing everyone in the house with everyone else would take 80 KB.
+test "two conditions that have only a name in common aren't paired up" {
+  Fs.free_bytes = 20_000
+  all = evaluate(List.filled_by(100, n => (0, n + 1)), """
+    house(c, "Tudor") if parent(_, c).
+    up(p, c) if house(p, "Tudor") and house(c, "Tudor") and parent(p, c).
+    """)
+  expect all.map(round => round.new_facts) == [100, 100, 0]
+}
