@@ -1,3 +1,4 @@
+import random
 import ./records { Records }
 
 fn plan_of(text: Str) -> Plan {
@@ -35,4 +36,32 @@ test "a step checks what it can, and passes on only who is needed" {
   expect first.output == [:person(placeholder)]
   expect second.checks == [Check { left: :fact(0), right: :person(0), are_same: false }]
   expect second.output == [:fact(0), :person(1)]
+}
+
+// Conditions in any order, which all hang together by their variables, and also hold some names.
+fn linked_conditions(edit rng: random.Rng) -> List<Text> {
+  var conditions = List.filled_by(2 + rng.below(4), at => {
+    var terms = ["v{at + 1}", "v{rng.below(at + 1)}", "_", "_"]
+    for edit term in terms {
+      if term == "_" and rng.below(2) == 0 { term = `"Ann"` }
+    }
+
+    rng.shuffle(edit terms)
+    "r({terms.join(", ")})"
+  })
+
+  rng.shuffle(edit conditions)
+  conditions
+}
+
+// A step that looks up names alone gives the same facts for every row, and so multiplies them.
+test "if a rule's conditions are linked, each step looks up someone who was found" (seed: u64) {
+  var rng = random.new(seed)
+  plan = plan_of("r(v0, v0, v0, v0) if {linked_conditions(edit rng).join(" and ")}.")
+  for join in plan.joins {
+    for at in 1..join.steps.size {
+      key = join.steps[at - 1].output[..join.steps[at].key_size]
+      expect key.any(source => source is not :person(_))
+    }
+  }
 }
