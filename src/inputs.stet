@@ -8,7 +8,7 @@ import ./rules { Rules }
 
 // Raise this after any change to how people are numbered, indexes are chosen or runs are laid out,
 // so that the progress of an earlier build counts as stale.
-const engine_version: u8 = 1
+const engine_version: u8 = 2
 
 pub type Fingerprint = [u8; 32]
 

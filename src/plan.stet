@@ -170,9 +170,7 @@ fn plan_join(rule: Rule, new_at: Size, people: People) -> Join {
     checks = scope.repeated_variables(key.size) + scope.take_differences(edit differences)
 
     known = scope.input + scope.fact
-
-    // The atom with the most people known is likely to match the fewest facts.
-    next = atoms_left.min_by(other => -key_columns(rule.body[other], known).size)
+    next = atoms_left.min_by(other => likely_cost(rule.body[other], known))
     output = if next is some(next_at) {
       needed = copy rule.head.terms
         + atoms_left.flat_map(other => rule.body[other].terms)
@@ -194,6 +192,13 @@ fn plan_join(rule: Rule, new_at: Size, people: People) -> Join {
     at = next else return Join { relation: rule.head.relation, seed, steps }
     input = output
   }
+}
+
+// An atom that shares no variable with those before it pairs each of its facts with every row, so
+// it goes last. Otherwise, the one with the most people known is likely to match the fewest facts.
+fn likely_cost(atom: Atom, known: [Term]) -> (Bool, Int) {
+  is_linked = atom.terms.any(term => term is :variable(_) and known.has(term))
+  (not is_linked, -key_columns(atom, known).size)
 }
 
 fn is_known(term: Term, known: [Term]) -> Bool {
