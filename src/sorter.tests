@@ -28,3 +28,19 @@ test "spills are merged when there are many" {
   rows = List.filled_by(300, n => copy [u32(n * 7 % 11), u32(n * 5 % 23)][..])
   check_sorting(rows, 2, each(1, 3))
 }
+
+// How many rows a sort writes to its files, when it's given this many different ones.
+fn rows_written(rows: Size, buffer_rows: Positive) -> Int {
+  var space = new_workspace(buffer_rows), sorter = Sorter.new(1), sizes = Map<Size, Size>()
+  for row in 0..rows {
+    sorter.push(edit space, [Person(row)])
+    for run in sorter.spills { sizes[run.number] = run.rows }
+  }
+
+  sizes.values().sum()
+}
+
+test "a sort of 4,000 buffers writes each row only a few times" {
+  set_time_limit(120s)
+  expect rows_written(4000, 1) <= 4 * 4000
+}
