@@ -1,4 +1,5 @@
 import io
+import random
 import system { FakeDisk }
 import ./helpers { Few, Tiny, new_workspace }
 
@@ -29,11 +30,11 @@ test "spills are merged when there are many" {
   check_sorting(rows, 2, each(1, 3))
 }
 
-// How many rows a sort writes to its files, when it's given this many different ones.
-fn rows_written(rows: Size, buffer_rows: Positive) -> Int {
+// How many rows a sort writes to its files, when it's given these.
+fn rows_written(rows: [Person], buffer_rows: Positive) -> Int {
   var space = new_workspace(buffer_rows), sorter = Sorter.new(1), sizes = Map<Size, Size>()
-  for row in 0..rows {
-    sorter.push(edit space, [Person(row)])
+  for row in rows {
+    sorter.push(edit space, [row])
     for run in sorter.spills { sizes[run.number] = run.rows }
   }
 
@@ -42,5 +43,15 @@ fn rows_written(rows: Size, buffer_rows: Positive) -> Int {
 
 test "a sort of 4,000 buffers writes each row only a few times" {
   set_time_limit(120s)
-  expect rows_written(4000, 1) <= 4 * 4000
+  expect rows_written(List.filled_by(4000, n => Person(n)), 1) <= 4 * 4000
+}
+
+// Repeats make the spills uneven, and their merges smaller than their parts.
+test "ten times the rows cost at most one more pass over them, however they repeat" {
+  set_time_limit(120s)
+  (buffer_rows, passes, percent_different) = (each(1, 4), each(1..=4), each(5, 50, 1000))
+  count = buffer_rows * 3 * 10.pow(passes - 1)
+  var rng = random.new(1)
+  rows = List.filled_by(count, _ => Person(rng.below(1 + count * percent_different / 100)))
+  expect rows_written(rows, buffer_rows) <= passes * count
 }
