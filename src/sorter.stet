@@ -2,7 +2,7 @@
 import sorted/numbers
 import ./merge { Merge }
 import ./people { Person }
-import ./runs { Positive, Run, Workspace }
+import ./runs { Positive, Run, Workspace, total_rows }
 
 // This bounds the files that are open at once.
 const max_spills = 32
@@ -55,7 +55,12 @@ fn Sorter.spill(edit self, edit space: Workspace) {
 
 fn Sorter.merge_smaller_spills(edit self, edit space: Workspace) {
   @spills.sort_by(run => -run.rows)
-  smaller = open_and_discard(space, @spills.split_off(max_spills / 2))
+
+  // A larger spill waits until as many rows can join it, or it would be copied again and again.
+  var start = @spills.size - 2
+  while start > 0 and @spills[start - 1].rows <= total_rows(@spills[start..]) { start -= 1 }
+
+  smaller = open_and_discard(space, @spills.split_off(start))
   var writer = space.writer(@width)
   smaller.each_in_order([], row => writer.push(row))
   @spills.push(writer.finish_spill())
