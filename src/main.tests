@@ -458,6 +458,20 @@ test "the engine removes no file that isn't its own" with scenarios {
   })
 }
 
+fn set_free_bytes(count: Int) { main_host().edit_disk(disk => disk.free_bytes = count) }
+
+test "a rule whose results fill the disk can be put right" with scenarios {
+  with_family(() => {
+    set_rules_to("mob(a, b, c, d) if parent(a, b) and parent(c, d).")
+    _ = output_of("db run --rounds 0")
+    write_file("good.rules", ancestry)
+    set_free_bytes(120)
+    outcome = run_command("db --buffer 4 run")
+    expect outcome.exit_code == 2 and outcome.stderr.ends_with("the disk is full\n")
+    expect output_of("db rules good.rules") == "the store has 2 rules\n"
+  })
+}
+
 // What the model believes that the store holds.
 type World { records: List<(Text, Text)>, clauses: List<Clause> }
 
