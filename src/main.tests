@@ -472,6 +472,27 @@ test "a rule whose results fill the disk can be put right" with scenarios {
   })
 }
 
+test "wherever the disk fills, only the last completed round's files are left" with scenarios {
+  set_time_limit(120s)
+  (command, room) = (each("run", "query 'ancestor(a, d)'"), each(0..40) * 10)
+  with_family(() => {
+    set_rules_to(doubling_ancestry)
+    set_free_bytes(room)
+    expect run_command("db --buffer 2 {command}").stderr.ends_with("the disk is full\n")
+    left = run_files()
+
+    set_free_bytes(1_000_000)
+    if output_of("db status") == "not started\n" {
+      expect left.is_empty()
+    } else {
+      _ = output_of("db run --rounds 0")  // Resuming keeps just the files that the progress lists.
+      expect left == run_files()
+    }
+
+    expect output_of(all_ancestors) == family_ancestors
+  })
+}
+
 // What the model believes that the store holds.
 type World { records: List<(Text, Text)>, clauses: List<Clause> }
 
