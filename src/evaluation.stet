@@ -68,8 +68,8 @@ pub fn Evaluation.begin(take turn: Turn, buffer_rows: Positive) -> Evaluation {
   turn.forget_progress()
   turn.remove_runs_except([])
   var space = turn.workspace(inputs.fingerprint, buffer_rows, [])
-  progress = rounds.first(edit space, inputs).progress
-  commit(turn, progress)
+  progress = rounds.first(edit space, inputs).progress catch io.Error(e) { fail give_up(turn, e) }
+  commit(turn, progress) catch io.Error(e) { fail give_up(turn, e) }
   start: Start = if saved is none { :nothing_saved } else { :inputs_changed }
   Evaluation { turn, inputs, space, progress, start }
 }
@@ -85,8 +85,8 @@ pub fn Evaluation.advance(edit self) -> Round {
     last Turn.save_progress(_, saved) returned _ and identical(saved, @progress)
   }
 
-  round = rounds.next(edit @space, @inputs, @progress)
-  commit(@turn, round.progress)
+  round = rounds.next(edit @space, @inputs, @progress) catch io.Error(e) { fail give_up(@turn, e) }
+  commit(@turn, round.progress) catch io.Error(e) { fail give_up(@turn, e) }
   @progress = round.progress
   round
 }
@@ -102,4 +102,28 @@ fn commit(turn: Turn, progress: Progress) {
   turn.sync_run_names()
   turn.save_progress(progress)
   turn.remove_runs_except(progress.all_runs())
+}
+
+// A round that has filled the disk gives the room back, or not even a rule could be corrected. If
+// that fails too, the first failure is still the one to report, and the next evaluation tries
+// again.
+fn give_up(turn: Turn, take failure: io.Error) -> io.Error {
+  if failure.reason is :full {
+    remove_unlisted_runs(turn) catch _ {}
+  }
+
+  failure
+}
+
+// This reads the progress again, since a save that failed may still have replaced it.
+fn remove_unlisted_runs(turn: Turn) {
+  claim before Turn.remove_runs_except(_, kept) {
+    Turn.sync returned _
+      and last Store.progress returned saved
+      and (saved is not some(progress) or kept == progress.all_runs())
+  }
+
+  saved = turn.store.progress()
+  turn.sync()
+  turn.remove_runs_except(if saved is some(progress) { progress.all_runs() } else { [] })
 }

@@ -25,7 +25,12 @@ data Options {
 // Progress is only saved, and runs are only removed, in the order that evaluation.stet describes.
 claim never uses Turn.save_progress except [evaluation.commit]
 claim never uses Turn.remove_run except [Turn.remove_runs_except]
-claim never uses Turn.remove_runs_except except [evaluation.commit, Evaluation.begin]
+
+claim never uses Turn.remove_runs_except except [
+  evaluation.commit,
+  evaluation.remove_unlisted_runs,
+  Evaluation.begin,
+]
 
 // Only a sort's own files go unsynced, or are removed in the middle of a round.
 claim never uses Writer.finish_spill except [Sorter.spill, Sorter.merge_smaller_spills]
