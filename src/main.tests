@@ -5,6 +5,7 @@ import server/scenarios {
   CommandResult, check_all_or_nothing, check_concurrent, main_host, power_loss, read_file,
   read_file_bytes, run_command, start_command, write_file,
 }
+import system
 import ./model { Clause, Pattern, Relation }
 
 const family = "parent,child\nAnn,Bo\nBo,Cy\nCy,Di\n"
@@ -258,6 +259,20 @@ test "names keep their case, are trimmed and normalized, and sort by code point"
     expect output_of("db query 'parent(x, \" E\u{301}o\")'") == "Di,\u{c9}o\n"
     expect run_command("db add Di 'E\u{85}d'")
       == refusal(1, "a name can't hold a line break or other control character")
+  })
+}
+
+test "a name on the command line has to be UTF-8, as one in a file does" with scenarios {
+  latin_1 = system.decode_file_name(concat(["Ren", [u8(0xe9)]]))
+  command = each(
+    "add Di {latin_1}",
+    "add {latin_1} Ann",
+    "remove Di {latin_1}",
+    "query 'parent(x, \"{latin_1}\")'",
+  )
+  with_family(() => {
+    expect run_command("db {command}") == refusal(1, "the command line isn't UTF-8 text")
+    expect output_of("db records") == family
   })
 }
 
