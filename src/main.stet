@@ -1,6 +1,7 @@
 // kin STORE COMMAND: the command line, and what each command prints.
 import cli
 import io
+import system
 import ./evaluation { Evaluation }
 import ./failures { Damaged, Mistake }
 import ./inputs { Inputs }
@@ -115,16 +116,27 @@ fn dispatch(folder: Path, command: Command, buffer_rows: Positive) {
 
   match command {
     :load(file, load) => add_records(folder, read_records(file), load.replace)
-    :add(parent, child) => add_records(folder, [records.parse_record(parent, child)], false)
-    :remove(parent, child) => remove_record(folder, records.parse_record(parent, child))
+    :add(parent, child) => add_records(folder, [typed_record(parent, child)], false)
+    :remove(parent, child) => remove_record(folder, typed_record(parent, child))
     :records => print(Store.open(folder).records().to_csv())
     :rules(some(file)) => set_rules(folder, read_rules(file))
     :rules(none) => print(Store.open(folder).rules().text)
     :run(run) => run_rounds(Store.open(folder), run, buffer_rows)
-    :query(pattern, options) => run_query(Store.open(folder), pattern, options, buffer_rows)
+    :query(pattern, options) =>
+      run_query(Store.open(folder), as_typed(pattern), options, buffer_rows)
     :status => print_status(Store.open(folder))
     :loops => print_loops(Store.open(folder).records())
   }
+}
+
+// An argument arrives with any bytes that aren't UTF-8 escaped, which would make up a new name.
+fn as_typed(argument: Str) -> Text {
+  system.raw_name_bytes(argument).into_text()
+    else fail Mistake { message: "the command line isn't UTF-8 text" }
+}
+
+fn typed_record(parent: Str, child: Str) -> Record {
+  records.parse_record(as_typed(parent), as_typed(child))
 }
 
 fn read_records(file: cli.File) -> List<Record> {
