@@ -109,6 +109,14 @@ fn dispatch(folder: Path, command: Command, buffer_rows: Positive) {
   // A change is only confirmed once it's saved.
   claim before Console.print(_) { Turn.save_records returned _ or Turn.save_rules returned _ }
 
+  // Console doesn't say when output is lost, so the exit code couldn't either.
+  claim never uses Console except [io.with_stdout]
+
+  // A closed pipe ends the program, so loops are reported before anything is printed.
+  claim before io.with_stdout(_) {
+    command is :records | :rules(_) | :status | :loops or warn_of_loops returned _
+  }
+
   claim if succeeds
       and command is :load(_, _) | :add(_, _) | :remove(_, _) | :run(_) | :query(_, _) {
     warn_of_loops returned _
