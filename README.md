@@ -17,8 +17,8 @@ Corvin the Bold,Cedric
 Dagny,Éowyn
 Éowyn,Dagny
 $ kin saga add Cedric Maud
-the store has 9 records
 kin: warning: Berengar, Cedric, Maud are their own ancestors
+the store has 9 records
 $ kin saga loops
 Berengar, Cedric, Maud are their own ancestors:
   Berengar is a parent of Cedric

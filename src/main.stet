@@ -107,7 +107,13 @@ fn dispatch(folder: Path, command: Command, buffer_rows: Positive) {
   claim Store.wait_for_turn.calls.size <= 1
 
   // A change is only confirmed once it's saved.
-  claim before Console.print(_) { Turn.save_records returned _ or Turn.save_rules returned _ }
+  claim before io.with_stdout(_) {
+    match command {
+      :load(_, _) | :add(_, _) | :remove(_, _) => Turn.save_records returned _
+      :rules(some(_)) => Turn.save_rules returned _
+      else => true
+    }
+  }
 
   // Console doesn't say when output is lost, so the exit code couldn't either.
   claim never uses Console except [io.with_stdout]
@@ -159,7 +165,7 @@ fn read_rules(file: cli.File) -> Rules {
 
 fn set_rules(folder: Path, rules: Rules) {
   Store.create(folder).wait_for_turn().save_rules(rules)
-  Console.print("the store has {rules.all.size.with_noun("rule", "rules")}")
+  print("the store has {rules.all.size.with_noun("rule", "rules")}\n")
 }
 
 fn add_records(folder: Path, take more: List<Record>, replaces: Bool) {
@@ -195,8 +201,8 @@ fn remove_record(folder: Path, record: Record) {
 
 fn save_records(turn: Turn, kept: Records) {
   turn.save_records(kept)
-  Console.print("the store has {kept.all.size.with_noun("record", "records")}")
   warn_of_loops(kept)
+  print("the store has {kept.all.size.with_noun("record", "records")}\n")
 }
 
 fn run_rounds(dynasty: Store, options: Run, buffer_rows: Positive) {
