@@ -118,6 +118,14 @@ test "a loop is reported as soon as it's made, and until it's mended" with scena
   })
 }
 
+test "a name with a comma isn't reported as two people" with scenarios {
+  with_family(() => {
+    _ = output_of("db add Di 'Ann, Queen'")
+    expect run_command("db add 'Ann, Queen' Di").stderr
+      == `kin: warning: "Ann, Queen", Di are their own ancestors` + "\n"
+  })
+}
+
 test "each command that changes the records or evaluates warns of each loop" with scenarios {
   command = each("db load family.csv", "db add Di Ed", "db remove Cy Di", "db run", all_ancestors)
   with_family(() => {
