@@ -43,3 +43,34 @@ test "someone between two loops is in neither" {
 test "cousins who have a child together aren't a loop" {
   expect find(records_of([(:a, :b), (:a, :c), (:b, :d), (:c, :e), (:d, :f), (:e, :f)])).is_empty()
 }
+
+table Piece | text: Str {
+  letter    | "A"
+  comma     | ","
+  gap       | ", "
+  quote     | `"`
+}
+
+// Reads a list as a person would: a comma and a space end a name, unless they're inside quotes.
+fn read_names(list: Str) -> List<Text> {
+  var names = List<Text>(), unfinished = ""
+  for part in list.split_text(", ") {
+    unfinished.add(part)
+    if unfinished.count(`"`) % 2 == 1 {
+      unfinished.add(", ")
+      continue
+    }
+
+    name = replace(edit unfinished, "")
+    names.push(if name.starts_with(`"`) { name[1..name.size - 1].replace(`""`, `"`) } else { name })
+  }
+
+  names
+}
+
+test "a summary says exactly who is in the loop" (first: List<Piece>, others: List<List<Piece>>) {
+  people = ([first] + others).map(name => name.map(piece => piece.text).join("") + "z")
+  ending = if others.is_empty() { " is their own ancestor" } else { " are their own ancestors" }
+  summary = Loop { people }.summary()
+  expect summary.ends_with(ending) and read_names(summary.trim_suffix(ending)) == people
+}
