@@ -23,7 +23,8 @@
   columns and blank rows are ignored. A file that has a mistake isn't loaded at all.
 - Removing a record that isn't there is a mistake. Asking about an unknown name is only a warning.
 - A loop is a group of people who are all each other's ancestors. Their other descendants aren't in
-  it. Every command that changes the records or evaluates warns of each loop.
+  it. Every command that changes the records or evaluates warns of each loop, before it prints
+  its result. There and in `loops`, a name that has a comma or a quote goes in quotes.
 - A rule can't define `parent`.
 - Any change to the rules' text, even to a comment, starts evaluation over. A change that is undone
   before the next `run` or `query` doesn't.

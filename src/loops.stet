@@ -86,15 +86,20 @@ fn loop_ids(records: Records) -> List<Size?> {
 }
 
 pub fn Loop.summary(self) -> Text {
-  if @people is [one] { return "{one} is their own ancestor" }
-  "{@people.join(", ")} are their own ancestors"
+  if @people is [one] { return "{written(one)} is their own ancestor" }
+  "{@people.map(name => written(name)).join(", ")} are their own ancestors"
 }
 
 pub fn Loop.details(self) -> Text {
   var text = "{@summary()}:\n"
   for record in @records {
-    text.add("  {record.parent} is a parent of {record.child}\n")
+    text.add("  {written(record.parent)} is a parent of {written(record.child)}\n")
   }
 
   text
+}
+
+// A name that could be taken for several goes in quotes, as it does in a rule.
+fn written(name: Str) -> Text {
+  if name.has(',') or name.has('"') { `"` + name.replace(`"`, `""`) + `"` } else { name }
 }
