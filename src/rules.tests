@@ -25,6 +25,12 @@ test "a relation can be used before it's defined" {
   expect Rules.parse("a(x) if b(x). b(x) if a(x).") succeeds
 }
 
+test "a comment ends at a lone carriage return" {
+  expect Rules.parse(
+    "up(a, d) if parent(a, d). # And:\rup(a, d) if up(a, m) and up(m, d)."
+  ).all.size == 2
+}
+
 fn mistake_in(text: Str) -> Text {
   _ = Rules.parse(text) catch e { return e.message }
   "no mistake"
