@@ -31,6 +31,19 @@ test "a comment ends at a lone carriage return" {
   ).all.size == 2
 }
 
+table Ending | text: Str {
+  lf         | "\n"
+  cr_lf      | "\r\n"
+  cr         | "\r"
+}
+
+test "rules and their line numbers are the same however the lines end" (endings: [Ending; 5]) {
+  lines = ["# One.", `a("Al"). # Two.`, "b(x) if # Three.", "  a(x).", "c(x) if b(x)."]
+  var text = ""
+  for at, line in lines { text.add("{line}{endings[at].text}") }
+  expect Rules.parse(text).all == Rules.parse(lines.join("\n")).all
+}
+
 fn mistake_in(text: Str) -> Text {
   _ = Rules.parse(text) catch e { return e.message }
   "no mistake"
