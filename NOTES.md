@@ -25,7 +25,7 @@
 - A loop is a group of people who are all each other's ancestors. Their other descendants aren't in
   it. Every command that changes the records or evaluates warns of each loop, before it prints
   its result. There and in `loops`, a name that has a comma or a quote goes in quotes.
-- A rule can't define `parent`.
+- A rule can't define `parent`. A line of rules may end in LF, CR LF or CR.
 - Any change to the rules' text, even to a comment, starts evaluation over. A change that is undone
   before the next `run` or `query` doesn't.
 - Commands that change the store or evaluate wait their turn. `status`, `records`, `loops` and

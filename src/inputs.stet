@@ -6,9 +6,9 @@ import ./plan { Plan }
 import ./records { Records }
 import ./rules { Rules }
 
-// Raise this after any change to how people are numbered, indexes are chosen or runs are laid out,
-// so that the progress of an earlier build counts as stale.
-const engine_version: u8 = 2
+// Raise this after any change to how rules are read, people are numbered, indexes are chosen or
+// runs are laid out, so that the progress of an earlier build counts as stale.
+const engine_version: u8 = 3
 
 pub type Fingerprint = [u8; 32]
 

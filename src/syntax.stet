@@ -23,7 +23,9 @@ pub fn Rule.compared_terms(self) -> List<Term> {
 const word_bytes = ascii_set_where(c => c is 'a'..='z' | 'A'..='Z' | '0'..='9' | '_')
 
 pub fn parse_rules(text: Str) -> List<Rule> {
-  var scanner = scan.new(text.trim_prefix("\u{feff}"), scan.Comments { line: "#" })
+  // The scanner only ends a line, and so a comment, at an LF.
+  plain = text.trim_prefix("\u{feff}").replace("\r\n", "\n").replace("\r", "\n")
+  var scanner = scan.new(plain, scan.Comments { line: "#" })
   var rules = List<Rule>()
   lines = scan.LineIndex.new(scanner.text)
   while scanner.skip_to_token() is not none {
