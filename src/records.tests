@@ -9,6 +9,10 @@ test "columns are found by name, and blank rows are skipped" {
   expect parse_csv("\u{feff}Child,note, PARENT\r\n Bo ,heir,Ann\r\n\r\n,,\r\n") == [ann_bo]
 }
 
+test "a spreadsheet's empty row above the header is skipped" {
+  expect parse_csv(",\nparent,child\nAnn,Bo\n") == [ann_bo]
+}
+
 test "both encodings of an accent name the same person" {
   expect parse_name("E\u{301}owyn") == parse_name("\u{c9}owyn")
 }
