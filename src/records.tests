@@ -13,6 +13,18 @@ test "a spreadsheet's empty row above the header is skipped" {
   expect parse_csv(",\nparent,child\nAnn,Bo\n") == [ann_bo]
 }
 
+table Blank | line: Str {
+  empty     | "\n"
+  spaces    | " \t\n"
+  commas    | ",,\r\n"
+  quotes    | "\"\", \n"
+}
+
+test "blank rows make no difference, wherever they are" (gaps: [List<Blank>; 3]) {
+  blanks = gaps.map(gap => gap.map(blank => blank.line).join(""))
+  expect parse_csv("{blanks[0]}parent,child\n{blanks[1]}Ann,Bo\n{blanks[2]}") == [ann_bo]
+}
+
 test "both encodings of an accent name the same person" {
   expect parse_name("E\u{301}owyn") == parse_name("\u{c9}owyn")
 }
