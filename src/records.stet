@@ -68,12 +68,16 @@ pub fn parse_csv(text: Str) -> List<Record> {
 
 fn read_rows(text: Str) -> List<Record> {
   var reader = csv.reader(text, ','), records = List<Record>()
-  header = if reader.next() { reader.row.map(cell => cell.trim().lower_ascii()) } else { [] }
+  header = if next_row(edit reader) {
+    reader.row.map(cell => cell.trim().lower_ascii())
+  } else {
+    []
+  }
+
   parent_column = find_column(header, "parent")
   child_column = find_column(header, "child")
-  while reader.next() {
+  while next_row(edit reader) {
     line = reader.line
-    if reader.row.all(cell => cell.is_blank()) { continue }
     if reader.row.size != header.size {
       message = "line {line}: expected {header.size} cells, but found {reader.row.size}"
       fail Mistake { message }
@@ -87,6 +91,15 @@ fn read_rows(text: Str) -> List<Record> {
   }
 
   records
+}
+
+// Moves to the next row that isn't blank, and returns false if there is none.
+fn next_row(edit reader: csv.Reader) -> Bool {
+  while reader.next() {
+    if not reader.row.all(cell => cell.is_blank()) { return true }
+  }
+
+  false
 }
 
 fn find_column(header: [Text], name: Str) -> Int {
