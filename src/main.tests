@@ -147,6 +147,16 @@ test "rules are replaced whole, unless the new ones have a mistake" with scenari
   })
 }
 
+test "the last record and the last rule can be taken away" with scenarios {
+  with_family(() => {
+    write_file("none.csv", "parent,child\n")
+    _ = output_of("db load --replace none.csv")
+    set_rules_to("")
+    power_loss()
+    expect output_of("db records") == "parent,child\n" and output_of("db rules") == ""
+  })
+}
+
 test "damaged rules are reported" (position: u8) with scenarios {
   with_family(() => {
     flip_a_bit("db/rules.bin", position)

@@ -45,7 +45,11 @@ pub fn Store.records(self) -> Records {
     else fail Damaged { file: "records.bin", remedy: :reload_records }
 }
 
-pub fn Turn.save_records(self, records: Records) { @save("records.bin", bytes.encode(records)) }
+pub fn Turn.save_records(self, records: Records) {
+  claim if succeeds { has_saved(bytes.written(records)) }
+
+  @save("records.bin", bytes.encode(records))
+}
 
 pub fn Store.rules(self) -> Rules {
   saved = @read("rules.bin", :reload_rules) else []
@@ -53,7 +57,11 @@ pub fn Store.rules(self) -> Rules {
   Rules.parse(saved.utf8() else fail damaged) catch _ { fail damaged }
 }
 
-pub fn Turn.save_rules(self, rules: Rules) { @save("rules.bin", copy rules.text.bytes) }
+pub fn Turn.save_rules(self, rules: Rules) {
+  claim if succeeds { has_saved(rules.text.bytes) }
+
+  @save("rules.bin", copy rules.text.bytes)
+}
 
 pub fn Store.progress(self) -> Progress? {
   // Progress is read back just as it was saved, and is only missing if its file is.
@@ -136,6 +144,13 @@ spec fn is_sealed(contents: [u8], progress: Progress) -> Bool {
   size >= 0
     and bytes.spells(contents[..size], progress)
     and little_endian(contents[size..]) == crc.crc32c_of(0, contents[..size])
+}
+
+// Whether these bytes, followed by a checksum, have been saved durably.
+spec fn has_saved(payload: [u8]) -> Bool {
+  any io.save(_, contents, durable) returned _ {
+    durable and contents.size == payload.size + 4 and contents[..payload.size] == payload
+  }
 }
 
 // Returns none if the file has never been saved.
