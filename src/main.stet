@@ -25,6 +25,7 @@ data Options {
 
 // Progress is only saved, and runs are only removed, in the order that evaluation.stet describes.
 claim never uses Turn.save_progress except [evaluation.commit]
+claim never uses Turn.forget_progress except [Evaluation.begin, run_rounds]
 claim never uses Turn.remove_run except [Turn.remove_runs_except]
 
 claim never uses Turn.remove_runs_except except [
@@ -206,6 +207,9 @@ fn save_records(turn: Turn, kept: Records) {
 }
 
 fn run_rounds(dynasty: Store, options: Run, buffer_rows: Positive) {
+  // Unless a restart is asked for, it's for the evaluation to say whether the progress is stale.
+  claim before Evaluation.begin(_, _) { options.restart or Turn.forget_progress never called }
+
   turn = dynasty.wait_for_turn()
   if options.restart { turn.forget_progress() }
   var evaluation = begin_evaluation(turn, buffer_rows), completed = 0

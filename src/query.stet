@@ -13,7 +13,7 @@ pub type Answers { facts: Merge = Merge.empty(), filters: List<Filter> = [] }
 
 // The query has to have passed `Rules.check_atom`.
 pub fn Answers.open(evaluation: Evaluation, query: Atom) -> Answers {
-  proved require evaluation.progress.is_finished()
+  proved require every _, index in evaluation.progress.indexes { index.newest is none }
 
   var filters = List<Filter>()
   for column, term in query.terms {
