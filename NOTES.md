@@ -5,7 +5,12 @@
   that the people are reported. For now it answers from the records as they stand, warns on standard
   error and exits with 0.
 - May the records themselves outgrow memory? The spec says that of results. For now the records and
-  people's names are read into memory, and derived facts never are.
+  people's names are read into memory, about 300 bytes for each record, and derived facts never are.
+- Should a store whose records.bin or rules.bin has been deleted count as damaged? For now it reads
+  as having no records, or no rules, so a query can print nothing and exit with 0. Telling that from
+  a store that never had any would take a marker in the store, and a way to treat the older ones.
+- Should a query evaluate only what it needs? For now it finishes every rule for everyone first. A
+  loop of n people has n × n ancestors, so a large one can make even a small query slow.
 
 ## Rules that must always hold
 1. I get every answer that follows from my records and rules, each once, and no others.
@@ -18,7 +23,8 @@
 
 ## Other rules
 - Names are compared exactly, including case, once they are trimmed and put in Unicode's form NFC.
-  They sort by code point, and can't be blank or hold control characters.
+  They sort by code point, and can't be blank or hold control characters. They have to be UTF-8, on
+  the command line too.
 - A repeated record counts once, and a person may have any number of parents. A CSV file's other
   columns and blank rows are ignored. A file that has a mistake isn't loaded at all.
 - Removing a record that isn't there is a mistake. Asking about an unknown name is only a warning.
@@ -27,7 +33,10 @@
   its result. There and in `loops`, a name that has a comma or a quote goes in quotes.
 - A rule can't define `parent`. A line of rules may end in LF, CR LF or CR.
 - Any change to the rules' text, even to a comment, starts evaluation over. A change that is undone
-  before the next `run` or `query` doesn't.
+  before the next `run` or `query` doesn't. A new build may start over once, with the same message.
+- If the disk fills, the unfinished round's files are removed at once. After a kill or any other
+  failure, they stay until the next `run` or `query`.
+- If a change is saved but its confirmation can't be printed, the exit code is 2.
 - Commands that change the store or evaluate wait their turn. `status`, `records`, `loops` and
   printing the rules never wait, and a query lets others go on once it begins to print.
 - A round's line counts as "derived" every fact that it came up with, including repeats and known

@@ -65,6 +65,10 @@ case, and `_` is anyone. A name goes in double quotes, and a quote inside it is 
 relation takes one or more people. Every variable in a conclusion or beside `!=` has to appear in
 one of the rule's other conditions. There is no "not". A query is written like one condition.
 
+The order of conditions never changes the answers, but can change how long they take. Those that
+share a variable are joined first, and ties go in the order written. So put one that matches few
+people, such as `parent(p, c)`, before a pair such as `house(p, h) and house(c, h)`.
+
 ## How it works
 A relation is kept as a few sorted, checksummed files for each order of columns that a rule looks it
 up by. A round joins the previous round's new facts with those, sorts what it derives, drops what's
@@ -117,6 +121,7 @@ those files: sorting, merging, searching and joining rows are only tested.
 - **Only tested:** that a resumed run does the same rounds and gives the same answers as an unbroken
   one. That's tried after every round on random rules, after simulated kills, power losses and disk
   failures at each file operation, after a kill followed by a power loss, and after real kills.
+  So is that a round that fills the disk gives the room back.
 
 ### Changing the store
 - **Checked by the compiler:** the store's files are only changed through the value that holds its
@@ -124,10 +129,11 @@ those files: sorting, merging, searching and joining rows are only tested.
 - **Proved:** a command that takes the lock reads no records, rules or progress before it. `status`,
   `records`, `loops` and printing the rules never take it.
 - **Proved:** `load`, `add` and `remove` save the records that they read with just the change asked
-  for, and no change is confirmed before it's saved. Working out that change from the command line
-  and the CSV file is only tested.
+  for, and no change is confirmed before its bytes are durably saved. Working out that change from
+  the command line and the CSV file is only tested, as is reading the records and rules back.
 - **Only tested:** that the lock keeps other commands waiting, that a query lets go of it before it
   prints, and that a change is all or nothing whatever fails.
 
-That memory stays small is only tested, on 22 million facts. The checksum of each file or block is
-checked as it's read, and indexes and arithmetic are checked at run time too.
+That memory stays small is only tested, on 22 million facts. So are the order of a rule's joins, and
+that a sort writes each row only a few times. The checksum of each file or block is checked as it's
+read, and indexes and arithmetic are checked at run time too.
