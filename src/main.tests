@@ -3,7 +3,7 @@ import io
 import random
 import server/scenarios {
   CommandResult, check_all_or_nothing, check_concurrent, main_host, power_loss, read_file,
-  read_file_bytes, run_command, start_command, write_file,
+  read_file_bytes, remove_file, run_command, start_command, write_file,
 }
 import system
 import ./model { Clause, Pattern, Relation }
@@ -87,10 +87,7 @@ test "records can be queried before there are any rules" with scenarios {
 test "damaged records are reported, and can be replaced" (position: u8) with scenarios {
   with_family(() => {
     flip_a_bit("db/records.bin", position)
-    expect run_command("db records") == refusal(
-      3,
-      "the store's file records.bin is damaged; load the records again, with --replace",
-    )
+    expect run_command("db records") == refusal(3, records_damaged)
     _ = output_of("db load --replace family.csv")
     expect output_of("db records") == family
   })
@@ -160,8 +157,27 @@ test "the last record and the last rule can be taken away" with scenarios {
 test "damaged rules are reported" (position: u8) with scenarios {
   with_family(() => {
     flip_a_bit("db/rules.bin", position)
-    expect run_command("db rules")
-      == refusal(3, "the store's file rules.bin is damaged; set the rules again")
+    expect run_command("db rules") == refusal(3, rules_damaged)
+  })
+}
+
+const records_damaged =
+  "the store's file records.bin is damaged; load the records again, with --replace"
+
+const rules_damaged = "the store's file rules.bin is damaged; set the rules again"
+
+test "lost records aren't taken for an empty dynasty" with scenarios {
+  with_family(() => {
+    _ = output_of(all_ancestors)
+    remove_file("db/records.bin")
+    expect run_command(each(all_ancestors, "db add X Y")) == refusal(3, records_damaged)
+  })
+}
+
+test "lost rules aren't taken for no rules" with scenarios {
+  with_family(() => {
+    remove_file("db/rules.bin")
+    expect run_command("db run") == refusal(3, rules_damaged)
   })
 }
 
