@@ -181,6 +181,113 @@ test "lost rules aren't taken for no rules" with scenarios {
   })
 }
 
+// Every command, and whether it needs the records and the rules that the store has.
+table Use       | command: Str                | needs_records: Bool | needs_rules: Bool {
+  load          | "load family.csv"           | true                | false
+  add           | "add Di Ed"                 | true                | false
+  remove        | "remove Ann Bo"             | true                | false
+  print_records | "records"                   | true                | false
+  loops         | "loops"                     | true                | false
+  print_rules   | "rules"                     | false               | true
+  status        | "status"                    | true                | true
+  run           | "run"                       | true                | true
+  restart       | "run --restart"             | true                | true
+  query         | "query 'parent(p, c)'"      | true                | true
+  replace       | "load --replace family.csv" | false               | false
+  set_rules     | "rules new.rules"           | false               | false
+}
+
+test "a command that needs a lost or damaged file says so, and changes nothing" with scenarios {
+  set_time_limit(120s)
+  (records_gone, rules_gone) = each((true, false), (false, true), (true, true))
+  (use, is_lost) = (each(Use.all), each(true, false))
+  with_family(() => {
+    _ = output_of("db run --rounds 2")
+    var reports = List<CommandResult>()
+    for (file, is_gone, is_needed, message) in [
+      ("db/records.bin", records_gone, use.needs_records, records_damaged),
+      ("db/rules.bin", rules_gone, use.needs_rules, rules_damaged),
+    ] {
+      if not is_gone { continue }
+      if is_lost { remove_file(file) } else { flip_a_bit(file, 0) }
+      if is_needed { reports.push(refusal(3, message)) }
+    }
+
+    files = all_files()
+    outcome = run_command("db {use.command}")
+    if reports.is_empty() {
+      expect outcome.exit_code == 0
+    } else {
+      expect reports.has(outcome) and all_files() == files
+    }
+
+    // Each file is only mended by its own command.
+    expect (run_command("db records").exit_code == 3) == (records_gone and use is not :replace)
+    expect (run_command("db rules").exit_code == 3) == (rules_gone and use is not :set_rules)
+  })
+}
+
+// Leaves only the files that builds kept before they noticed a lost one.
+fn make_older(folder: Str) {
+  for path in all_files().keys() {
+    if path.starts_with("{folder}/") and not path.ends_with(".bin") and not path.ends_with(".run") {
+      remove_file(path)
+    }
+  }
+}
+
+test "after a confirmed change, just the files that were ever saved are missed" (seed: u64)
+    with scenarios {
+  set_time_limit(120s)
+  var rng = random.new(seed)
+  changes = ["load family.csv", "load none.csv", "add Di Ed", "rules new.rules", "rules none.rules"]
+  with_family(() => {
+    write_file("none.csv", "parent,child\n")
+    write_file("none.rules", "")
+    var has_records = false, has_rules = false
+    for _ in 0..=rng.below(4) {
+      if rng.below(2) == 0 { make_older("new") }
+      change = changes[rng.below(changes.size)]
+      _ = output_of("new {change}")
+      if change.starts_with("rules") { has_rules = true } else { has_records = true }
+      if rng.below(2) == 0 { _ = output_of("new run") }
+    }
+
+    power_loss()
+    if has_records { remove_file("new/records.bin") }
+    if has_rules { remove_file("new/rules.bin") }
+    expect run_command("new records")
+      == if has_records {
+        refusal(3, records_damaged)
+      } else {
+        CommandResult { stdout: "parent,child\n" }
+      }
+
+    expect run_command("new rules")
+      == if has_rules { refusal(3, rules_damaged) } else { CommandResult {} }
+  })
+}
+
+test "a first save that's stopped isn't damage, and one that's confirmed protects" with scenarios {
+  set_time_limit(120s)
+  (kind, change) = each(("records", "new load family.csv"), ("rules", "new rules new.rules"))
+  with_family(() => {
+    is_confirmed = simulate(() => run_command(change)).exit_code == 0
+    expect run_command("new status").exit_code is 0 | 1
+    if not is_confirmed { _ = output_of(change) }
+    power_loss()
+    remove_file("new/{kind}.bin")
+    expect run_command("new {kind}").exit_code == 3
+  })
+}
+
+test "a command that looks during a first save sees no damage" with scenarios {
+  with_family(() => {
+    _ = output_of("new rules new.rules")
+    check_concurrent("new records", "new load family.csv", reads: ["new records"])
+  })
+}
+
 const family_rounds = [
   "round 1: 3 derived, 3 new\n",
   "round 2: 2 derived, 2 new\n",
