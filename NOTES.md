@@ -6,9 +6,6 @@
   error and exits with 0.
 - May the records themselves outgrow memory? The spec says that of results. For now the records and
   people's names are read into memory, about 300 bytes for each record, and derived facts never are.
-- Should a store whose records.bin or rules.bin has been deleted count as damaged? For now it reads
-  as having no records, or no rules, so a query can print nothing and exit with 0. Telling that from
-  a store that never had any would take a marker in the store, and a way to treat the older ones.
 - Should a query evaluate only what it needs? For now it finishes every rule for everyone first. A
   loop of n people has n × n ancestors, so a large one can make even a small query slow.
 
@@ -20,6 +17,7 @@
 5. A round only tries combinations that involve a fact from the round before.
 6. More results take more disk, and not more memory.
 7. A change that was confirmed is never lost, and a damaged file is reported instead of believed.
+8. If my saved records or rules go missing, I'm told, and never get answers as if I'd had none.
 
 ## Other rules
 - Names are compared exactly, including case, once they are trimmed and put in Unicode's form NFC.
@@ -34,6 +32,8 @@
 - A rule can't define `parent`. A line of rules may end in LF, CR LF or CR.
 - Any change to the rules' text, even to a comment, starts evaluation over. A change that is undone
   before the next `run` or `query` doesn't. A new build may start over once, with the same message.
+- A lost file is reported in the same words as a damaged one. If both are lost, a command names the
+  first that it needs. A command that doesn't need the lost file works as usual.
 - If the disk fills, the unfinished round's files are removed at once. After a kill or any other
   failure, they stay until the next `run` or `query`.
 - If a change is saved but its confirmation can't be printed, the exit code is 2.

@@ -53,6 +53,13 @@ The exit code is 1 for a mistake in a record, a rule, a query or the store's nam
 option or a file that can't be read or written, and 3 for a damaged store. Answers are only complete
 if it's 0.
 
+Once records or rules have been saved, even none, a missing records.bin or rules.bin is damage. Each
+command that needs the file names it, exits with 3 and changes nothing. `load FILE --replace` mends
+the records, and `rules FILE` the rules. The store knows what it had by the empty files had-records
+and had-rules, so copy those along with the rest. A store from before they existed opens as it is,
+and is protected from its next confirmed `load`, `add`, `remove` or `rules FILE` on. A missing
+progress.bin only starts evaluation over.
+
 ## Rules
 ```
 ancestor(a, d) if parent(a, d).
@@ -131,6 +138,9 @@ those files: sorting, merging, searching and joining rows are only tested.
 - **Proved:** `load`, `add` and `remove` save the records that they read with just the change asked
   for, and no change is confirmed before its bytes are durably saved. Working out that change from
   the command line and the CSV file is only tested, as is reading the records and rules back.
+- **Proved:** a missing records.bin or rules.bin only reads as empty if a look for its marker found
+  none, and no progress is thrown away until both have been read. That each confirmed change leaves
+  the markers, and that a stopped first save isn't taken for damage, are only tested.
 - **Only tested:** that the lock keeps other commands waiting, that a query lets go of it before it
   prints, and that a change is all or nothing whatever fails.
 

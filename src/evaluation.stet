@@ -27,8 +27,8 @@ pub type Evaluation {
   claim @space.tag == little_endian(@inputs.fingerprint[..4])
 
 // Goes on from the last completed round if the records and rules are still the same, and otherwise
-// starts over.
-pub fn Evaluation.begin(take turn: Turn, buffer_rows: Positive) -> Evaluation {
+// starts over. If it `restarts`, it doesn't read the saved progress, which may be damaged.
+pub fn Evaluation.begin(take turn: Turn, buffer_rows: Positive, restarts: Bool) -> Evaluation {
   claim if succeeds {
     last Store.records returned now and identical(now, result.inputs.records)
   }
@@ -44,6 +44,11 @@ pub fn Evaluation.begin(take turn: Turn, buffer_rows: Positive) -> Evaluation {
     identical(result.progress, saved) and Turn.forget_progress never called
   }
 
+  claim if succeeds { restarts != Store.progress called }
+
+  // Nothing is thrown away if the records or rules are lost or damaged.
+  claim before Turn.forget_progress(_) { Store.records returned _ and Store.rules returned _ }
+
   // No run is removed while a power loss could still bring back progress that lists it.
   claim before Turn.remove_runs_except(_, kept) {
     Turn.forget_progress returned _
@@ -55,7 +60,7 @@ pub fn Evaluation.begin(take turn: Turn, buffer_rows: Positive) -> Evaluation {
   claim before rounds.first(_, _) { Turn.forget_progress returned _ }
 
   inputs = Inputs.new(turn.store.records(), turn.store.rules())
-  saved = turn.store.progress()
+  saved = if restarts { none } else { turn.store.progress() }
   if saved is some(progress) and progress.fingerprint == inputs.fingerprint {
     // A command may have been killed before its progress was durable.
     turn.sync()

@@ -25,7 +25,7 @@ data Options {
 
 // Progress is only saved, and runs are only removed, in the order that evaluation.stet describes.
 claim never uses Turn.save_progress except [evaluation.commit]
-claim never uses Turn.forget_progress except [Evaluation.begin, run_rounds]
+claim never uses Turn.forget_progress except [Evaluation.begin]
 claim never uses Turn.remove_run except [Turn.remove_runs_except]
 
 claim never uses Turn.remove_runs_except except [
@@ -45,7 +45,6 @@ claim never uses files except [
   Store.wait_for_turn,
   Turn.save_records,
   Turn.save_rules,
-  Turn.forget_progress,
   Evaluation.begin,
   Evaluation.advance,
 ]
@@ -208,11 +207,10 @@ fn save_records(turn: Turn, kept: Records) {
 
 fn run_rounds(dynasty: Store, options: Run, buffer_rows: Positive) {
   // Unless a restart is asked for, it's for the evaluation to say whether the progress is stale.
-  claim before Evaluation.begin(_, _) { options.restart or Turn.forget_progress never called }
+  claim before Evaluation.begin(_, _, restarts) { restarts == options.restart }
 
   turn = dynasty.wait_for_turn()
-  if options.restart { turn.forget_progress() }
-  var evaluation = begin_evaluation(turn, buffer_rows), completed = 0
+  var evaluation = begin_evaluation(turn, buffer_rows, options.restart), completed = 0
   if evaluation.start is :resumed and not evaluation.progress.is_finished() {
     print("resuming after round {evaluation.progress.round}\n")
   }
@@ -229,12 +227,13 @@ fn run_rounds(dynasty: Store, options: Run, buffer_rows: Positive) {
 }
 
 fn run_query(dynasty: Store, pattern: Str, options: Query, buffer_rows: Positive) {
+  claim before Evaluation.begin(_, _, restarts) { not restarts }
   claim before print(_) { Evaluation.end returned _ }
 
   atom = syntax.parse_query(pattern) catch e { fail Mistake { message: "the query: {e.message}" } }
   turn = dynasty.wait_for_turn()
   turn.store.rules().check_atom(atom)
-  var evaluation = begin_evaluation(turn, buffer_rows)
+  var evaluation = begin_evaluation(turn, buffer_rows, restarts: false)
   while not evaluation.progress.is_finished() {
     decreases max(evaluation.room(), 0)
 
@@ -273,8 +272,8 @@ fn print_answers(take answers: Answers, people: People) {
   print(lines)
 }
 
-fn begin_evaluation(take turn: Turn, buffer_rows: Positive) -> Evaluation {
-  evaluation = Evaluation.begin(turn, buffer_rows)
+fn begin_evaluation(take turn: Turn, buffer_rows: Positive, restarts: Bool) -> Evaluation {
+  evaluation = Evaluation.begin(turn, buffer_rows, restarts)
   if evaluation.start is :inputs_changed {
     warn("the records or rules have changed, so evaluation starts over")
   }

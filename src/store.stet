@@ -4,6 +4,8 @@
 //   rules.bin     the text of the rules
 //   progress.bin  the last completed round: which inputs it was for, and which runs hold its facts
 //   facts/N.run   the runs
+//   had-records   an empty marker, which tells a lost records.bin from one that was never saved
+//   had-rules     the same, for rules.bin
 import bytes
 import crc
 import io
@@ -20,6 +22,14 @@ pub type Store { folder: Path }
 // No other command can change the store until this is dropped.
 pub type Turn { pub readonly store: Store, _lock: io.Lock }
 
+// The files that hold the user's own work, and so can't be derived again.
+table Original | file: Str     | marker: Str   | remedy: Remedy {
+  records      | "records.bin" | "had-records" | :reload_records
+  rules        | "rules.bin"   | "had-rules"   | :reload_rules
+}
+
+fn Original.damaged(self) -> Damaged { Damaged { file: @file, remedy: @remedy } }
+
 pub fn Store.create(folder: Path) -> Store {
   io.make_folders(folder)
   Store { folder }
@@ -27,11 +37,12 @@ pub fn Store.create(folder: Path) -> Store {
 
 // A command that only asks needs an existing store, so that a typo doesn't look like an empty one.
 pub fn Store.open(folder: Path) -> Store {
-  if not io.exists("{folder}/records.bin") and not io.exists("{folder}/rules.bin") {
+  store = Store { folder }
+  if not Original.all.any(original => store.has(original.file) or store.has(original.marker)) {
     fail Mistake { message: "there is no store at {folder}; load some records to make one" }
   }
 
-  Store { folder }
+  store
 }
 
 pub fn Store.wait_for_turn(take self) -> Turn {
@@ -40,27 +51,34 @@ pub fn Store.wait_for_turn(take self) -> Turn {
 }
 
 pub fn Store.records(self) -> Records {
-  saved = @read("records.bin", :reload_records) else return Records.new()
-  bytes.try_decode<Records>(saved)
-    else fail Damaged { file: "records.bin", remedy: :reload_records }
+  claim if succeeds {
+    io.read returned _ or Store.has(file: "had-records") returned false
+  }
+
+  saved = @read_original(:records) else return Records.new()
+  bytes.try_decode<Records>(saved) else fail Original.records.damaged()
 }
 
 pub fn Turn.save_records(self, records: Records) {
   claim if succeeds { has_saved(bytes.written(records)) }
 
-  @save("records.bin", bytes.encode(records))
+  @save_original(:records, bytes.encode(records))
 }
 
 pub fn Store.rules(self) -> Rules {
-  saved = @read("rules.bin", :reload_rules) else []
-  damaged = Damaged { file: "rules.bin", remedy: :reload_rules }
+  claim if succeeds {
+    io.read returned _ or Store.has(file: "had-rules") returned false
+  }
+
+  saved = @read_original(:rules) else []
+  damaged = Original.rules.damaged()
   Rules.parse(saved.utf8() else fail damaged) catch _ { fail damaged }
 }
 
 pub fn Turn.save_rules(self, rules: Rules) {
   claim if succeeds { has_saved(rules.text.bytes) }
 
-  @save("rules.bin", copy rules.text.bytes)
+  @save_original(:rules, copy rules.text.bytes)
 }
 
 pub fn Store.progress(self) -> Progress? {
@@ -154,6 +172,32 @@ spec fn has_saved(payload: [u8]) -> Bool {
 }
 
 // Returns none if the file has never been saved.
+fn Store.read_original(self, original: Original) -> List<u8>? {
+  // The marker is looked at first, since another command may be making the first save just now.
+  was_saved = @has(original.marker)
+  contents = @read(original.file, original.remedy)
+  if was_saved and contents is none { fail original.damaged() }
+  contents
+}
+
+// A marker comes after its file, so a first save that's stopped doesn't look like a loss. The other
+// file gets one too, since the store may be from before there were markers.
+fn Turn.save_original(self, original: Original, take contents: List<u8>) {
+  claim before Turn.mark(_, marked) {
+    Turn.save returned _ and Store.has(file: marked.file) returned true
+  }
+
+  @save(original.file, contents)
+  for other in Original.all {
+    if @store.has(other.file) and not @store.has(other.marker) { @mark(other) }
+  }
+}
+
+fn Turn.mark(self, original: Original) { io.save("{@store.folder}/{original.marker}", []) }
+
+fn Store.has(self, file: Str) -> Bool { io.exists("{@folder}/{file}") }
+
+// Returns none if the file is missing.
 fn Store.read(self, file: Str, remedy: Remedy) -> List<u8>? {
   var contents = io.read("{@folder}/{file}") catch io.Error { reason: :missing, .. } { return none }
   size = contents.size - 4
