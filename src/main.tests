@@ -330,6 +330,24 @@ test "a run starts over after any change to the records or rules" with scenarios
   })
 }
 
+// Stores that other builds left, each with the records Al,Bo Bo,Cy Cy,Di and Xan,Cy, and rules by
+// which Al's descendants are heirs. They're from before there were markers.
+//
+//   paused      after round 1
+//   finished    after the last round
+//   other_plan  after round 1, by a build that joined in another order and so kept other indexes
+const earlier_stores = embed "stores/"
+
+test "a store that another build paused or finished gives the right answers" with scenarios {
+  store = each("paused", "finished", "other_plan")
+  scenarios.run(main, autostart: false, () => {
+    for (path, contents) in earlier_stores { write_file(path, contents) }
+    expect output_of("{store} query 'heir(p, c)'") == "Al,Bo\nBo,Cy\nCy,Di\n"
+    expect run_command("{store} query 'parent(p, \"Cy\")'")
+      == CommandResult { stdout: "Bo,Cy\nXan,Cy\n" }
+  })
+}
+
 test "a change that is undone costs no progress" with scenarios {
   with_family(() => {
     for command in ["run", "remove Ann Bo", "load family.csv", "rules new.rules"] {
