@@ -727,6 +727,24 @@ test "a run that's resumed after every round does just what an unbroken one does
   })
 }
 
+// Any build may differ from the last in what its progress means, so none may rely on another's.
+test "after an upgrade, a store does just what a fresh one does" (seed: u64) with scenarios {
+  set_time_limit(120s)
+  var rng = random.new(seed)
+  with_family(() => {
+    world = World.random(edit rng)
+    world.save()
+    fresh = output_of("db run")
+    _ = output_of("{random_options(edit rng)} run --restart --rounds {rng.below(5)}")
+
+    scenarios.start_build(1, ["db", "records"])
+    expect output_of("db status").starts_with("out of date")
+    expect output_of("db run") == fresh
+    expect round_lines(output_of("db run")).is_empty()  // It only starts over once.
+    world.check_answers(edit rng, "db")
+  })
+}
+
 test "changes between rounds never leave a stale answer" (seed: u64) with scenarios {
   set_time_limit(120s)
   var rng = random.new(seed)
