@@ -18,6 +18,7 @@
 6. More results take more disk, and not more memory.
 7. A change that was confirmed is never lost, and a damaged file is reported instead of believed.
 8. If my saved records or rules go missing, I'm told, and never get answers as if I'd had none.
+9. After an upgrade, my store gives the same answers as a fresh one.
 
 ## Other rules
 - Names are compared exactly, including case, once they are trimmed and put in Unicode's form NFC.
@@ -31,7 +32,8 @@
   its result. There and in `loops`, a name that has a comma or a quote goes in quotes.
 - A rule can't define `parent`. A line of rules may end in LF, CR LF or CR.
 - Any change to the rules' text, even to a comment, starts evaluation over. A change that is undone
-  before the next `run` or `query` doesn't. A new build may start over once, with the same message.
+  before the next `run` or `query` doesn't. A build whose code differs at all starts over once, and
+  it too says that the records or rules have changed, as does its `status`.
 - A lost file is reported in the same words as a damaged one. If both are lost, a command names the
   first that it needs. A command that doesn't need the lost file works as usual.
 - If the disk fills, the unfinished round's files are removed at once. After a kill or any other

@@ -80,8 +80,10 @@ people, such as `parent(p, c)`, before a pair such as `house(p, h) and house(c, 
 A relation is kept as a few sorted, checksummed files for each order of columns that a rule looks it
 up by. A round joins the previous round's new facts with those, sorts what it derives, drops what's
 known, and writes the rest as new files. It's complete once a small progress file, which lists them,
-has replaced the last one. That file also has a SHA-256 of the records and rules, and if they no
-longer match it, everything derived is thrown away.
+has replaced the last one. That file also has a SHA-256 of the records, the rules and the build of
+kin that wrote it, and if they no longer match it, everything derived is thrown away. A build is
+known by the linker's hash of its code, so there is no version to raise. After any upgrade a store
+keeps its records and rules, and starts its evaluation over once.
 
 Memory holds the records, and a few sort buffers of `--buffer` rows each. On one machine, 89 million
 cousins among 16,000 people took 17 s, 28 MB of memory and 690 MB of disk, and the ancestors of a
@@ -117,11 +119,12 @@ those files: sorting, merging, searching and joining rows are only tested.
 
 ### Resuming, and changed inputs
 - **Proved:** the bytes that are saved as progress read back as the same progress. An evaluation takes
-  it up only if its fingerprint is that of the records and rules just read, and then never throws it
-  away, unless you ask it to restart. Answers are only read once no fact is still new.
-- **Proved:** the fingerprint is a SHA-256 over all the records and the rules' whole text. An
-  evaluation's tag for its checksums is the first 32 bits of that. That a file with another tag is
-  refused is only tested.
+  it up only if its fingerprint is that of the running build and of the records and rules just read,
+  and then never throws it away, unless you ask it to restart. Answers are only read once no fact is
+  still new.
+- **Proved:** the fingerprint is a SHA-256 over the build's id, all the records and the rules' whole
+  text. An evaluation's tag for its checksums is the first 32 bits of that. That a file with another
+  tag is refused, and that an edit to the code changes the id, are only tested.
 - **Proved:** apart from a sort's scratch files, each file of facts is synced as it's finished, and
   their folder before the progress is saved. None is cleared away until the progress has been saved,
   synced or removed for good, even on resuming. The clearing spares every file that it lists.

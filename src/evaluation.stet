@@ -3,7 +3,7 @@
 // A round is complete at the moment when its progress file replaces the one before. Its runs are
 // made durable before that, and the runs that it no longer needs are only removed afterward.
 import io
-import ./inputs { Inputs }
+import ./inputs { Build, Inputs }
 import ./progress { Progress }
 import ./rounds { Round }
 import ./runs { Positive, Workspace }
@@ -20,15 +20,22 @@ pub type Evaluation {
   pub readonly progress: Progress,
   pub readonly start: Start,
 }
-  // An evaluation never holds progress that was made for other records or rules.
+  // An evaluation never holds progress that was made for other records or rules, or by another
+  // build.
   claim @progress.fingerprint == @inputs.fingerprint
 
   // Its runs' checksums depend on the fingerprint too, so a run for other inputs is refused.
   claim @space.tag == little_endian(@inputs.fingerprint[..4])
 
-// Goes on from the last completed round if the records and rules are still the same, and otherwise
-// starts over. If it `restarts`, it doesn't read the saved progress, which may be damaged.
-pub fn Evaluation.begin(take turn: Turn, buffer_rows: Positive, restarts: Bool) -> Evaluation {
+// Goes on from the last completed round if the build, records and rules are still the same, and
+// otherwise starts over. If it `restarts`, it doesn't read the progress, which may be damaged.
+pub fn Evaluation.begin(
+  take turn: Turn,
+  build: Build,
+  buffer_rows: Positive,
+  restarts: Bool,
+) -> Evaluation {
+  claim if succeeds { result.inputs.build == build }
   claim if succeeds {
     last Store.records returned now and identical(now, result.inputs.records)
   }
@@ -59,7 +66,7 @@ pub fn Evaluation.begin(take turn: Turn, buffer_rows: Positive, restarts: Bool) 
 
   claim before rounds.first(_, _) { Turn.forget_progress returned _ }
 
-  inputs = Inputs.new(turn.store.records(), turn.store.rules())
+  inputs = Inputs.new(build, turn.store.records(), turn.store.rules())
   saved = if restarts { none } else { turn.store.progress() }
   if saved is some(progress) and progress.fingerprint == inputs.fingerprint {
     // A command may have been killed before its progress was durable.

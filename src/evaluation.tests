@@ -1,4 +1,5 @@
 import system { FakeDisk }
+import ./helpers { some_build }
 import ./merge { Merge }
 import ./people { Person }
 import ./plan { Layout }
@@ -12,12 +13,12 @@ fn make_store(rounds_done: Size) {
   turn = Store.create("db").wait_for_turn()
   turn.save_records(line)
   turn.save_rules(Rules.parse("up(a, d) if parent(a, d). up(a, d) if parent(a, m) and up(m, d)."))
-  var evaluation = Evaluation.begin(turn, 100, restarts: false)
+  var evaluation = Evaluation.begin(turn, some_build, 100, restarts: false)
   for _ in 0..rounds_done { _ = evaluation.advance() }
 }
 
 fn resume() -> Evaluation {
-  Evaluation.begin(Store.open("db").wait_for_turn(), 100, restarts: false)
+  Evaluation.begin(Store.open("db").wait_for_turn(), some_build, 100, restarts: false)
 }
 
 fn final_facts() -> List<List<Person>> {

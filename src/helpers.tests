@@ -1,11 +1,15 @@
 // What the tests of the files of rows share.
 import io
+import ./inputs { Build }
 import ./people { Person }
 import ./runs { Positive, Run, Workspace }
 
 // With so few people, rows often repeat or begin alike.
 pub type Few = u32 where it < 6
 pub type Tiny = Int where 1 <= it <= 4
+
+// A test that doesn't run main has no build of its own.
+pub const some_build: Build = [0; 8]
 
 pub fn new_workspace(buffer_rows: Positive) -> Workspace {
   io.make_folders("facts")

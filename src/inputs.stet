@@ -1,18 +1,25 @@
 // Everything that an evaluation's answers depend on.
 import bytes
+import runtime
 import sha256
 import ./people { People }
 import ./plan { Plan }
 import ./records { Records }
 import ./rules { Rules }
 
-// Raise this after any change to how rules are read, people are numbered, indexes are chosen or
-// runs are laid out, so that the progress of an earlier build counts as stale.
-const engine_version: u8 = 3
+// A hash of a program's code. What progress means depends on how that code reads rules, numbers
+// people, plans joins and lays out runs, so each build only takes up its own.
+pub type Build = [u8; 8]
+
+pub fn this_build() -> Build {
+  id = runtime.read(:build_id) else panic("a native build has an id")
+  u64.wrap(id).le_bytes()
+}
 
 pub type Fingerprint = [u8; 32]
 
 pub type Inputs {
+  pub readonly build: Build,
   pub readonly records: Records,
   pub readonly rules: Rules,
   pub readonly people: People,
@@ -21,17 +28,17 @@ pub type Inputs {
 }
   claim @plan.is_for(@rules)
 
-  // Every record and every byte of the rules goes into the fingerprint.
+  // The build, every record and every byte of the rules go into the fingerprint.
   claim @fingerprint == sha256.sha256_of(
-    [engine_version] + sha256.sha256_of(bytes.written(@records)) + sha256.sha256_of(@rules.text)
+    @build[..] + sha256.sha256_of(bytes.written(@records)) + sha256.sha256_of(@rules.text)
   )
 
-pub fn Inputs.new(take records: Records, take rules: Rules) -> Inputs {
+pub fn Inputs.new(build: Build, take records: Records, take rules: Rules) -> Inputs {
   var hash = sha256.Sha256.new()
-  hash.add([engine_version])
+  hash.add(build)
   hash.add(sha256.sha256(bytes.encode(records)))
   hash.add(sha256.sha256(rules.text))
   people = People.of(records, rules.names())
   plan = Plan.of(rules, people)
-  Inputs { records, rules, people, plan, fingerprint: hash.digest() }
+  Inputs { build, records, rules, people, plan, fingerprint: hash.digest() }
 }

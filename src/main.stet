@@ -4,7 +4,7 @@ import io
 import system
 import ./evaluation { Evaluation }
 import ./failures { Damaged, Mistake }
-import ./inputs { Inputs }
+import ./inputs { Inputs, this_build }
 import ./loops
 import ./people { People }
 import ./plan { Layout }
@@ -52,6 +52,9 @@ claim never uses files except [
 claim before Store.wait_for_turn(_) {
   not (Store.records called or Store.rules called or Store.progress called)
 }
+
+// Progress is always judged by the build that's running.
+claim before Inputs.new(build, _, _) { this_build returned build }
 
 const print_bytes = 1 << 16  // Answers are printed in pieces of about this size.
 
@@ -207,7 +210,7 @@ fn save_records(turn: Turn, kept: Records) {
 
 fn run_rounds(dynasty: Store, options: Run, buffer_rows: Positive) {
   // Unless a restart is asked for, it's for the evaluation to say whether the progress is stale.
-  claim before Evaluation.begin(_, _, restarts) { restarts == options.restart }
+  claim before Evaluation.begin(_, _, _, restarts) { restarts == options.restart }
 
   turn = dynasty.wait_for_turn()
   var evaluation = begin_evaluation(turn, buffer_rows, options.restart), completed = 0
@@ -227,7 +230,7 @@ fn run_rounds(dynasty: Store, options: Run, buffer_rows: Positive) {
 }
 
 fn run_query(dynasty: Store, pattern: Str, options: Query, buffer_rows: Positive) {
-  claim before Evaluation.begin(_, _, restarts) { not restarts }
+  claim before Evaluation.begin(_, _, _, restarts) { not restarts }
   claim before print(_) { Evaluation.end returned _ }
 
   atom = syntax.parse_query(pattern) catch e { fail Mistake { message: "the query: {e.message}" } }
@@ -273,7 +276,7 @@ fn print_answers(take answers: Answers, people: People) {
 }
 
 fn begin_evaluation(take turn: Turn, buffer_rows: Positive, restarts: Bool) -> Evaluation {
-  evaluation = Evaluation.begin(turn, buffer_rows, restarts)
+  evaluation = Evaluation.begin(turn, this_build(), buffer_rows, restarts)
   if evaluation.start is :inputs_changed {
     warn("the records or rules have changed, so evaluation starts over")
   }
@@ -284,7 +287,7 @@ fn begin_evaluation(take turn: Turn, buffer_rows: Positive, restarts: Bool) -> E
 
 // This takes no lock, so that it can watch a run. Each file that it reads is replaced whole.
 fn print_status(dynasty: Store) {
-  inputs = Inputs.new(dynasty.records(), dynasty.rules())
+  inputs = Inputs.new(this_build(), dynasty.records(), dynasty.rules())
   progress = dynasty.progress() else return print("not started\n")
   if progress.fingerprint != inputs.fingerprint {
     return print("out of date: the records or rules have changed\n")

@@ -340,8 +340,7 @@ const earlier_stores = embed "stores/"
 
 test "a store that another build paused or finished gives the right answers" with scenarios {
   store = each("paused", "finished", "other_plan")
-  scenarios.run(main, autostart: false, () => {
-    for (path, contents) in earlier_stores { write_file(path, contents) }
+  scenarios.run(main, autostart: false, files: earlier_stores, () => {
     expect output_of("{store} query 'heir(p, c)'") == "Al,Bo\nBo,Cy\nCy,Di\n"
     expect run_command("{store} query 'parent(p, \"Cy\")'")
       == CommandResult { stdout: "Bo,Cy\nXan,Cy\n" }

@@ -1,5 +1,5 @@
 import system { FakeDisk }
-import ./helpers { new_workspace }
+import ./helpers { new_workspace, some_build }
 import ./records { Record, Records }
 import ./rules { Rules }
 
@@ -11,7 +11,7 @@ const doubling = "up(a, d) if parent(a, d). up(a, d) if up(a, m) and up(m, d)."
 fn evaluate(links: [(Int, Int)], rules_text: Str) -> List<Round> {
   var records = Records.new()
   records.add(links.map(((parent, child)) => Record { parent: "p{parent}", child: "p{child}" }))
-  inputs = Inputs.new(records, Rules.parse(rules_text))
+  inputs = Inputs.new(some_build, records, Rules.parse(rules_text))
   var space = new_workspace(8)
   var all: List<Round> = [first(edit space, inputs)]
   while not all[all.size - 1].progress.is_finished() {
