@@ -61,3 +61,18 @@ test "two conditions that have only a name in common aren't paired up" {
     """)
   expect all.map(round => round.new_facts) == [100, 100, 0]
 }
+
+// Person n has the children 2n + 1 and 2n + 2, and they are all of one house.
+fn tree_of(people: Size) -> List<(Int, Int)> { List.filled_by(people - 1, n => (n / 2, n + 1)) }
+
+const houses = `house("p0", "Tudor"). house(c, h) if house(p, h) and parent(p, c).`
+
+// Pairing everyone in the house with everyone else would take over 500 KB.
+test "two people of one house aren't paired up before their records are looked at" {
+  var conditions: List<Text> = ["house(p, h)", "house(c, h)"]
+  if each(false, true) { conditions.reverse() }
+  conditions.insert(each(0..3), "parent(p, c)")
+  Fs.free_bytes = 50_000
+  all = evaluate(tree_of(255), "{houses} heir(p, c) if {conditions.join(" and ")}.")
+  expect all[all.size - 1].progress.count(Layout.main("heir", 2), :either) == 254
+}
