@@ -1,3 +1,4 @@
+import random
 import system { FakeDisk }
 import ./helpers { new_workspace, some_build }
 import ./records { Record, Records }
@@ -75,4 +76,31 @@ test "two people of one house aren't paired up before their records are looked a
   Fs.free_bytes = 50_000
   all = evaluate(tree_of(255), "{houses} heir(p, c) if {conditions.join(" and ")}.")
   expect all[all.size - 1].progress.count(Layout.main("heir", 2), :either) == 254
+}
+
+// A line of two to four people, of whom some are also said to have a house or a title in common.
+fn family_conditions(edit rng: random.Rng) -> List<Text> {
+  people = 2 + rng.below(3)
+  var conditions = List.filled_by(people - 1, n => "parent(v{n}, v{n + 1})")
+  for n in 0..people {
+    for group in ["house(v{n}, h)", "house(v{n}, \"Tudor\")", "title(v{n}, h, t)"] {
+      if rng.below(3) == 0 { conditions.push(group) }
+    }
+  }
+
+  rng.shuffle(edit conditions)
+  conditions
+}
+
+// Each such rule has fewer matches than there are people, and so needs no more room than a few
+// copies of the records do, whatever order it's written in.
+test "people who are linked by their records are never paired up by a group" (seed: u64) {
+  set_time_limit(120s)
+  var rng = random.new(seed)
+  Fs.free_bytes = 100_000
+  _ = evaluate(tree_of(255), """
+    {houses}
+    title(x, h, "Duke") if house(x, h).
+    heir(v0, v1) if {family_conditions(edit rng).join(" and ")}.
+    """)
 }
