@@ -19,6 +19,7 @@
 7. A change that was confirmed is never lost, and a damaged file is reported instead of believed.
 8. If my saved records or rules go missing, I'm told, and never get answers as if I'd had none.
 9. After an upgrade, my store gives the same answers as a fresh one.
+10. The order of a rule's conditions never changes its answers.
 
 ## Other rules
 - Names are compared exactly, including case, once they are trimmed and put in Unicode's form NFC.

@@ -72,9 +72,15 @@ case, and `_` is anyone. A name goes in double quotes, and a quote inside it is 
 relation takes one or more people. Every variable in a conclusion or beside `!=` has to appear in
 one of the rule's other conditions. There is no "not". A query is written like one condition.
 
-The order of conditions never changes the answers, but can change how long they take. Those that
-share a variable are joined first, and ties go in the order written. So put one that matches few
-people, such as `parent(p, c)`, before a pair such as `house(p, h) and house(c, h)`.
+The order of conditions never changes the answers. They are joined by one rule: of those that share a
+variable with the ones already joined, take first one whose people are all known, then `parent`, and
+then any other. Those that share none go last. A tie goes to the one with the most people known, and
+then to the one written first.
+
+The rule's limit is that it counts no facts. It takes a family to be small, so it can be slow if one
+person has thousands of children. And it can't tell which of your own relations matches few people.
+So write one such as `spouse(p, c)` before a pair such as `house(p, h) and house(c, h)`, or everyone
+in a house is paired with everyone else.
 
 ## How it works
 A relation is kept as a few sorted, checksummed files for each order of columns that a rule looks it
@@ -147,6 +153,7 @@ those files: sorting, merging, searching and joining rows are only tested.
 - **Only tested:** that the lock keeps other commands waiting, that a query lets go of it before it
   prints, and that a change is all or nothing whatever fails.
 
-That memory stays small is only tested, on 22 million facts. So are the order of a rule's joins, and
-that a sort writes each row only a few times. The checksum of each file or block is checked as it's
-read, and indexes and arithmetic are checked at run time too.
+That memory stays small is only tested, on 22 million facts. So are the order of a rule's joins, that
+the order of its conditions never changes its answers, and that a sort writes each row only a few
+times. The checksum of each file or block is checked as it's read, and indexes and arithmetic are
+checked at run time too.

@@ -707,6 +707,17 @@ test "each round and each answer is the model's" (seed: u64) with scenarios {
   })
 }
 
+test "the order of a rule's conditions never changes its answers" (seed: u64) with scenarios {
+  set_time_limit(120s)
+  var rng = random.new(seed)
+  with_family(() => {
+    world = World.random(edit rng)
+    world.save()
+    set_rules_to(world.clauses.map(clause => clause.shuffled(edit rng)).join("\n"))
+    world.check_answers(edit rng, "db")
+  })
+}
+
 test "a run that's resumed after every round does just what an unbroken one does" (seed: u64)
     with scenarios {
   set_time_limit(120s)

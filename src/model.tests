@@ -67,9 +67,21 @@ pub fn Pattern.written(self) -> Text {
   "{@relation.name}({@terms.map(term => written(term)).join(", ")})"
 }
 
-pub fn Clause.written(self) -> Text {
-  conditions = @body.map(pattern => pattern.written())
+pub fn Clause.written(self) -> Text { @written_with(@conditions()) }
+
+// The same rule, with its conditions written in any order.
+pub fn Clause.shuffled(self, edit rng: Rng) -> Text {
+  var conditions = @conditions()
+  rng.shuffle(edit conditions)
+  @written_with(conditions)
+}
+
+fn Clause.conditions(self) -> List<Text> {
+  @body.map(pattern => pattern.written())
     + @differences.map(((left, right)) => "{written(left)} != {written(right)}")
+}
+
+fn Clause.written_with(self, conditions: [Text]) -> Text {
   if conditions.is_empty() { return "{@head.written()}." }
   "{@head.written()} if {conditions.join(" and ")}."
 }

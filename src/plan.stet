@@ -194,11 +194,19 @@ fn plan_join(rule: Rule, new_at: Size, people: People) -> Join {
   }
 }
 
-// An atom that shares no variable with those before it pairs each of its facts with every row, so
-// it goes last. Otherwise, the one with the most people known is likely to match the fewest facts.
-fn likely_cost(atom: Atom, known: [Term]) -> (Bool, Int) {
+// How many facts an atom is likely to match for each row, from the fewest to the most.
+type Matches = at_most_one | a_family | any_group | the_same_for_every_row
+
+fn likely_matches(atom: Atom, known: [Term]) -> Matches {
   is_linked = atom.terms.any(term => term is :variable(_) and known.has(term))
-  (not is_linked, -key_columns(atom, known).size)
+  if not is_linked { return :the_same_for_every_row }
+  if atom.terms.all(term => is_known(term, known)) { return :at_most_one }
+  if atom.relation == rules.parent { :a_family } else { :any_group }
+}
+
+// Among atoms of one kind, the one with the most people known is likely to match the fewest facts.
+fn likely_cost(atom: Atom, known: [Term]) -> (Int, Int) {
+  (Int(likely_matches(atom, known)), -key_columns(atom, known).size)
 }
 
 fn is_known(term: Term, known: [Term]) -> Bool {

@@ -29,6 +29,20 @@ test "atoms that share a variable are joined first" {
   expect plan.joins.flat_map(join => join.steps.map(step => step.key_size)) == [0, 1, 1]
 }
 
+fn relations_joined(conditions: Str) -> List<Text> {
+  plan = plan_of(`royal("Al"). house("Al", "Tudor"). r(a) if ` + conditions + ".")
+  plan.joins[0].steps.map(step => step.layout.relation)
+}
+
+test "a check goes before parent, and parent before any other lookup" {
+  expect relations_joined("royal(a) and house(a, h) and parent(a, c) and royal(a)")
+    == ["royal", "royal", "parent", "house"]
+}
+
+test "parent has no priority until one of its people has been found" {
+  expect relations_joined("royal(a) and royal(k) and parent(k, c)") == ["royal", "royal", "parent"]
+}
+
 test "a step checks what it can, and passes on only who is needed" {
   plan = plan_of(`odd(y, "Bo") if parent(x, x) and parent(y, _) and y != "Al".`)
   [Join { steps: [first, second], .. }] = plan.joins else panic("expected one join of two steps")
