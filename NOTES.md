@@ -1,13 +1,7 @@
 # Notes
 
 ## Open questions
-- Should a query still answer while the records have a loop? The spec only says that it ends and
-  that the people are reported. For now it answers from the records as they stand, warns on standard
-  error and exits with 0.
-- May the records themselves outgrow memory? The spec says that of results. For now the records and
-  people's names are read into memory, about 300 bytes for each record, and derived facts never are.
-- Should a query evaluate only what it needs? For now it finishes every rule for everyone first. A
-  loop of n people has n × n ancestors, so a large one can make even a small query slow.
+None.
 
 ## Rules that must always hold
 1. I get every answer that follows from my records and rules, each once, and no others.

@@ -49,6 +49,12 @@ Each is written `kin STORE COMMAND`, where STORE is a folder. Loading records or
 
 The store keeps its own copy of the records and rules, so load a file again after you edit it.
 
+- A query over a loop warns of it on standard error, answers from the records as they stand, and
+  exits with 0.
+- The records have to fit in memory, at about 300 bytes each. Derived facts don't.
+- A query finishes every rule first, for everyone. A loop of n people has n × n ancestors, so a large
+  one can make even a small query slow.
+
 The exit code is 1 for a mistake in a record, a rule, a query or the store's name, 2 for a wrong
 option or a file that can't be read or written, and 3 for a damaged store. Answers are only complete
 if it's 0.
