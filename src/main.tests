@@ -347,6 +347,51 @@ test "a store that another build paused or finished gives the right answers" wit
   })
 }
 
+test "an older store is protected whole by its next change" with scenarios {
+  (change, lost) = (each("add Di Ed", "remove Al Bo", "rules new.rules"), each("records", "rules"))
+  scenarios.run(main, autostart: false, files: earlier_stores, () => {
+    write_file("new.rules", ancestry)
+    _ = output_of("finished {change}")
+    remove_file("finished/{lost}.bin")
+    expect run_command("finished run")
+      == refusal(3, if lost == "records" { records_damaged } else { rules_damaged })
+  })
+}
+
+test "a store that never had records works, even an older one" with scenarios {
+  // The last four bytes are the checksum.
+  older = "royal(\"Al\").  # Draft 294.\nLL6k"
+  scenarios.run(main, autostart: false, files: [("older/rules.bin", older)], () => {
+    expect output_of("older query 'royal(x)'") == "Al\n"
+    write_file("royal.rules", `royal("Al").`)
+    expect output_of("saga rules royal.rules") == "the store has 1 rule\n"
+    expect output_of("saga records") == "parent,child\n"
+  })
+}
+
+test "heirs are found by a query that follows a paused run" with scenarios {
+  scenarios.run(main, autostart: false, () => {
+    write_file("f.csv", "parent,child\nAl,Bo\nBo,Cy\nCy,Di\nXan,Cy\n")
+    expect output_of("db load f.csv") == "the store has 4 records\n"
+    expect output_of(`db query 'parent(p, "Cy")'`) == "Bo,Cy\nXan,Cy\n"
+    set_rules_to("""
+      house("Al", "Tudor").
+      house(c, h) if house(p, h) and parent(p, c).
+      heir(p, c) if house(p, h) and house(c, h) and parent(p, c).
+      """)
+    expect output_of("db run --rounds 1") == "round 1: 1 derived, 1 new\nunfinished after round 1\n"
+    expect output_of("db query 'heir(p, c)'") == "Al,Bo\nBo,Cy\nCy,Di\n"
+  })
+}
+
+test "lost progress only starts evaluation over" with scenarios {
+  with_family(() => {
+    _ = output_of("db run --rounds 2")
+    remove_file("db/progress.bin")
+    expect run_command("db run") == CommandResult { stdout: family_rounds.join("") + finished }
+  })
+}
+
 test "a change that is undone costs no progress" with scenarios {
   with_family(() => {
     for command in ["run", "remove Ann Bo", "load family.csv", "rules new.rules"] {
