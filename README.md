@@ -51,7 +51,7 @@ The store keeps its own copy of the records and rules, so load a file again afte
 
 - A query over a loop warns of it on standard error, answers from the records as they stand, and
   exits with 0.
-- The records have to fit in memory, at about 300 bytes each. Derived facts don't.
+- The records have to fit in memory, at about 300 bytes each. Derived facts can outgrow it.
 - A query finishes every rule first, for everyone. A loop of n people has n × n ancestors, so a large
   one can make even a small query slow.
 
