@@ -8,12 +8,17 @@ None.
 2. A mistaken loop never makes a query run forever, and I'm told exactly who is in it.
 3. If the engine is killed, it goes on from its last completed round, and I get the same answers.
 4. Once I've changed a record or a rule, I never see a conclusion that was drawn from the old ones.
-5. A round only tries combinations that involve a fact from the round before.
+5. A round only tries combinations that involve a fact from the round before. The one exception is
+   the first round of a rule that has waited for what it denies.
 6. More results take more disk, and not more memory.
 7. A change that was confirmed is never lost, and a damaged file is reported instead of believed.
 8. If my saved records or rules go missing, I'm told, and never get answers as if I'd had none.
 9. After an upgrade, my store gives the same answers as a fresh one.
-10. The order of a rule's conditions never changes its answers.
+10. The order of my rules, and of a rule's conditions, never changes the answers.
+11. A `not` is only judged on a complete relation, so no fact that's derived ever has to be taken
+    back while the records and rules stay the same.
+12. Rules in which a relation depends on its own absence are always refused, and no others are
+    refused for that.
 
 ## Other rules
 - Names are compared exactly, including case, once they are trimmed and put in Unicode's form NFC.
@@ -21,11 +26,16 @@ None.
   the command line too.
 - A repeated record counts once, and a person may have any number of parents. A CSV file's other
   columns and blank rows are ignored. A file that has a mistake isn't loaded at all.
-- Removing a record that isn't there is a mistake. Asking about an unknown name is only a warning.
+- Removing a record that isn't there is a mistake.
+- A name beside `!=` is in a condition, so it's warned of too if nobody has it. `run` warns of
+  unknown names before its first line, even if it has nothing left to do.
 - A loop is a group of people who are all each other's ancestors. Their other descendants aren't in
   it. Every command that changes the records or evaluates warns of each loop, before it prints
   its result. There and in `loops`, a name that has a comma or a quote goes in quotes.
 - A rule can't define `parent`. A line of rules may end in LF, CR LF or CR.
+- A circle through a `not` is reported at the line of that word, as the shortest circle through it,
+  and only once the rules have no other mistake. A rule that makes no sense in itself is reported at
+  the line where it begins.
 - Any change to the rules' text, even to a comment, starts evaluation over. A change that is undone
   before the next `run` or `query` doesn't. A build whose code differs at all starts over once, and
   it too says that the records or rules have changed, as does its `status`.
@@ -37,4 +47,4 @@ None.
 - Commands that change the store or evaluate wait their turn. `status`, `records`, `loops` and
   printing the rules never wait, and a query lets others go on once it begins to print.
 - A round's line counts as "derived" every fact that it came up with, including repeats and known
-  ones. The last round is the one that finds nothing new.
+  ones. The last round is the one that finds nothing new while no rule is waiting.
