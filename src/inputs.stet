@@ -6,6 +6,7 @@ import ./people { People }
 import ./plan { Plan }
 import ./records { Records }
 import ./rules { Rules }
+import ./syntax { Term }
 
 // A hash of a program's code. What progress means depends on how that code reads rules, numbers
 // people, plans joins and lays out runs, so each build only takes up its own.
@@ -41,4 +42,18 @@ pub fn Inputs.new(build: Build, take records: Records, take rules: Rules) -> Inp
   people = People.of(records, rules.names())
   plan = Plan.of(rules, people)
   Inputs { build, records, rules, people, plan, fingerprint: hash.digest() }
+}
+
+// The names in the rules' conditions or in a query that no record and no conclusion has, each once.
+pub fn Inputs.unknown_names(self, query: [Term]) -> List<Text> {
+  asked = Set.of(syntax.names_in(@rules.all.flat_map(rule => rule.condition_terms()) + query))
+  if asked.is_empty() { return [] }
+
+  var known = Set.of(syntax.names_in(@rules.all.flat_map(rule => rule.head.terms)))
+  for record in @records.all {
+    if asked.has(record.parent) { known.add(record.parent) }
+    if asked.has(record.child) { known.add(record.child) }
+  }
+
+  asked.keys().filter(name => not known.has(name))
 }

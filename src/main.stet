@@ -214,6 +214,7 @@ fn run_rounds(dynasty: Store, options: Run, buffer_rows: Positive) {
 
   turn = dynasty.wait_for_turn()
   var evaluation = begin_evaluation(turn, buffer_rows, options.restart), completed = 0
+  warn_of_names(evaluation.inputs, [])
   if evaluation.start is :resumed and not evaluation.progress.is_finished() {
     print("resuming after round {evaluation.progress.round}\n")
   }
@@ -246,12 +247,9 @@ fn run_query(dynasty: Store, pattern: Str, options: Query, buffer_rows: Positive
   answers = Answers.open(evaluation, atom)
 
   // The turn ends here, since whoever reads the answers may be slow, or running other commands.
-  people = evaluation.end().people
-  for term in atom.terms {
-    if term is :name(name) and people.find(name) is none { warn("warning: nobody is named {name}") }
-  }
-
-  if options.count { print_count(answers) } else { print_answers(answers, people) }
+  inputs = evaluation.end()
+  warn_of_names(inputs, atom.terms)
+  if options.count { print_count(answers) } else { print_answers(answers, inputs.people) }
 }
 
 fn print_count(take answers: Answers) {
@@ -305,6 +303,10 @@ fn print_loops(kept: Records) {
 
 fn warn_of_loops(kept: Records) {
   for found in loops.find(kept) { warn("warning: {found.summary()}") }
+}
+
+fn warn_of_names(inputs: Inputs, query: [syntax.Term]) {
+  for name in inputs.unknown_names(query) { warn("warning: nobody is named {name}") }
 }
 
 // Unlike Console.print, this shows the text at once even in a pipe.

@@ -491,6 +491,33 @@ test "a mistake in a query is pointed out" with scenarios {
   })
 }
 
+fn nobody_named(names: [Str]) -> Text {
+  names.map(name => "kin: warning: nobody is named {name}\n").join("")
+}
+
+test "each name that's in no record and no conclusion is warned of once" with scenarios {
+  with_family(() => {
+    set_rules_to("""
+      house(x, "Tudor") if parent("Ann", x) and x != "Di" and x != "Kit".
+      heir(x) if house(x, "Tudor") and parent("Ann", x).
+      heir(x) if parent("Anne", x) and parent(x, "Anne").
+      """)
+    in_rules = nobody_named(["Kit", "Anne"])
+    for command in ["run --rounds 0", "run", "run"] {
+      expect run_command("db {command}").stderr == in_rules
+    }
+
+    expect run_command(`db query 'house(x, "Tudor")'`)
+      == CommandResult { stdout: "Bo,Tudor\n", stderr: in_rules }
+    expect run_command(`db query 'heir("Anne")'`) == CommandResult { stderr: in_rules }
+    expect run_command(`db query 'parent("Zed", "Zed")'`)
+      == CommandResult { stderr: in_rules + nobody_named(["Zed"]) }
+
+    expect run_command("db add Anne Kit").stderr == ""
+    expect run_command("db run").stderr == starts_over
+  })
+}
+
 test "a query over a loop ends, and names the people in it" with scenarios {
   with_family(() => {
     _ = output_of("db add Cy Bo")

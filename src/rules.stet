@@ -34,11 +34,7 @@ pub fn Rules.parse(text: Str) -> Rules {
 
 // Everyone whom the rules name.
 pub fn Rules.names(self) -> List<Text> {
-  terms = @all.flat_map(rule => {
-    rule.head.terms + rule.body.flat_map(atom => atom.terms) + rule.compared_terms()
-  })
-
-  terms.filter_map(term => if term is :name(name) { name } else { none })
+  syntax.names_in(@all.flat_map(rule => rule.head.terms + rule.condition_terms()))
 }
 
 pub spec fn Rules.derives(self, relation: Text) -> Bool {

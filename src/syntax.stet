@@ -20,6 +20,14 @@ pub fn Rule.compared_terms(self) -> List<Term> {
   @differences.flat_map(((left, right)) => [left, right])
 }
 
+pub fn Rule.condition_terms(self) -> List<Term> {
+  @body.flat_map(atom => atom.terms) + @compared_terms()
+}
+
+pub fn names_in(terms: [Term]) -> List<Text> {
+  terms.filter_map(term => if term is :name(name) { name } else { none })
+}
+
 const word_bytes = ascii_set_where(c => c is 'a'..='z' | 'A'..='Z' | '0'..='9' | '_')
 
 pub fn parse_rules(text: Str) -> List<Rule> {
