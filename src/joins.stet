@@ -9,7 +9,11 @@ import ./sorter { SortedRows, Sorter }
 
 // Adds the facts that the join derives to `found`, and returns how many, counting repeats.
 pub fn run(edit space: Workspace, progress: Progress, join: Join, edit found: Sorter) -> Int {
-  if join.steps.any(step => progress.runs(step.layout, step.age).is_empty()) { return 0 }
+  if join.steps.any(
+    step => not step.is_denied and progress.runs(step.layout, step.age).is_empty()
+  ) {
+    return 0
+  }
 
   last = join.steps.size - 1
   var input = SortedRows.in_memory(join.seed, join.seed.size)
@@ -31,6 +35,16 @@ fn run_step(
 ) -> Int {
   var facts = Merge.of(space, progress.runs(step.layout, step.age))
   var joined = List.filled(step.output.size, Person(0)), count = 0
+  if step.is_denied {
+    input.each(row => if not facts.has(row[..step.key_size]) {
+      for column, source in step.output { joined[column] = look_up(source, row, []) }
+      output.push(edit space, joined)
+      count += 1
+    })
+
+    return count
+  }
+
   input.each(row => facts.each_match(row[..step.key_size], fact => {
     if not passes_checks(step, row, fact) { return }
     for column, source in step.output { joined[column] = look_up(source, row, fact) }

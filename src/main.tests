@@ -491,6 +491,36 @@ test "a mistake in a query is pointed out" with scenarios {
   })
 }
 
+test "a rule can deny a record or a stated fact" with scenarios {
+  with_family(() => {
+    _ = output_of("db add Di Di")
+    set_rules_to("""
+      royal("Bo").
+      founder(p) if parent(p, _) and not parent(_, p).
+      plain(p) if not royal(p) and parent(_, p) and not parent(p, p).
+      orphan(p) if parent(p, _) and not parent(_, _).
+      heir(p) if parent("Bo", p) and not royal("Ann") and not parent("Ann", p).
+      """)
+    for (relation, answers) in [
+      ("founder", "Ann\n"),
+      ("plain", "Cy\n"),
+      ("orphan", ""),
+      ("heir", "Cy\n"),
+    ] {
+      expect output_of("db query '{relation}(x)'") == answers
+    }
+  })
+}
+
+test "a query can't begin with not" with scenarios {
+  with_family(() => {
+    expect run_command("db query 'not parent(_, x)'") == refusal(
+      1,
+      "the query: line 1, column 1: a query can't begin with `not`; put it in a rule, and ask about that",
+    )
+  })
+}
+
 fn nobody_named(names: [Str]) -> Text {
   names.map(name => "kin: warning: nobody is named {name}\n").join("")
 }

@@ -57,7 +57,8 @@ pub fn Merge.each_match<E>(edit self, key: [Person], visit: fn([Person]) fails E
   }
 }
 
-// No row may sort before an earlier one that was asked about.
+// Whether some row is this one, or starts with it. No row may sort before an earlier one that was
+// asked about.
 pub fn Merge.has(edit self, row: [Person]) -> Bool {
   claim @runs() == (old self).runs()
 

@@ -51,8 +51,10 @@ pub type Source = person(Person) | input(Size) | fact(Size)
 pub data Check { left: Source, right: Source, are_same: Bool }
 
 // A fact matches an input row if their first `key_size` people are the same, and the checks pass.
+// A denied step passes on just the rows whose key no fact has, and has no checks.
 pub data Step {
-  atom: ProofOnly<Size>,  // Its place in the rule's body.
+  atom: ProofOnly<Size>,  // Its place among the rule's atoms.
+  is_denied: Bool,
   layout: Layout,
   age: Age,
   key_size: Size,
@@ -68,14 +70,15 @@ pub data Plan { layouts: List<Layout>, joins: List<Join> }
 // Whether this is the rule's join that begins at `new_at`, with one step for each of its atoms.
 spec fn is_join_of(join: Join, rule: Rule, new_at: Size) -> Bool {
   join.relation == rule.head.relation
-    and join.steps.size == rule.body.size
-    and every at in 0..rule.body.size { has_step_for(join.steps, rule, new_at, at) }
+    and join.steps.size == rule.body.size + rule.denials.size
+    and every at in 0..join.steps.size { has_step_for(join.steps, rule, new_at, at) }
 }
 
 spec fn has_step_for(steps: [Step], rule: Rule, new_at: Size, at: Size) -> Bool {
-  at < rule.body.size and any step in steps {
+  at < rule.body.size + rule.denials.size and any step in steps {
     step.atom == at
-      and step.layout.relation == rule.body[at].relation
+      and step.is_denied == (at >= rule.body.size)
+      and step.layout.relation == rule.atom(at).relation
       and step.age == age_of(at, new_at)
   }
 }
@@ -151,37 +154,40 @@ fn can_match(rules: Rules, rule: Rule, new_at: Int) -> Bool {
 fn plan_join(rule: Rule, new_at: Size, people: People) -> Join {
   claim is_join_of(result, rule, new_at)
 
+  atoms = rule.atoms()
+
   // These are the conditions that no step has dealt with yet.
-  var atoms_left = List.filled_by(rule.body.size, at => at), differences = copy rule.differences
+  var atoms_left = List.filled_by(atoms.size, at => at), differences = copy rule.differences
   var at = new_at, steps = List<Step>()
   var input = input_terms(rule.body[at], [], [])
   seed = input.map(term => if term is :name(name) { people.number(name) } else { placeholder })
   loop {
-    invariant steps.size + atoms_left.size == rule.body.size
-    invariant every other in 0..rule.body.size {
+    invariant steps.size + atoms_left.size == atoms.size
+    invariant every other in 0..atoms.size {
       atoms_left.has(other) or has_step_for(steps, rule, new_at, other)
     }
 
     atoms_left.remove(atoms_left.find(at) else panic("the next atom is one of those left"))
-    atom = rule.body[at]
+    (atom, is_denied) = (atoms[at], at >= rule.body.size)
     key = key_columns(atom, input)
     columns = key + List.filled_by(atom.terms.size, c => Size(c)).filter(c => not key.has(c))
     scope = Scope { input, fact: columns.map(column => atom.terms[column]), people }
     checks = scope.repeated_variables(key.size) + scope.take_differences(edit differences)
 
     known = scope.input + scope.fact
-    next = atoms_left.min_by(other => likely_cost(rule.body[other], known))
+    next = atoms_left.min_by(other => likely_cost(atoms[other], other >= rule.body.size, known))
     output = if next is some(next_at) {
       needed = copy rule.head.terms
-        + atoms_left.flat_map(other => rule.body[other].terms)
+        + atoms_left.flat_map(other => atoms[other].terms)
         + differences.flat_map(((left, right)) => [left, right])
-      input_terms(rule.body[next_at], known, needed)
+      input_terms(atoms[next_at], known, needed)
     } else {
       rule.head.terms
     }
 
     steps.push(Step {
       atom: proof_only(at),
+      is_denied,
       layout: Layout { relation: atom.relation, columns },
       age: age_of(at, new_at),
       key_size: key.size,
@@ -194,10 +200,16 @@ fn plan_join(rule: Rule, new_at: Size, people: People) -> Join {
   }
 }
 
-// How many facts an atom is likely to match for each row, from the fewest to the most.
-type Matches = at_most_one | a_family | any_group | the_same_for_every_row
+// How many rows an atom is likely to make of each one, from the fewest to the most. A denial can't
+// be judged until all its variables are known, which they are once the body has been joined.
+type Matches = at_most_one | a_family | any_group | the_same_for_every_row | not_ready
 
-fn likely_matches(atom: Atom, known: [Term]) -> Matches {
+fn likely_matches(atom: Atom, is_denied: Bool, known: [Term]) -> Matches {
+  if is_denied {
+    is_ready = atom.terms.all(term => term is :anyone or is_known(term, known))
+    return if is_ready { :at_most_one } else { :not_ready }
+  }
+
   is_linked = atom.terms.any(term => term is :variable(_) and known.has(term))
   if not is_linked { return :the_same_for_every_row }
   if atom.terms.all(term => is_known(term, known)) { return :at_most_one }
@@ -205,8 +217,8 @@ fn likely_matches(atom: Atom, known: [Term]) -> Matches {
 }
 
 // Among atoms of one kind, the one with the most people known is likely to match the fewest facts.
-fn likely_cost(atom: Atom, known: [Term]) -> (Int, Int) {
-  (Int(likely_matches(atom, known)), -key_columns(atom, known).size)
+fn likely_cost(atom: Atom, is_denied: Bool, known: [Term]) -> (Int, Int) {
+  (Int(likely_matches(atom, is_denied, known)), -key_columns(atom, known).size)
 }
 
 fn is_known(term: Term, known: [Term]) -> Bool {

@@ -43,6 +43,12 @@ test "parent has no priority until one of its people has been found" {
   expect relations_joined("royal(a) and royal(k) and parent(k, c)") == ["royal", "royal", "parent"]
 }
 
+test "a denial is judged as soon as its variables are known, wherever it's written" {
+  var conditions: List<Text> = ["royal(a)", "parent(a, c)", "parent(c, g)"]
+  conditions.insert(each(0..4), "not house(c, _)")
+  expect relations_joined(conditions.join(" and ")) == ["royal", "parent", "house", "parent"]
+}
+
 test "a step checks what it can, and passes on only who is needed" {
   plan = plan_of(`odd(y, "Bo") if parent(x, x) and parent(y, _) and y != "Al".`)
   [Join { steps: [first, second], .. }] = plan.joins else panic("expected one join of two steps")

@@ -73,6 +73,11 @@ fn Rules.check_rule(self, rule: Rule) {
     fail Mistake { message: "parent comes from the records, so a rule can't define it" }
   }
 
+  for denial in rule.denials { @check_denial(rule, denial.atom) }
+  if rule.body.is_empty() and not rule.denials.is_empty() {
+    fail Mistake { message: "a rule needs a condition without `not` or !=" }
+  }
+
   if rule.body.is_empty() and not rule.differences.is_empty() {
     fail Mistake { message: "a rule needs a condition other than !=" }
   }
@@ -85,6 +90,22 @@ fn Rules.check_rule(self, rule: Rule) {
       :anyone => fail Mistake { message: "_ can't be in a conclusion or beside !=" }
       :variable(variable) => if not rule.body.any(atom => atom.terms.has(term)) {
         fail Mistake { message: "no condition says who {variable} is" }
+      }
+    }
+  }
+}
+
+// A `not` only rules people out, so the rule's body has to find them.
+fn Rules.check_denial(self, rule: Rule, denied: Atom) {
+  @check_atom(denied)
+  if @is_derived(denied.relation) {
+    fail Mistake { message: "a relation that rules derive can't be denied yet" }
+  }
+
+  for term in denied.terms {
+    if term is :variable(variable) and not rule.body.any(atom => atom.terms.has(term)) {
+      fail Mistake {
+        message: "no condition without `not` or != says who {variable} is; write _ to mean anyone",
       }
     }
   }

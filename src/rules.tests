@@ -65,3 +65,45 @@ test mistake_in {
   `a("A") if "A" != "B".`            => "line 1: a rule needs a condition other than !="
   `parent("A", "B").`                => "line 1: parent comes from the records, so a rule can't define it"
 }
+
+test "a denial is read with the line of its `not`" {
+  [rule] = Rules.parse("a(x) if\n  not # Nobody.\n  parent(_, x) and parent(x, x).").all
+    else panic("expected one rule")
+  x = syntax.Term.variable("x")
+  expect rule.body == [Atom { relation: "parent", terms: [x, x] }]
+  expect rule.denials
+    == [syntax.Denial { line: 2, atom: Atom { relation: "parent", terms: [:anyone, x] } }]
+}
+
+test "a relation or a variable can still be called not" {
+  condition = each("not(x)", "not (x)", "not # No.\n(not)", "not != x", "x != not", "notable(x)")
+  text = `not("Al"). notable("Al"). a(not) if ` + condition + " and parent(x, not)."
+  expect Rules.parse(text).all[2].denials.is_empty()
+  expect syntax.parse_query("not (not)") == Atom { relation: "not", terms: [:variable("not")] }
+}
+
+test "`not` goes before one relation" {
+  denied = each("x != y", `"Al" != y`, "not != y", "_ != y", "not parent(y, x)", "not not(x)")
+  expect mistake_in("a(x) if parent(x, y) and not {denied}.")
+    == "line 1, column 30: `not` goes before one relation, and never before != or another `not`"
+}
+
+test "a variable under `not` has to be in a plain condition" {
+  rule = each(
+    "a(p) if parent(_, p) and not parent(p, kid).",
+    "a(kid) if parent(_, p) and not parent(p, kid).",
+    "a(p) if parent(_, p) and not parent(p, kid) and kid != p.",
+    "a(p) if parent(_, p) and not parent(p, kid) and not parent(kid, p).",
+    "a(kid) if not parent(_, kid).",
+  )
+  expect mistake_in("\n{rule}")
+    == "line 2: no condition without `not` or != says who kid is; write _ to mean anyone"
+}
+
+test "a denial needs a relation that exists, and a plain condition beside it" {
+  expect mistake_in("a(x) if parent(x, _) and not b(x).") == "line 1: no rule defines b"
+  expect mistake_in("a(x) if parent(x, _) and not parent(x).")
+    == "line 1: parent takes 2 people, but has 1 here"
+  expect mistake_in(`a("A") if not parent("A", _)` + each(".", ` and "A" != "B".`))
+    == "line 1: a rule needs a condition without `not` or !="
+}

@@ -1,7 +1,7 @@
 // Parses the rule language. rules.stet checks that what was parsed makes sense.
 //
 //   rule      = atom [ "if" condition { "and" condition } ] "."
-//   condition = atom | term "!=" term
+//   condition = atom | "not" atom | term "!=" term
 //   atom      = word "(" term { "," term } ")"
 //   term      = word | "_" | a name in double quotes
 import scan { Scanner }
@@ -12,16 +12,32 @@ pub type Term = variable(Text) | name(Text) | anyone
 
 pub data Atom { relation: Text, terms: List<Term> }
 
-// The head holds wherever every atom of the body does, and each pair of `differences` is two
-// different people. A rule that has no body states a fact.
-pub data Rule { line: Int, head: Atom, body: List<Atom> = [], differences: List<(Term, Term)> = [] }
+// A condition that begins with `not`, and the line of that word.
+pub data Denial { line: Int, atom: Atom }
+
+// The head holds wherever every atom of the body does, no fact matches any of the denials, and each
+// pair of `differences` is two different people. A rule that has no body states a fact.
+pub data Rule {
+  line: Int,
+  head: Atom,
+  body: List<Atom> = [],
+  denials: List<Denial> = [],
+  differences: List<(Term, Term)> = [],
+}
+
+// The atoms of the body, and then the denied ones.
+pub fn Rule.atoms(self) -> List<Atom> { @body + @denials.map(denial => denial.atom) }
+
+pub spec fn Rule.atom(self, at: Size) -> Atom {
+  if at < @body.size { @body[at] } else { @denials[at - @body.size].atom }
+}
 
 pub fn Rule.compared_terms(self) -> List<Term> {
   @differences.flat_map(((left, right)) => [left, right])
 }
 
 pub fn Rule.condition_terms(self) -> List<Term> {
-  @body.flat_map(atom => atom.terms) + @compared_terms()
+  @atoms().flat_map(atom => atom.terms) + @compared_terms()
 }
 
 pub fn names_in(terms: [Term]) -> List<Text> {
@@ -37,8 +53,7 @@ pub fn parse_rules(text: Str) -> List<Rule> {
   var rules = List<Rule>()
   lines = scan.LineIndex.new(scanner.text)
   while scanner.skip_to_token() is not none {
-    line = lines.line_at(scanner.offset())
-    rules.push(read_rule(edit scanner, line) catch e { fail mistake(e) })
+    rules.push(read_rule(edit scanner, lines) catch e { fail mistake(e) })
   }
 
   rules
@@ -55,17 +70,22 @@ fn mistake(error: scan.ParseError) -> Mistake {
 }
 
 fn read_query(edit scanner: Scanner) -> Atom {
+  if is_at_not(scanner) {
+    fail scanner.error("a query can't begin with `not`; put it in a rule, and ask about that")
+  }
+
   atom = read_atom(edit scanner)
   _ = scanner.eat_token(".")
   scanner.expect_end()
   atom
 }
 
-fn read_rule(edit scanner: Scanner, line: Int) -> Rule {
+fn read_rule(edit scanner: Scanner, lines: scan.LineIndex) -> Rule {
+  line = lines.line_at(scanner.offset())
   var rule = Rule { line, head: read_atom(edit scanner) }
   var joining_word = "if"
   while scanner.eat_keyword(joining_word, word_bytes) {
-    read_condition(edit scanner, edit rule)
+    read_condition(edit scanner, lines, edit rule)
     joining_word = "and"
   }
 
@@ -76,10 +96,20 @@ fn read_rule(edit scanner: Scanner, line: Int) -> Rule {
   rule
 }
 
-fn read_condition(edit scanner: Scanner, edit rule: Rule) {
-  var ahead = copy scanner
-  _ = ahead.eat_word(word_bytes)
-  if ahead.eat_token("(") {
+fn read_condition(edit scanner: Scanner, lines: scan.LineIndex, edit rule: Rule) {
+  if is_at_not(scanner) {
+    _ = scanner.eat_word(word_bytes)
+    line = lines.line_at(scanner.offset())
+    if not is_at_atom(scanner) {
+      _ = scanner.skip_to_token()
+      fail scanner.error("`not` goes before one relation, and never before != or another `not`")
+    }
+
+    rule.denials.push(Denial { line, atom: read_atom(edit scanner) })
+    return
+  }
+
+  if is_at_atom(scanner) {
     rule.body.push(read_atom(edit scanner))
     return
   }
@@ -87,6 +117,20 @@ fn read_condition(edit scanner: Scanner, edit rule: Rule) {
   left = read_term(edit scanner)
   scanner.expect_token("!=")
   rule.differences.push((left, read_term(edit scanner)))
+}
+
+// A relation or a variable may be called `not` too, but then no word or name comes straight after.
+fn is_at_not(scanner: Scanner) -> Bool {
+  var ahead = copy scanner
+  ahead.eat_keyword("not", word_bytes)
+    and ahead.skip_to_token() is some(byte)
+    and (word_bytes.has(byte) or byte == '"')
+}
+
+fn is_at_atom(scanner: Scanner) -> Bool {
+  var ahead = copy scanner
+  _ = ahead.eat_word(word_bytes)
+  ahead.eat_token("(")
 }
 
 fn read_atom(edit scanner: Scanner) -> Atom {
