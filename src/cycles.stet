@@ -42,6 +42,13 @@ pub fn leaders(people: Size, links: [Link]) -> List<Size> {
   proposed
 }
 
+// Returns a chain with the fewest links, including both its ends. There has to be one.
+pub fn shortest_chain(people: Size, links: [Link], from: Int, to: Int) -> List<Int> {
+  if from == to { return [from] }
+  graph_of(people, links).shortest_path(from, person => person == to)
+    else panic("a chain leads from one to the other")
+}
+
 // No group is too small if every link between two goes down in rank, since then none leads back.
 // None is too large if all its people can be reached from its leader, and can reach the leader.
 fn are_right(links: [Link], leader_of: [Size], rank_of: [u32]) -> Bool {

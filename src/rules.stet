@@ -3,6 +3,7 @@
 // A rule can only relate people who are named in the records or the rules, since every variable
 // has to be found by an atom. So there are finitely many facts to derive, and evaluation ends even
 // if the records have loops.
+import ./circles
 import ./failures { Mistake }
 import ./syntax { Atom, Rule }
 
@@ -27,6 +28,11 @@ pub fn Rules.parse(text: Str) -> Rules {
   rules = Rules { text, all, widths }
   for rule in rules.all {
     rules.check_rule(rule) catch e { fail Mistake { message: "line {rule.line}: {e.message}" } }
+  }
+
+  circles.refuse(rules.widths.keys(), rules.all)
+  if rules.all.any(rule => rule.denials.any(denial => rules.is_derived(denial.atom.relation))) {
+    fail Mistake { message: "a relation that rules derive can't be denied yet" }
   }
 
   rules
@@ -98,10 +104,6 @@ fn Rules.check_rule(self, rule: Rule) {
 // A `not` only rules people out, so the rule's body has to find them.
 fn Rules.check_denial(self, rule: Rule, denied: Atom) {
   @check_atom(denied)
-  if @is_derived(denied.relation) {
-    fail Mistake { message: "a relation that rules derive can't be denied yet" }
-  }
-
   for term in denied.terms {
     if term is :variable(variable) and not rule.body.any(atom => atom.terms.has(term)) {
       fail Mistake {
