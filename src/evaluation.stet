@@ -86,12 +86,14 @@ pub fn Evaluation.begin(
   Evaluation { turn, inputs, space, progress, start }
 }
 
-pub spec fn Evaluation.room(self) -> Int { @progress.room(@inputs.people.count()) }
+pub fn Evaluation.is_finished(self) -> Bool { @progress.is_finished(@inputs.plan) }
+
+pub spec fn Evaluation.work_left(self) -> Int { @progress.work_left(@inputs) }
 
 // Completes one more round.
 pub fn Evaluation.advance(edit self) -> Round {
-  proved require not @progress.is_finished()
-  claim if succeeds { 0 <= @room() < (old self).room() }
+  proved require not @is_finished()
+  claim if succeeds { 0 <= @work_left() < (old self).work_left() }
   claim if succeeds { @progress.round == old @progress.round + 1 }
   claim if succeeds {
     last Turn.save_progress(_, saved) returned _ and identical(saved, @progress)

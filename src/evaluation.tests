@@ -23,7 +23,7 @@ fn resume() -> Evaluation {
 
 fn final_facts() -> List<List<Person>> {
   var evaluation = resume(), facts = List<List<Person>>()
-  while not evaluation.progress.is_finished() { _ = evaluation.advance() }
+  while not evaluation.is_finished() { _ = evaluation.advance() }
   runs = evaluation.progress.runs(Layout.main("up", 2), :either)
   Merge.of(evaluation.space, runs).each_in_order([], fact => facts.push(fact))
   facts

@@ -215,19 +215,19 @@ fn run_rounds(dynasty: Store, options: Run, buffer_rows: Positive) {
   turn = dynasty.wait_for_turn()
   var evaluation = begin_evaluation(turn, buffer_rows, options.restart), completed = 0
   warn_of_names(evaluation.inputs, [])
-  if evaluation.start is :resumed and not evaluation.progress.is_finished() {
+  if evaluation.start is :resumed and not evaluation.is_finished() {
     print("resuming after round {evaluation.progress.round}\n")
   }
 
-  while not evaluation.progress.is_finished() and completed != options.rounds {
-    decreases max(evaluation.room(), 0)
+  while not evaluation.is_finished() and completed != options.rounds {
+    decreases max(evaluation.work_left(), 0)
 
     round = evaluation.advance()
     completed += 1
     print("round {round.progress.round}: {round.derived} derived, {round.new_facts} new\n")
   }
 
-  print("{evaluation.progress.summary()}\n")
+  print("{evaluation.progress.summary(evaluation.inputs.plan)}\n")
 }
 
 fn run_query(dynasty: Store, pattern: Str, options: Query, buffer_rows: Positive) {
@@ -238,8 +238,8 @@ fn run_query(dynasty: Store, pattern: Str, options: Query, buffer_rows: Positive
   turn = dynasty.wait_for_turn()
   turn.store.rules().check_atom(atom)
   var evaluation = begin_evaluation(turn, buffer_rows, restarts: false)
-  while not evaluation.progress.is_finished() {
-    decreases max(evaluation.room(), 0)
+  while not evaluation.is_finished() {
+    decreases max(evaluation.work_left(), 0)
 
     _ = evaluation.advance()
   }
@@ -291,7 +291,7 @@ fn print_status(dynasty: Store) {
     return print("out of date: the records or rules have changed\n")
   }
 
-  print("{progress.summary()}\n")
+  print("{progress.summary(inputs.plan)}\n")
   for relation, width in inputs.rules.widths {
     print("{relation}: {progress.count(Layout.main(relation, width), :either)}\n")
   }

@@ -5,6 +5,7 @@
 // on just the people who are still needed.
 import ./people { People, Person }
 import ./rules { Rules }
+import ./stages { Stages }
 import ./syntax { Atom, Rule, Term }
 
 // An index has all of a relation's facts, with their columns in this order.
@@ -63,9 +64,10 @@ pub data Step {
 }
 
 // `seed` is the first step's only input row. The last step's output rows are facts of `relation`.
-pub data Join { relation: Text, seed: List<Person>, steps: List<Step> }
+// Its rule waits until the stage `start`.
+pub data Join { relation: Text, start: Size, seed: List<Person>, steps: List<Step> }
 
-pub data Plan { layouts: List<Layout>, joins: List<Join> }
+pub data Plan { layouts: List<Layout>, joins: List<Join>, stages: Stages }
 
 // Whether this is the rule's join that begins at `new_at`, with one step for each of its atoms.
 spec fn is_join_of(join: Join, rule: Rule, new_at: Size) -> Bool {
@@ -109,6 +111,7 @@ pub fn Plan.of(rules: Rules, people: People) -> Plan {
 
   var layouts = rules.widths.map((relation, width) => Layout.main(relation, width))
   var joins = List<Join>()
+  stages = Stages.of(rules)
   for number, rule in rules.all {
     invariant every done in rules.all[..number] { has_joins(joins, rules, done, done.body.size) }
     invariant are_from_rules(joins, rules)
@@ -118,13 +121,37 @@ pub fn Plan.of(rules: Rules, people: People) -> Plan {
       invariant has_joins(joins, rules, rule, new_at) and are_from_rules(joins, rules)
 
       if not can_match(rules, rule, new_at) { continue }
-      join = plan_join(rule, new_at, people)
+      join = plan_join(rule, new_at, stages.start_of(rule), people)
       for step in join.steps { layouts.push_unique(step.layout) }
       joins.push(join)
     }
   }
 
-  Plan { layouts, joins }
+  Plan { layouts, joins, stages }
+}
+
+// The joins that follow up new facts in this stage. The rest are waiting, or have found all that
+// they can.
+pub fn Plan.joins_in(self, stage: Size) -> List<Join> {
+  @joins.filter(join => join.start <= stage <= @stages.end_of(join.relation))
+}
+
+// The join for the first round of a rule that has waited, which tries all the facts. Any of the
+// rule's joins would do, and has its indexes. Had the rule not waited, a relation that was still
+// small would have kept its joins short, so this takes the one that begins with the fewest facts.
+pub fn opening_join(
+  rules: Rules,
+  rule: Rule,
+  start: Size,
+  people: People,
+  count: fn(Layout) -> Int,
+) -> Join {
+  firsts = List.filled_by(rule.body.size, at => Size(at)).filter(at => can_match(rules, rule, at))
+  first = firsts.min_by(at => count(Layout.main(rule.body[at].relation, rule.body[at].terms.size)))
+    else panic("a rule that has conditions has a join")
+  var join = plan_join(rule, first, start, people)
+  for edit step in join.steps { step.age = :either }
+  join
 }
 
 spec fn has_joins(joins: [Join], rules: Rules, rule: Rule, count: Size) -> Bool {
@@ -151,7 +178,7 @@ fn can_match(rules: Rules, rule: Rule, new_at: Int) -> Bool {
     or (new_at == 0 and rule.body.all(atom => rules.has_given_facts(atom.relation)))
 }
 
-fn plan_join(rule: Rule, new_at: Size, people: People) -> Join {
+fn plan_join(rule: Rule, new_at: Size, start: Size, people: People) -> Join {
   claim is_join_of(result, rule, new_at)
 
   atoms = rule.atoms()
@@ -195,7 +222,7 @@ fn plan_join(rule: Rule, new_at: Size, people: People) -> Join {
       output: output.map(term => scope.source(term)),
     })
 
-    at = next else return Join { relation: rule.head.relation, seed, steps }
+    at = next else return Join { relation: rule.head.relation, start, seed, steps }
     input = output
   }
 }

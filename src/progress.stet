@@ -1,7 +1,7 @@
 // The state of an evaluation between two rounds, which is all that it needs to go on.
 import bytes { Bytes }
-import ./inputs { Fingerprint }
-import ./plan { Age, Layout }
+import ./inputs { Fingerprint, Inputs }
+import ./plan { Age, Layout, Plan }
 import ./runs { Run, total_rows }
 
 // No two of an index's runs share a fact. `newest` has those that the latest round found.
@@ -27,6 +27,7 @@ pub data Progress {
   fingerprint: Fingerprint,  // Of the inputs that these facts were derived from.
   round: Size,               // Round 0 only takes in the given facts.
   indexes: Map<Layout, Index>,
+  stage: Size = 0,  // That of the latest round. Rules that start later are waiting.
 }
 
 pub Progress is Bytes { is_saved = true }
@@ -46,8 +47,17 @@ pub fn Progress.all_runs(self) -> List<Run> {
 
 pub fn Progress.count(self, layout: Layout, age: Age) -> Int { total_rows(@runs(layout, age)) }
 
-// Evaluation is over once a round has found nothing new.
-pub fn Progress.is_finished(self) -> Bool { @indexes.all((_, index) => index.newest is none) }
+// A stage is over once a round has found nothing new.
+pub fn Progress.ends_stage(self) -> Bool { @indexes.all((_, index) => index.newest is none) }
+
+// The stage of the next round.
+pub fn Progress.next_stage(self) -> Size {
+  if @ends_stage() { @stage + 1 } else { @stage }
+}
+
+pub fn Progress.is_finished(self, plan: Plan) -> Bool {
+  @ends_stage() and @stage >= plan.stages.last()
+}
 
 pub spec fn Progress.old_facts(self, layout: Layout) -> Int {
   if @indexes.get(layout) is some(index) { index.older.sum(run => run.rows) } else { 0 }
@@ -56,6 +66,11 @@ pub spec fn Progress.old_facts(self, layout: Layout) -> Int {
 // How many more facts could become old, if this many people were all related in every way.
 pub spec fn Progress.room(self, people: Size) -> Int {
   @indexes.keys().sum(layout => people.power(layout.columns.size) - @old_facts(layout))
+}
+
+// Each round either makes some facts old, or begins a stage.
+pub spec fn Progress.work_left(self, inputs: Inputs) -> Int {
+  @room(inputs.people.count()) + max(inputs.plan.stages.last() - @stage, 0)
 }
 
 // Whether no newest run is empty, and there are enough people for an index's facts to all differ.
@@ -76,6 +91,6 @@ pub fn Progress.is_possible(self, people: Size) -> Bool {
   true
 }
 
-pub fn Progress.summary(self) -> Text {
-  if @is_finished() { "finished in round {@round}" } else { "unfinished after round {@round}" }
+pub fn Progress.summary(self, plan: Plan) -> Text {
+  if @is_finished(plan) { "finished in round {@round}" } else { "unfinished after round {@round}" }
 }

@@ -95,9 +95,9 @@ pub fn next(edit space: Workspace, inputs: Inputs, before: Progress) -> Round {
   // A round keeps every fact that was known, as an old one.
   claim if succeeds { keeps_every_fact(before.indexes, result.progress.indexes) }
 
-  // Rounds can't go on forever, since each leaves less room for facts than the one before.
-  claim if succeeds and not before.is_finished() {
-    0 <= result.progress.room(inputs.people.count()) < before.room(inputs.people.count())
+  // Rounds can't go on forever, since each leaves less room for facts or fewer stages.
+  claim if succeeds and not before.is_finished(inputs.plan) {
+    0 <= result.progress.work_left(inputs) < before.work_left(inputs)
   }
 
   // A relation's new facts have been sifted against all of its old ones.
@@ -108,16 +108,17 @@ pub fn next(edit space: Workspace, inputs: Inputs, before: Progress) -> Round {
   // The plan relies on this to leave out joins.
   claim if succeeds { has_only_derived_news(result.progress, inputs) }
 
-  // Every join is run, on the facts as the round before left them.
+  // Every join that's due is run, on the facts as the round before left them.
   claim before joins.run(_, progress, _, _) { identical(progress, before) }
   claim if succeeds {
-    every join in inputs.plan.joins { has_run(join) }
+    every join in due_joins(inputs, before) { has_run(join) }
   }
 
   if not before.is_possible(inputs.people.count()) { panic("an index has each of its facts once") }
   indexes = age_facts(edit space, before)
+  due = due_joins(inputs, before)
   var round = Round {
-    progress: Progress { fingerprint: before.fingerprint, round: before.round + 1, indexes },
+    progress: Progress { ..before, round: before.round + 1, indexes, stage: before.next_stage() },
   }
 
   for relation, width in inputs.rules.widths {
@@ -127,12 +128,12 @@ pub fn next(edit space: Workspace, inputs: Inputs, before: Progress) -> Round {
     }
 
     invariant has_only_derived_news(round.progress, inputs)
-    invariant every join in inputs.plan.joins { _rest.has(join.relation) or has_run(join) }
+    invariant every join in due { _rest.has(join.relation) or has_run(join) }
 
     var found = Sorter.new(width)
-    for at, join in inputs.plan.joins {
+    for at, join in due {
       invariant found.is_empty() or inputs.rules.derives(relation)
-      invariant every done in inputs.plan.joins[..at] { done.relation != relation or has_run(done) }
+      invariant every done in due[..at] { done.relation != relation or has_run(done) }
 
       if join.relation == relation {
         round.derived += joins.run(edit space, before, join, edit found)
@@ -144,6 +145,28 @@ pub fn next(edit space: Workspace, inputs: Inputs, before: Progress) -> Round {
 
   proof room_shrinks(before, round.progress, inputs.people.count())
   round
+}
+
+// A stage's first round has no new facts to follow up, and only runs the rules that waited for it.
+fn due_joins(inputs: Inputs, before: Progress) -> List<Join> {
+  stage = before.next_stage()
+  if not before.ends_stage() { return inputs.plan.joins_in(stage) }
+
+  var due = List<Join>()
+  for rule in inputs.rules.all {
+    if inputs.plan.stages.start_of(rule) != stage { continue }
+    due.push(
+      plan.opening_join(
+        inputs.rules,
+        rule,
+        stage,
+        inputs.people,
+        layout => before.count(layout, :either),
+      )
+    )
+  }
+
+  due
 }
 
 fn each_given_fact<E>(inputs: Inputs, relation: Str, visit: fn([Person]) fails E) {

@@ -15,7 +15,7 @@ fn evaluate(links: [(Int, Int)], rules_text: Str) -> List<Round> {
   inputs = Inputs.new(some_build, records, Rules.parse(rules_text))
   var space = new_workspace(8)
   var all: List<Round> = [first(edit space, inputs)]
-  while not all[all.size - 1].progress.is_finished() {
+  while not all[all.size - 1].progress.is_finished(inputs.plan) {
     all.push(next(edit space, inputs, all[all.size - 1].progress))
   }
 
@@ -41,6 +41,21 @@ test "two new facts are only combined once" {
 test "a loop ends when everyone in it is everyone's ancestor" {
   all = evaluate(line_of(5) + [(4, 0)], each(linear, doubling))
   expect all[all.size - 1].progress.count(Layout.main("up", 2), :either) == 5 * 5
+}
+
+test "a rule that has waited tries the old facts once, and then only new ones" {
+  all = evaluate(line_of(6), """
+    {linear}
+    down(d, a) if parent(a, d) and not up(d, a).
+    down(d, a) if down(d, m) and parent(a, m) and not up(d, a).
+    """)
+  expect all.map(round => round.new_facts) == [5, 5, 4, 3, 2, 1, 0, 5, 4, 3, 2, 1, 0]
+  expect all.all(round => round.derived == round.new_facts)
+}
+
+test "a rule without `not` doesn't wait, even if another rule of its relation does" {
+  all = evaluate(line_of(4), "{linear} up(a, a) if parent(a, _) and not parent(_, a).")
+  expect all.map(round => round.new_facts) == [3, 3, 2, 1, 0, 1, 0]
 }
 
 test "with no facts there is only round 0" { expect evaluate([], linear).size == 1 }
@@ -76,6 +91,17 @@ test "two people of one house aren't paired up before their records are looked a
   Fs.free_bytes = 50_000
   all = evaluate(tree_of(255), "{houses} heir(p, c) if {conditions.join(" and ")}.")
   expect all[all.size - 1].progress.count(Layout.main("heir", 2), :either) == 254
+}
+
+// Without its `not`, this rule would only begin to match once `first` had its one fact.
+test "a rule that has waited doesn't pair everyone up before it looks at a small relation" {
+  Fs.free_bytes = 50_000
+  all = evaluate(tree_of(255), """
+    {houses}
+    first(p) if parent(p, _) and not parent(_, p).
+    kin(p, c) if house(p, h) and house(c, h) and first(c) and not first(p).
+    """)
+  expect all[all.size - 1].progress.count(Layout.main("kin", 2), :either) == 254
 }
 
 // A line of two to four people, of whom some are also said to have a house or a title in common.

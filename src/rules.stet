@@ -31,10 +31,6 @@ pub fn Rules.parse(text: Str) -> Rules {
   }
 
   circles.refuse(rules.widths.keys(), rules.all)
-  if rules.all.any(rule => rule.denials.any(denial => rules.is_derived(denial.atom.relation))) {
-    fail Mistake { message: "a relation that rules derive can't be denied yet" }
-  }
-
   rules
 }
 

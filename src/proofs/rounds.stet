@@ -12,5 +12,6 @@ proof fn room_shrinks(before: Progress, after: Progress, people: Size) {
       and index.all().sum(run => run.rows) <= people.power(layout.columns.size)
   }
 
-  claim if not before.is_finished() { 0 <= after.room(people) < before.room(people) }
+  claim 0 <= after.room(people) <= before.room(people)
+  claim if not before.ends_stage() { after.room(people) < before.room(people) }
 }
