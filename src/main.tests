@@ -662,6 +662,15 @@ const doubling_ancestry = """
   ancestor(a, d) if ancestor(a, m) and ancestor(m, d).
   """
 
+// So does this, unless `not` is judged before `young` is complete, or the last rule never begins.
+const waiting_ancestry = """
+  young(c) if parent("Bo", c).
+  young(c) if young(p) and parent(p, c).
+  ancestor(a, a) if parent(_, a) and a != "Bo" and not young(a).
+  ancestor(a, d) if parent(a, d).
+  ancestor(a, d) if parent(a, m) and ancestor(m, d) and not young(a).
+  """
+
 fn round_lines(output: Str) -> List<Text> {
   output.lines().filter(line => line.starts_with("round")).map(line => copy line)
 }
@@ -673,8 +682,9 @@ fn run_files() -> List<Text> {
 // `simulate` tries a kill, a power loss and a failing disk at each file operation.
 test "whatever stops a run, the next goes on from the last completed round" with scenarios {
   set_time_limit(120s)
+  rules_text = each(doubling_ancestry, waiting_ancestry)
   with_family(() => {
-    set_rules_to(doubling_ancestry)
+    set_rules_to(rules_text)
     uninterrupted = round_lines(output_of("db --buffer 2 run"))
     files = run_files()
     _ = output_of("db run --restart --rounds 0")
@@ -837,9 +847,13 @@ test "wherever the disk fills, only the last completed round's files are left" w
 // What the model believes that the store holds.
 type World { records: List<(Text, Text)>, clauses: List<Clause> }
 
-fn World.random(edit rng: random.Rng) -> World {
+fn World.random(edit rng: random.Rng, has_not: Bool) -> World {
   records = List.filled_by(rng.below(7), _ => model.random_record(edit rng))
-  World { records, clauses: model.random_clauses(edit rng) }
+  World { records, clauses: random_clauses(edit rng, has_not) }
+}
+
+fn random_clauses(edit rng: random.Rng, has_not: Bool) -> List<Clause> {
+  if has_not { model.random_clauses_with_not(edit rng) } else { model.random_clauses(edit rng) }
 }
 
 fn World.save(self) {
@@ -866,7 +880,7 @@ test "each round and each answer is the model's" (seed: u64) with scenarios {
   set_time_limit(120s)
   var rng = random.new(seed)
   with_family(() => {
-    world = World.random(edit rng)
+    world = World.random(edit rng, has_not: false)
     world.save()
     rounds = round_lines(output_of("{random_options(edit rng)} run"))
     expect rounds.map(line => copy line.cut_text(", ").1 else "")
@@ -875,13 +889,17 @@ test "each round and each answer is the model's" (seed: u64) with scenarios {
   })
 }
 
-test "the order of a rule's conditions never changes its answers" (seed: u64) with scenarios {
+test "the order of the rules and of their conditions never changes the answers" (seed: u64)
+    with scenarios {
   set_time_limit(120s)
+  has_not = each(false, true)
   var rng = random.new(seed)
   with_family(() => {
-    world = World.random(edit rng)
+    world = World.random(edit rng, has_not)
     world.save()
-    set_rules_to(world.clauses.map(clause => clause.shuffled(edit rng)).join("\n"))
+    var shuffled = world.clauses.map(clause => clause.shuffled(edit rng))
+    rng.shuffle(edit shuffled)
+    set_rules_to(shuffled.join("\n"))
     world.check_answers(edit rng, "db")
   })
 }
@@ -889,9 +907,10 @@ test "the order of a rule's conditions never changes its answers" (seed: u64) wi
 test "a run that's resumed after every round does just what an unbroken one does" (seed: u64)
     with scenarios {
   set_time_limit(120s)
+  has_not = each(false, true)
   var rng = random.new(seed)
   with_family(() => {
-    world = World.random(edit rng)
+    world = World.random(edit rng, has_not)
     world.save()
     unbroken = round_lines(output_of("db run"))
     _ = output_of("db run --restart --rounds 0")
@@ -908,9 +927,10 @@ test "a run that's resumed after every round does just what an unbroken one does
 // Any build may differ from the last in what its progress means, so none may rely on another's.
 test "after an upgrade, a store does just what a fresh one does" (seed: u64) with scenarios {
   set_time_limit(120s)
+  has_not = each(false, true)
   var rng = random.new(seed)
   with_family(() => {
-    world = World.random(edit rng)
+    world = World.random(edit rng, has_not)
     world.save()
     fresh = output_of("db run")
     _ = output_of("{random_options(edit rng)} run --restart --rounds {rng.below(5)}")
@@ -925,16 +945,17 @@ test "after an upgrade, a store does just what a fresh one does" (seed: u64) wit
 
 test "changes between rounds never leave a stale answer" (seed: u64) with scenarios {
   set_time_limit(120s)
+  has_not = each(false, true)
   var rng = random.new(seed)
   with_family(() => {
-    var world = World.random(edit rng)
+    var world = World.random(edit rng, has_not)
     for _ in 0..4 {
       world.save()
       _ = output_of("{random_options(edit rng)} run --rounds {rng.below(4)}")
       match rng.below(4) {
         0 => world.records.push(model.random_record(edit rng))
         1 => _ = world.records.pop()
-        2 => world.clauses = model.random_clauses(edit rng)
+        2 => world.clauses = random_clauses(edit rng, has_not)
         else => {}
       }
     }

@@ -15,7 +15,14 @@ pub table Relation | width: Size {
 
 // A term is a variable, a name or _.
 pub data Pattern { relation: Relation, terms: List<Text> }
-pub data Clause { head: Pattern, body: List<Pattern>, differences: List<(Text, Text)> }
+
+pub data Clause {
+  head: Pattern,
+  body: List<Pattern>,
+  differences: List<(Text, Text)>,
+  denied: List<Pattern> = [],
+}
+
 pub type Fact = (Relation, List<Text>)
 
 fn pick(edit rng: Rng, choices: [Text]) -> Text { choices[rng.below(choices.size)] }
@@ -34,9 +41,9 @@ pub fn random_pattern(edit rng: Rng, relation: Relation) -> Pattern {
   Pattern { relation, terms }
 }
 
-fn random_clause(edit rng: Rng, relation: Relation) -> Clause {
+fn random_clause(edit rng: Rng, relation: Relation, usable: [Relation]) -> Clause {
   body = List.filled_by([0, 1, 1, 1, 2, 2, 2, 3][rng.below(8)], _ => {
-    used = if rng.below(3) == 0 { Relation.parent } else { Relation.all[rng.below(5)] }
+    used = if rng.below(3) == 0 { Relation.parent } else { usable[rng.below(usable.size)] }
     random_pattern(edit rng, used)
   })
 
@@ -55,8 +62,50 @@ fn random_clause(edit rng: Rng, relation: Relation) -> Clause {
 
 pub fn random_clauses(edit rng: Rng) -> List<Clause> {
   Relation.all[1..].flat_map(relation => {
-    List.filled_by(1 + rng.below(3), _ => random_clause(edit rng, relation))
+    List.filled_by(1 + rng.below(3), _ => random_clause(edit rng, relation, Relation.all))
   })
+}
+
+// Has the clause deny one of these relations too, unless it only states a fact.
+pub fn Clause.deny_one_of(edit self, edit rng: Rng, relations: [Relation]) {
+  if @body.is_empty() { return }
+  bound = variables.filter(variable => @body.any(pattern => pattern.terms.has(variable)))
+  relation = relations[rng.below(relations.size)]
+  terms = List.filled_by(relation.width, _ => random_term(edit rng, bound + bound + ["_"]))
+  @denied.push(Pattern { relation, terms })
+}
+
+// Each relation gets a rank, and only denies those of a lower one, so there's no circle.
+pub fn random_clauses_with_not(edit rng: Rng) -> List<Clause> {
+  ranks = Relation.all.map(relation => if relation is :parent { 0 } else { 1 + rng.below(4) })
+  var clauses = List<Clause>()
+  for relation in Relation.all[1..] {
+    rank = ranks[Int(relation)]
+    for _ in 0..=rng.below(3) {
+      var clause =
+        random_clause(edit rng, relation, Relation.all.filter(r => ranks[Int(r)] <= rank))
+      for _ in 0..[0, 1, 1, 2][rng.below(4)] {
+        clause.deny_one_of(edit rng, Relation.all.filter(r => ranks[Int(r)] < rank))
+      }
+
+      clauses.push(clause)
+    }
+  }
+
+  clauses
+}
+
+// The relation itself, and all that its rules mention, directly or through other rules.
+pub fn needed_by(relation: Relation, clauses: [Clause]) -> List<Relation> {
+  var needed: List<Relation> = [relation]
+  for _ in Relation.all {
+    for clause in clauses {
+      if not needed.has(clause.head.relation) { continue }
+      for pattern in clause.body + clause.denied { needed.push_unique(pattern.relation) }
+    }
+  }
+
+  needed
 }
 
 fn written(term: Text) -> Text {
@@ -78,6 +127,7 @@ pub fn Clause.shuffled(self, edit rng: Rng) -> Text {
 
 fn Clause.conditions(self) -> List<Text> {
   @body.map(pattern => pattern.written())
+    + @denied.map(pattern => "not {pattern.written()}")
     + @differences.map(((left, right)) => "{written(left)} != {written(right)}")
 }
 
@@ -103,6 +153,7 @@ fn conclusions(clause: Clause, known: Set<Fact>) -> List<Fact> {
   var found = List<Fact>()
   for assignment in 0..assignments {
     if clause.body.all(pattern => known.any(fact => fits(pattern, assignment, fact)))
+        and not clause.denied.any(pattern => known.any(fact => fits(pattern, assignment, fact)))
         and clause.differences.all(((a, b)) => value_of(a, assignment) != value_of(b, assignment)) {
       found.push((clause.head.relation, clause.head.terms.map(t => copy value_of(t, assignment))))
     }
@@ -111,18 +162,29 @@ fn conclusions(clause: Clause, known: Set<Fact>) -> List<Fact> {
   found
 }
 
-// `new_facts` has a count for each round after round 0.
+// If no rule has a `not`, `new_facts` has a count for each round after round 0.
 pub data Outcome { facts: Set<Fact>, new_facts: List<Int> }
 
 pub fn solve(records: [(Text, Text)], clauses: [Clause]) -> Outcome {
   var facts = Set<Fact>(), new_facts = List<Int>()
   for (parent, child) in records { facts.add((:parent, [parent, child])) }
   for clause in clauses { facts.extend(conclusions(clause, Set())) }
-  var size_before = 0
-  while facts.size > size_before {
-    size_before = facts.size
-    facts.extend(clauses.flat_map(clause => conclusions(clause, facts)))
-    new_facts.push(facts.size - size_before)
+  var waiting = copy clauses, active = List<Clause>()
+  while not waiting.is_empty() {
+    // The active clauses have found all that they can, so only a waiting one can add to a relation.
+    ready = waiting.filter(clause => clause.denied.all(pattern => {
+      not waiting.any(other => needed_by(pattern.relation, clauses).has(other.head.relation))
+    }))
+
+    if ready.is_empty() { panic("the clauses have a circle") }
+    waiting.retain(clause => not ready.has(clause))
+    active += ready
+    var size_before = 0
+    while facts.size > size_before {
+      size_before = facts.size
+      facts.extend(active.flat_map(clause => conclusions(clause, facts)))
+      new_facts.push(facts.size - size_before)
+    }
   }
 
   Outcome { facts, new_facts }
