@@ -70,19 +70,35 @@ pub data Join { relation: Text, start: Size, seed: List<Person>, steps: List<Ste
 pub data Plan { layouts: List<Layout>, joins: List<Join>, stages: Stages }
 
 // Whether this is the rule's join that begins at `new_at`, with one step for each of its atoms.
-spec fn is_join_of(join: Join, rule: Rule, new_at: Size) -> Bool {
+spec fn is_join_of(join: Join, stages: Stages, rule: Rule, new_at: Size) -> Bool {
   join.relation == rule.head.relation
+    and join.start == stages.start_of(rule)
+    and denies_only(join.steps, rule)
     and join.steps.size == rule.body.size + rule.denials.size
     and every at in 0..join.steps.size { has_step_for(join.steps, rule, new_at, at) }
 }
 
-spec fn has_step_for(steps: [Step], rule: Rule, new_at: Size, at: Size) -> Bool {
-  at < rule.body.size + rule.denials.size and any step in steps {
-    step.atom == at
-      and step.is_denied == (at >= rule.body.size)
-      and step.layout.relation == rule.atom(at).relation
-      and step.age == age_of(at, new_at)
+// Whether each denied step looks at all the facts of a relation that the rule denies.
+spec fn denies_only(steps: [Step], rule: Rule) -> Bool {
+  every step in steps {
+    if step.is_denied {
+      step.age is :either
+        and any denial in rule.denials { denial.atom.relation == step.layout.relation }
+    }
   }
+}
+
+spec fn has_step_for(steps: [Step], rule: Rule, new_at: Size, at: Size) -> Bool {
+  any step in steps {
+    is_step_for(step, rule, at) and step.age == age_of(at, new_at)
+  }
+}
+
+spec fn is_step_for(step: Step, rule: Rule, at: Size) -> Bool {
+  at < rule.body.size + rule.denials.size
+    and step.atom == at
+    and step.is_denied == (at >= rule.body.size)
+    and step.layout.relation == rule.atom(at).relation
 }
 
 // Whether a round could meet such a combination of facts. Round 1 has only the given facts, which
@@ -97,10 +113,10 @@ spec fn can_occur(rules: Rules, rule: Rule, is_new: [Bool]) -> Bool {
 
 // No join that could match is left out: some join tries each combination that has a new fact.
 pub spec fn Plan.is_for(self, rules: Rules) -> Bool {
-  are_from_rules(@joins, rules) and every rule in rules.all {
-    every is_new: List<Bool> {
+  are_from_rules(@joins, @stages, rules) and every rule in rules.all {
+    @stages.suit(rule) and every is_new: List<Bool> {
       if can_occur(rules, rule, is_new) and is_new.find(true) is some(first) {
-        tries(is_new, first) and any join in @joins { is_join_of(join, rule, first) }
+        tries(is_new, first) and any join in @joins { is_join_of(join, @stages, rule, first) }
       }
     }
   }
@@ -113,15 +129,22 @@ pub fn Plan.of(rules: Rules, people: People) -> Plan {
   var joins = List<Join>()
   stages = Stages.of(rules)
   for number, rule in rules.all {
-    invariant every done in rules.all[..number] { has_joins(joins, rules, done, done.body.size) }
-    invariant are_from_rules(joins, rules)
+    invariant every done in rules.all[..number] {
+      has_joins(joins, stages, rules, done, done.body.size)
+    }
+
+    invariant are_from_rules(joins, stages, rules)
 
     for new_at in 0..rule.body.size {
-      invariant every done in rules.all[..number] { has_joins(joins, rules, done, done.body.size) }
-      invariant has_joins(joins, rules, rule, new_at) and are_from_rules(joins, rules)
+      invariant every done in rules.all[..number] {
+        has_joins(joins, stages, rules, done, done.body.size)
+      }
+
+      invariant has_joins(joins, stages, rules, rule, new_at)
+        and are_from_rules(joins, stages, rules)
 
       if not can_match(rules, rule, new_at) { continue }
-      join = plan_join(rule, new_at, stages.start_of(rule), people)
+      join = plan_join(rule, new_at, stages, people)
       for step in join.steps { layouts.push_unique(step.layout) }
       joins.push(join)
     }
@@ -130,10 +153,44 @@ pub fn Plan.of(rules: Rules, people: People) -> Plan {
   Plan { layouts, joins, stages }
 }
 
+// Whether the join only denies relations that were complete before this stage, and doesn't add to
+// one of those.
+pub spec fn Join.may_run_in(self, stage: Size, stages: Stages, rules: Rules) -> Bool {
+  rules.derives(@relation) and stages.end_of(@relation) >= stage and every step in @steps {
+    if step.is_denied {
+      stages.end_of(step.layout.relation) < stage and step.age is :either
+    }
+  }
+}
+
+// Whether some join tries each combination that has a new fact, for each rule that has begun. A
+// complete relation has no new facts, as rounds.stet claims.
+pub spec fn follow_up(joins: [Join], stage: Size, stages: Stages, rules: Rules) -> Bool {
+  every rule in rules.all {
+    every is_new: List<Bool> {
+      if stages.start_of(rule) <= stage
+          and can_occur(rules, rule, is_new)
+          and is_new.find(true) is some(first)
+          and stages.end_of(rule.body[first].relation) >= stage {
+        any join in joins { is_join_of(join, stages, rule, first) }
+      }
+    }
+  }
+}
+
 // The joins that follow up new facts in this stage. The rest are waiting, or have found all that
 // they can.
 pub fn Plan.joins_in(self, stage: Size) -> List<Join> {
   @joins.filter(join => join.start <= stage <= @stages.end_of(join.relation))
+}
+
+// Whether the join has one step for each of the rule's atoms, which reads all of its facts.
+pub spec fn Join.opens(self, rule: Rule) -> Bool {
+  @relation == rule.head.relation
+    and @steps.size == rule.body.size + rule.denials.size
+    and every at in 0..@steps.size {
+      any step in @steps { is_step_for(step, rule, at) and step.age is :either }
+    }
 }
 
 // The join for the first round of a rule that has waited, which tries all the facts. Any of the
@@ -142,31 +199,33 @@ pub fn Plan.joins_in(self, stage: Size) -> List<Join> {
 pub fn opening_join(
   rules: Rules,
   rule: Rule,
-  start: Size,
+  stages: Stages,
   people: People,
   count: fn(Layout) -> Int,
 ) -> Join {
+  proved require rules.all.has(rule) and stages.suit(rule)
+  claim result.opens(rule) and result.may_run_in(stages.start_of(rule), stages, rules)
+
   firsts = List.filled_by(rule.body.size, at => Size(at)).filter(at => can_match(rules, rule, at))
   first = firsts.min_by(at => count(Layout.main(rule.body[at].relation, rule.body[at].terms.size)))
     else panic("a rule that has conditions has a join")
-  var join = plan_join(rule, first, start, people)
-  for edit step in join.steps { step.age = :either }
-  join
+  join = plan_join(rule, first, stages, people)
+  Join { ..join, steps: join.steps.map(step => Step { ..step, age: :either }) }
 }
 
-spec fn has_joins(joins: [Join], rules: Rules, rule: Rule, count: Size) -> Bool {
+spec fn has_joins(joins: [Join], stages: Stages, rules: Rules, rule: Rule, count: Size) -> Bool {
   count <= rule.body.size and every new_at in 0..count {
     if rules.derives(rule.body[new_at].relation)
         or (new_at == 0 and every atom in rule.body { rules.gives(atom.relation) }) {
-      any join in joins { is_join_of(join, rule, new_at) }
+      any join in joins { is_join_of(join, stages, rule, new_at) }
     }
   }
 }
 
-spec fn are_from_rules(joins: [Join], rules: Rules) -> Bool {
+spec fn are_from_rules(joins: [Join], stages: Stages, rules: Rules) -> Bool {
   every join in joins {
     any rule in rules.all {
-      any new_at in 0..rule.body.size { is_join_of(join, rule, new_at) }
+      any new_at in 0..rule.body.size { is_join_of(join, stages, rule, new_at) }
     }
   }
 }
@@ -178,8 +237,9 @@ fn can_match(rules: Rules, rule: Rule, new_at: Int) -> Bool {
     or (new_at == 0 and rule.body.all(atom => rules.has_given_facts(atom.relation)))
 }
 
-fn plan_join(rule: Rule, new_at: Size, start: Size, people: People) -> Join {
-  claim is_join_of(result, rule, new_at)
+fn plan_join(rule: Rule, new_at: Size, stages: Stages, people: People) -> Join {
+  proved require new_at < rule.body.size
+  claim is_join_of(result, stages, rule, new_at)
 
   atoms = rule.atoms()
 
@@ -189,6 +249,7 @@ fn plan_join(rule: Rule, new_at: Size, start: Size, people: People) -> Join {
   var input = input_terms(rule.body[at], [], [])
   seed = input.map(term => if term is :name(name) { people.number(name) } else { placeholder })
   loop {
+    invariant denies_only(steps, rule)
     invariant steps.size + atoms_left.size == atoms.size
     invariant every other in 0..atoms.size {
       atoms_left.has(other) or has_step_for(steps, rule, new_at, other)
@@ -222,7 +283,8 @@ fn plan_join(rule: Rule, new_at: Size, start: Size, people: People) -> Join {
       output: output.map(term => scope.source(term)),
     })
 
-    at = next else return Join { relation: rule.head.relation, start, seed, steps }
+    at = next
+      else return Join { relation: rule.head.relation, start: stages.start_of(rule), seed, steps }
     input = output
   }
 }

@@ -15,6 +15,11 @@ pub type Answers { facts: Merge = Merge.empty(), filters: List<Filter> = [] }
 pub fn Answers.open(evaluation: Evaluation, query: Atom) -> Answers {
   proved require every _, index in evaluation.progress.indexes { index.newest is none }
 
+  // No rule is still waiting.
+  proved require every rule in evaluation.inputs.rules.all {
+    evaluation.inputs.plan.stages.start_of(rule) <= evaluation.progress.stage
+  }
+
   var filters = List<Filter>()
   for column, term in query.terms {
     filters.push(match term {

@@ -9,6 +9,8 @@ import ./progress { Index, Progress }
 import ./rules
 import ./runs { Positive, Run, Workspace, Writer }
 import ./sorter { SortedRows, Sorter }
+import ./stages { Stages }
+import ./syntax { Rule }
 
 part proofs/rounds
 
@@ -55,15 +57,20 @@ spec fn has_only_given_facts(progress: Progress, inputs: Inputs) -> Bool {
   }
 }
 
+spec fn can_grow(relation: Text, stage: Size, inputs: Inputs) -> Bool {
+  inputs.rules.derives(relation) and inputs.plan.stages.end_of(relation) >= stage
+}
+
 spec fn has_only_derived_news(progress: Progress, inputs: Inputs) -> Bool {
   every layout, index in progress.indexes {
-    index.newest is none or inputs.rules.derives(layout.relation)
+    index.newest is none or can_grow(layout.relation, progress.stage, inputs)
   }
 }
 
 // Round 0 takes in the records, and the facts that the rules state.
 pub fn first(edit space: Workspace, inputs: Inputs) -> Round {
   claim if succeeds { result.progress.fingerprint == inputs.fingerprint }
+  claim if succeeds { result.progress.stage == 0 }
 
   // The plan relies on this to leave out joins.
   claim if succeeds { has_only_given_facts(result.progress, inputs) }
@@ -105,13 +112,26 @@ pub fn next(edit space: Workspace, inputs: Inputs, before: Progress) -> Round {
     every layout, _ in result.progress.indexes { has_sifted_news(result.progress.indexes, layout) }
   }
 
-  // The plan relies on this to leave out joins.
+  // No stage is skipped, and none is left while there are new facts to follow up.
+  claim if succeeds {
+    result.progress.stage == before.stage + Int(before.ends_stage())
+  }
+
+  // A relation never gains a fact once its stage is over. The plan relies on this to leave out
+  // joins.
   claim if succeeds { has_only_derived_news(result.progress, inputs) }
+
+  // So no fact has to be taken back, since a `not` is only judged on such a relation.
+  claim before joins.run(_, _, join, _) {
+    join.may_run_in(before.next_stage(), inputs.plan.stages, inputs.rules)
+  }
 
   // Every join that's due is run, on the facts as the round before left them.
   claim before joins.run(_, progress, _, _) { identical(progress, before) }
   claim if succeeds {
-    every join in due_joins(inputs, before) { has_run(join) }
+    last due_joins(_, given) returned due
+      and identical(given, before)
+      and every join in due { has_run(join) }
   }
 
   if not before.is_possible(inputs.people.count()) { panic("an index has each of its facts once") }
@@ -122,6 +142,7 @@ pub fn next(edit space: Workspace, inputs: Inputs, before: Progress) -> Round {
   }
 
   for relation, width in inputs.rules.widths {
+    invariant round.progress.stage == before.next_stage()
     invariant keeps_every_fact(before.indexes, round.progress.indexes)
     invariant every layout, _ in round.progress.indexes {
       has_sifted_news(round.progress.indexes, layout)
@@ -132,7 +153,7 @@ pub fn next(edit space: Workspace, inputs: Inputs, before: Progress) -> Round {
 
     var found = Sorter.new(width)
     for at, join in due {
-      invariant found.is_empty() or inputs.rules.derives(relation)
+      invariant found.is_empty() or can_grow(relation, round.progress.stage, inputs)
       invariant every done in due[..at] { done.relation != relation or has_run(done) }
 
       if join.relation == relation {
@@ -149,24 +170,39 @@ pub fn next(edit space: Workspace, inputs: Inputs, before: Progress) -> Round {
 
 // A stage's first round has no new facts to follow up, and only runs the rules that waited for it.
 fn due_joins(inputs: Inputs, before: Progress) -> List<Join> {
-  stage = before.next_stage()
+  claim every join in result {
+    join.may_run_in(before.next_stage(), inputs.plan.stages, inputs.rules)
+  }
+
+  claim if before.ends_stage() {
+    open_all(result, inputs.rules.all, before.stage + 1, inputs.plan.stages)
+  } else {
+    plan.follow_up(result, before.stage, inputs.plan.stages, inputs.rules)
+  }
+
+  (stage, stages) = (before.next_stage(), inputs.plan.stages)
   if not before.ends_stage() { return inputs.plan.joins_in(stage) }
 
   var due = List<Join>()
-  for rule in inputs.rules.all {
-    if inputs.plan.stages.start_of(rule) != stage { continue }
-    due.push(
-      plan.opening_join(
-        inputs.rules,
-        rule,
-        stage,
-        inputs.people,
-        layout => before.count(layout, :either),
-      )
-    )
+  for at, rule in inputs.rules.all {
+    invariant every join in due { join.may_run_in(stage, stages, inputs.rules) }
+    invariant open_all(due, inputs.rules.all[..at], stage, stages)
+
+    if stages.start_of(rule) != stage { continue }
+    due.push(plan.opening_join(inputs.rules, rule, stages, inputs.people, layout => {
+      before.count(layout, :either)
+    }))
   }
 
   due
+}
+
+spec fn open_all(due: [Join], all: [Rule], stage: Int, stages: Stages) -> Bool {
+  every rule in all {
+    if stages.start_of(rule) == stage {
+      any join in due { join.opens(rule) }
+    }
+  }
 }
 
 fn each_given_fact<E>(inputs: Inputs, relation: Str, visit: fn([Person]) fails E) {
@@ -217,7 +253,7 @@ spec fn has_same_old_facts(before: Map<Layout, Index>, after: Map<Layout, Index>
 fn Round.add_facts(edit self, edit space: Workspace, main: Layout, take found: Sorter) {
   proved require main.is_main()
   claim @progress.fingerprint == old @progress.fingerprint
-  claim @progress.round == old @progress.round
+  claim @progress.round == old @progress.round and @progress.stage == old @progress.stage
   claim has_same_old_facts(old @progress.indexes, @progress.indexes)
   claim every layout, index in @progress.indexes {
     index == (old @progress.indexes)[layout]

@@ -17,13 +17,28 @@ pub fn Stages.start_of(self, rule: Rule) -> Size {
 
 pub fn Stages.last(self) -> Size { @ends.values().max() else 0 }
 
+// Whether the rule begins after all that it denies is complete, and can add nothing to its own
+// relation once that is.
+pub spec fn Stages.suit(self, rule: Rule) -> Bool {
+  start = @start_of(rule)
+  end = @end_of(rule.head.relation)
+  start <= end <= @last()
+    and (start == 0) == rule.denials.is_empty()
+    and (every denial in rule.denials { @end_of(denial.atom.relation) < start })
+    and every atom in rule.body { @end_of(atom.relation) <= end }
+}
+
 // This puts relations off until no rule needs more. It ends because Rules has no circle through a
 // `not`, around which they would put each other off forever.
 pub fn Stages.of(rules: Rules) -> Stages {
+  claim every rule in rules.all { result.suit(rule) }
+
   var stages = Stages { ends: Map() }
   loop {
     var is_settled = true
-    for rule in rules.all {
+    for at, rule in rules.all {
+      invariant not is_settled or every done in rules.all[..at] { stages.suit(done) }
+
       needed = stages.last_needed_by(rule)
       if needed > stages.end_of(rule.head.relation) {
         stages.ends[rule.head.relation] = needed
@@ -37,5 +52,7 @@ pub fn Stages.of(rules: Rules) -> Stages {
 
 // The last stage in which the rule could still derive something.
 fn Stages.last_needed_by(self, rule: Rule) -> Size {
+  claim if result <= @end_of(rule.head.relation) { @suit(rule) }
+
   max(@start_of(rule), rule.body.map(atom => @end_of(atom.relation)).max() else 0)
 }

@@ -26,7 +26,12 @@ pub data Rule {
 }
 
 // The atoms of the body, and then the denied ones.
-pub fn Rule.atoms(self) -> List<Atom> { @body + @denials.map(denial => denial.atom) }
+pub fn Rule.atoms(self) -> List<Atom> {
+  claim result.size == @body.size + @denials.size
+  claim every at, atom in result { atom == @atom(at) }
+
+  @body + @denials.map(denial => denial.atom)
+}
 
 pub spec fn Rule.atom(self, at: Size) -> Atom {
   if at < @body.size { @body[at] } else { @denials[at - @body.size].atom }
