@@ -1,34 +1,68 @@
 // Refuses rules in which a relation depends on its own absence. No order of evaluation could
 // complete such a relation before its `not` is judged.
-import ./cycles
+import ./cycles { leads }
 import ./failures { Mistake }
 import ./syntax { Rule }
 
+part proofs/circles
+
 // Each pair is a relation, and one that's in a condition of one of its rules.
-fn dependencies(rules: [Rule]) -> List<(Text, Text)> {
-  rules.flat_map(rule => rule.atoms().map(atom => (rule.head.relation, atom.relation)))
+spec fn links_of(rules: [Rule]) -> [(Text, Text)] {
+  rules.flat_map(rule => {
+    rule.body.map(atom => (rule.head.relation, atom.relation))
+      + rule.denials.map(denial => (rule.head.relation, denial.atom.relation))
+  })
+}
+
+// Whether the rule denies its own relation, or one that depends on it through any of these rules.
+pub spec fn denies_itself(rules: [Rule], rule: Rule) -> Bool {
+  any denial in rule.denials {
+    leads(links_of(rules), denial.atom.relation, rule.head.relation)
+  }
 }
 
 // `relations` has to have all that the rules mention.
 pub fn refuse(relations: [Text], rules: [Rule]) {
-  links = dependencies(rules).map(((from, to)) => (number(relations, from), number(relations, to)))
+  claim fails == any rule in rules { denies_itself(rules, rule) }
+
+  named = dependencies(rules)
+  links = named.map(((from, to)) => (number(relations, from), number(relations, to)))
   leader_of = cycles.leaders(relations.size, links)
-  for rule in rules {
-    for denial in rule.denials {
+  for at, rule in rules {
+    invariant every done in rules[..at] { not denies_itself(rules, done) }
+
+    for place, denial in rule.denials {
+      invariant every done in rule.denials[..place] {
+        not leads(links_of(rules), done.atom.relation, rule.head.relation)
+      }
+
       head = number(relations, rule.head.relation)
       denied = number(relations, denial.atom.relation)
+      proof numbers_stand_for_names(
+        relations, named, links, denial.atom.relation, rule.head.relation,
+      )
+      proof are_same_links(named, links_of(rules), denial.atom.relation, rule.head.relation)
+      prove named.has((rule.head.relation, denial.atom.relation))
+      prove links.has((head, denied))
+      proof cycles.extends(links, head, head, denied)
       if leader_of[head] == leader_of[denied] {
-        fail mistake(
-          denial.line,
-          relations,
-          cycles.shortest_chain(relations.size, links, denied, head),
-        )
+        chain = cycles.shortest_chain(relations.size, links, denied, head)
+        fail mistake(denial.line, relations, chain)
       }
     }
   }
 }
 
+fn dependencies(rules: [Rule]) -> List<(Text, Text)> {
+  claim every link in result { links_of(rules).has(link) }
+  claim every link in links_of(rules) { result.has(link) }
+
+  rules.flat_map(rule => rule.atoms().map(atom => (rule.head.relation, atom.relation)))
+}
+
 fn number(relations: [Text], relation: Text) -> Int {
+  claim stands_for(relations, result, relation)
+
   relations.find(relation) else panic("every relation has been checked")
 }
 

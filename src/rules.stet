@@ -18,6 +18,10 @@ pub type Rules {
   claim every rule in @all { @widths.has(rule.head.relation) }
 
 pub fn Rules.parse(text: Str) -> Rules {
+  claim if succeeds {
+    every rule in result.all { not circles.denies_itself(result.all, rule) }
+  }
+
   all = syntax.parse_rules(text)
   var widths = Map<Text, Size>()
   widths[parent] = 2
