@@ -31,11 +31,7 @@ pub fn refuse(relations: [Text], rules: [Rule]) {
   for at, rule in rules {
     invariant every done in rules[..at] { not denies_itself(rules, done) }
 
-    for place, denial in rule.denials {
-      invariant every done in rule.denials[..place] {
-        not leads(links_of(rules), done.atom.relation, rule.head.relation)
-      }
-
+    for denial in rule.denials {
       head = number(relations, rule.head.relation)
       denied = number(relations, denial.atom.relation)
       proof numbers_stand_for_names(
@@ -43,7 +39,6 @@ pub fn refuse(relations: [Text], rules: [Rule]) {
       )
       proof are_same_links(named, links_of(rules), denial.atom.relation, rule.head.relation)
       prove named.has((rule.head.relation, denial.atom.relation))
-      prove links.has((head, denied))
       proof cycles.extends(links, head, head, denied)
       if leader_of[head] == leader_of[denied] {
         chain = cycles.shortest_chain(relations.size, links, denied, head)

@@ -140,6 +140,7 @@ pub fn Plan.of(rules: Rules, people: People) -> Plan {
         has_joins(joins, stages, rules, done, done.body.size)
       }
 
+      // This rule has the joins that begin at its earlier atoms.
       invariant has_joins(joins, stages, rules, rule, new_at)
         and are_from_rules(joins, stages, rules)
 

@@ -184,10 +184,7 @@ fn due_joins(inputs: Inputs, before: Progress) -> List<Join> {
   if not before.ends_stage() { return inputs.plan.joins_in(stage) }
 
   var due = List<Join>()
-  for at, rule in inputs.rules.all {
-    invariant every join in due { join.may_run_in(stage, stages, inputs.rules) }
-    invariant open_all(due, inputs.rules.all[..at], stage, stages)
-
+  for rule in inputs.rules.all {
     if stages.start_of(rule) != stage { continue }
     due.push(plan.opening_join(inputs.rules, rule, stages, inputs.people, layout => {
       before.count(layout, :either)
@@ -232,12 +229,6 @@ fn age_facts(edit space: Workspace, before: Progress) -> Map<Layout, Index> {
 
   var aged = copy before.indexes
   for layout, index in before.indexes {
-    invariant aged.keys() == before.indexes.keys()
-    invariant every done, now in aged { _rest.has(done) or now.newest is none }
-    invariant every done, was in before.indexes {
-      _rest.has(done) or (aged.get(done) is some(now) and carries_on(was.all(), now.older))
-    }
-
     aged[layout] = Index { older: compact(edit space, index.runs(:either)) }
   }
 

@@ -40,5 +40,7 @@ proof fn are_same_links(links: [(Text, Text)], others: [(Text, Text)], from: Tex
   claim leads(links, from, to) == leads(others, from, to)
 
   cycles.carries_over(links, others, name => name, from, to)
+
+  // And the other way around.
   cycles.carries_over(others, links, name => name, from, to)
 }
