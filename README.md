@@ -76,17 +76,83 @@ royal("Aldric").  # A rule with no conditions states a fact.
 `parent(p, c)` comes from the records. Relations and variables are ASCII words that begin in lower
 case, and `_` is anyone. A name goes in double quotes, and a quote inside it is written twice. A
 relation takes one or more people. Every variable in a conclusion or beside `!=` has to appear in
-one of the rule's other conditions. There is no "not". A query is written like one condition.
+one of the rule's plain conditions, which are those without `not` or `!=`. A query is written like
+one plain condition.
 
-The order of conditions never changes the answers. They are joined by one rule: of those that share a
-variable with the ones already joined, take first one whose people are all known, then `parent`, and
-then any other. Those that share none go last. A tie goes to the one with the most people known, and
-then to the one written first.
+`run` and `query` warn "nobody is named Aldrik" on standard error, once for each name in a rule's
+conditions or in the query that's in no record and no rule's conclusion. They answer as usual.
+
+The order of rules and of conditions never changes the answers. Conditions are joined by one rule: of
+those that share a variable with the ones already joined, take first one whose people are all known,
+then `parent`, and then any other. Those that share none go last. A `not` waits until its variables
+are known, and then ranks with the first kind. A tie goes to the one with the most people known, then
+to a plain one, and then to the one written first.
 
 The rule's limit is that it counts no facts. It takes a family to be small, so it can be slow if one
 person has thousands of children. And it can't tell which of your own relations matches few people.
 So write one such as `spouse(p, c)` before a pair such as `house(p, h) and house(c, h)`, or everyone
 in a house is paired with everyone else.
+
+## Saying "not"
+Any of a rule's conditions may begin with `not`. It holds if no fact matches, among all that will ever
+follow from the records and rules. Under `not`, `_` means anyone at all, so `not parent(_, p)` says
+that p has no parent. Adding a record can therefore take an answer away.
+
+```console
+$ cat examples/absence.rules
+founder(p) if parent(p, _) and not parent(_, p).
+childless(p) if parent(_, p) and not parent(p, _).
+
+# Half-siblings share a parent, and one of them has a parent whom the other doesn't.
+sibling(x, y) if parent(p, x) and parent(p, y) and x != y.
+half(x, y) if sibling(x, y) and parent(p, x) and not parent(p, y).
+half(x, y) if half(y, x).
+full(x, y) if not half(x, y) and sibling(x, y).
+$ kin line load examples/dynasty.csv
+the store has 8 records
+$ kin line rules examples/absence.rules
+the store has 6 rules
+$ kin line query 'founder(p)'
+Aldric
+Maud
+$ kin line query 'full(x, y)'
+Berengar,Brenna
+Brenna,Berengar
+$ kin line add Aldric Wystan
+the store has 9 records
+$ kin line query 'half("Wystan", y)'
+kin: the records or rules have changed, so evaluation starts over
+Wystan,Berengar
+Wystan,Brenna
+$ echo 'heir(x) if parent(_, x) and not spare(x). spare(x) if heir(x).' > circle.rules
+$ kin line rules circle.rules
+kin: circle.rules: line 1: heir depends on its own absence: heir denies spare, which depends on heir
+(exit code 1)
+```
+
+Any relation may be denied, even a recursive one or one that itself uses `not`, and a recursive rule
+may use `not`. A misspelt name makes `not parent("Aldrik", x)` true of everyone, so heed the warning.
+A relation or a variable may still be called `not`, as in `not not(x)`.
+
+These are refused with exit code 1 and a line number, and the store stays as it was:
+- A variable under `not` that's in none of the rule's plain conditions. Write `_` to mean anyone.
+- A rule that has conditions, but no plain one.
+- A relation that depends on its own absence, directly or through other rules, whatever the records
+  are. The message has the line of the first `not` on such a circle, and that circle's relations.
+- `not` before `!=` or before a second `not`.
+- A query that begins with `not` and a relation. Put it in a rule, and ask about that.
+
+A rule waits until all that it denies is complete. So evaluation goes through stages, each of which
+ends with a round that finds nothing new, and rules without `not` begin in the first. In its first
+round, a rule that has waited tries all the facts so far, beginning with its smallest derived
+relation. After that it only tries combinations with a new fact. Rounds are numbered in one sequence,
+and can be paused or killed as usual. `run` and `status` only say "finished" once no rule is waiting.
+
+A `not` is looked up on disk as a plain condition is, and takes about as long. Among 30 generations of
+400 people, deriving 31 million ancestors took 12 s and 31 MB of memory, and denying them as well
+took 11 to 19 s and 31 to 47 MB. But a `not` can only rule people out, and can't find them. So
+`royal(x) and royal(y) and not ancestor(x, y)` has to try every pair of royals, and whatever a `not`
+lets through still has to meet the rule's other conditions.
 
 ## How it works
 A relation is kept as a few sorted, checksummed files for each order of columns that a rule looks it
@@ -110,9 +176,10 @@ those files: sorting, merging, searching and joining rows are only tested.
 - **Proved:** two people are found to share a loop exactly if each is the other's ancestor, so
   someone is in one exactly if they are their own. This rests on a check of the graph library's
   answer, which runs on every call and stops the program if it fails.
-- **Proved:** a `run` or `query` can't take rounds without end. Each round adds to the old facts, and
-  is refused if an index has more facts than its people could make, which is checked on every round.
-  That limit is huge for a large dynasty, so it says nothing of how long a query takes.
+- **Proved:** a `run` or `query` can't take rounds without end. Each round adds to the old facts or
+  begins one of the stages, and is refused if an index has more facts than its people could make,
+  which is checked on every round. That limit is huge for a large dynasty, so it says nothing of how
+  long a query takes.
 - **Only tested:** that each single round ends, that neither check ever fails, the records that
   `loops` lists, and that the warnings name everyone who was found.
 
@@ -125,9 +192,23 @@ those files: sorting, merging, searching and joining rows are only tested.
 - **Proved:** each combination of facts that a round can meet, and that has a new fact, is given to
   one of the plan's joins. So those that are left out couldn't have matched. The split into old and
   new gives it to no other of the rule's joins, and gives none a combination of old facts alone.
-  Every round runs every join, on the facts that the round before left.
-- **Only tested:** that the search, the merges and the joins get the right rows. The answers and each
-  round's count of new facts are compared with a brute-force model, on random records and rules.
+  A round that follows new facts runs the joins of each rule that has begun, unless its relation is
+  complete, on the facts that the round before left.
+- **Only tested:** that the search, the merges and the joins get the right rows. The answers are
+  compared with a brute-force model, on random records and rules. So is each round's count of new
+  facts, for rules without `not`.
+
+### Not
+- **Proved:** the search for circles refuses rules exactly if one of them denies its own relation, or
+  one that depends on it, and no such rules are ever accepted. It rests on the same check as loops do.
+- **Proved:** a join only denies a relation whose stage is over, and no round adds a fact to such a
+  relation. A relation's stage is never before that of one of its rules, or of anything that they
+  read.
+- **Proved:** no stage is skipped, or left while a fact is new. A stage's first round runs each rule
+  that waited for it, on all the facts, and answers are only read once no rule is waiting.
+- **Only tested:** that `not` is read rightly, that it's judged only once its variables are known,
+  that its search gets the right rows, and that working out the stages ends. So are the other
+  refusals, the line and relations that a circle's message gives, and the warnings of unknown names.
 
 ### Resuming, and changed inputs
 - **Proved:** the bytes that are saved as progress read back as the same progress. An evaluation takes
@@ -159,7 +240,7 @@ those files: sorting, merging, searching and joining rows are only tested.
 - **Only tested:** that the lock keeps other commands waiting, that a query lets go of it before it
   prints, and that a change is all or nothing whatever fails.
 
-That memory stays small is only tested, on 22 million facts. So are the order of a rule's joins, that
-the order of its conditions never changes its answers, and that a sort writes each row only a few
-times. The checksum of each file or block is checked as it's read, and indexes and arithmetic are
-checked at run time too.
+That memory stays small is only tested, on 22 million facts, and on 31 million that are denied. So are
+the order of a rule's joins, that the order of rules and conditions never changes the answers, and
+that a sort writes each row only a few times. The checksum of each file or block is checked as it's
+read, and indexes and arithmetic are checked at run time too.

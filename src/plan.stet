@@ -2,7 +2,7 @@
 //
 // A rule gets one join for each atom of its body, which begins with that atom's new facts. Each
 // step of a join takes rows of the people found so far, looks each row up in one index, and passes
-// on just the people who are still needed.
+// on just the people who are still needed. A denied atom gets a step, but begins no join.
 import ./people { People, Person }
 import ./rules { Rules }
 import ./stages { Stages }
