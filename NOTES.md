@@ -19,6 +19,8 @@ None.
     back while the records and rules stay the same.
 12. Rules in which a relation depends on its own absence are always refused, and no others are
     refused for that.
+13. A rename never joins two people or splits one, even if it's stopped: every answer is as before,
+    with the new name in place of the old, and sorted as usual.
 
 ## Other rules
 - Names are compared exactly, including case, once they are trimmed and put in Unicode's form NFC.
@@ -27,6 +29,9 @@ None.
 - A repeated record counts once, and a person may have any number of parents. A CSV file's other
   columns and blank rows are ignored. A file that has a mistake isn't loaded at all.
 - Removing a record that isn't there is a mistake.
+- A rename needs both the records and the rules, and warns of loops even if it changes no record. A
+  name that's only in a comment is nobody's. One that's only under `not` or beside `!=` is in a rule,
+  so it can be renamed, and nobody else can be given it.
 - A name beside `!=` is in a condition, so it's warned of too if nobody has it. `run` warns of
   unknown names before its first line, even if it has nothing left to do.
 - A loop is a group of people who are all each other's ancestors. Their other descendants aren't in
