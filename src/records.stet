@@ -57,6 +57,11 @@ pub fn parse_name(written: Str) -> Text {
   unicode.nfc(name)
 }
 
+// What someone is called after a rename.
+pub fn name_after(name: Str, old_name: Str, new_name: Str) -> Text {
+  if name == old_name { new_name } else { name }
+}
+
 pub fn parse_record(parent: Str, child: Str) -> Record {
   Record { parent: parse_name(parent), child: parse_name(child) }
 }

@@ -5,6 +5,7 @@
 // if the records have loops.
 import ./circles
 import ./failures { Mistake }
+import ./records
 import ./syntax { Atom, Rule }
 
 // The relation that holds the records.
@@ -39,8 +40,20 @@ pub fn Rules.parse(text: Str) -> Rules {
 }
 
 // Everyone whom the rules name.
-pub fn Rules.names(self) -> List<Text> {
-  syntax.names_in(@all.flat_map(rule => rule.head.terms + rule.condition_terms()))
+pub fn Rules.names(self) -> List<Text> { @all.flat_map(rule => rule.names()) }
+
+// The new name has to come from `records.parse_name`.
+pub fn Rules.renamed(self, old_name: Str, new_name: Str) -> Rules {
+  renamed = Rules.parse(syntax.replace_name(@text, old_name, new_name)) catch _ {
+    panic("whether rules make sense doesn't depend on whom they name")
+  }
+
+  // The text is edited without the parser, which has the last word on where its names are.
+  if renamed.names() != @names().map(name => records.name_after(name, old_name, new_name)) {
+    panic("a rename changes the old name everywhere, and no other")
+  }
+
+  renamed
 }
 
 pub spec fn Rules.derives(self, relation: Text) -> Bool {

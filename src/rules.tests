@@ -107,3 +107,51 @@ test "a denial needs a relation that exists, and a plain condition beside it" {
   expect mistake_in(`a("A") if not parent("A", _)` + each(".", ` and "A" != "B".`))
     == "line 1: a rule needs a condition without `not` or !="
 }
+
+fn with_al_renamed(text: Str) -> Text { Rules.parse(text).renamed("Al", "Zo").text }
+
+test with_al_renamed {
+  ""                                        => ""
+  `a("Al", "Al II", "al", "Al").`           => `a("Zo", "Al II", "al", "Zo").`
+  `a( " Al " ,  " Bo " ).`                  => `a( "Zo" ,  " Bo " ).`
+  `a("""Al""", "Bo ""Al"" Cy", "Al""").`    => `a("""Al""", "Bo ""Al"" Cy", "Al""").`
+  `a("#1", "Al"). # "Al"`                   => `a("#1", "Zo"). # "Al"`
+  `a(xAl) if parent(xAl, _) and "Al"!=xAl.` => `a(xAl) if parent(xAl, _) and "Zo"!=xAl.`
+  `a("Bo") if a(_) and not parent("Al",_).` => `a("Bo") if a(_) and not parent("Zo",_).`
+  "\u{feff}# 6\" tall\ra(\"Al\").\r\n"      => "\u{feff}# 6\" tall\ra(\"Zo\").\r\n"
+  "a(\"\r\nAl\n\", \"\r\nBo\")."            => "a(\"Zo\", \"\r\nBo\")."
+}
+
+table Gap | text: Str {
+  space   | " \t"
+  lf      | "\n"
+  cr_lf   | "\r\n"
+  cr      | "\r"
+  named   | "# \"\u{c9}d \"\"I\"\"\" \r"
+  quote   | "#\"\n"
+}
+
+// The first three are the same person.
+table Spelling | text: Str                         | is_ed: Bool {
+  composed     | "\"\u{c9}d \"\"I\"\"\""           | true
+  decomposed   | "\"E\u{301}d \"\"I\"\"\""         | true
+  padded       | "\"\u{a0}\u{c9}d \"\"I\"\"\r\n\"" | true
+  shorter      | "\" E\u{301}d\""                  | false
+  longer       | "\"\u{c9}d \"\"I\"\" #2\""        | false
+}
+
+test "a rename keeps all of the text but the old name" (facts: List<([Gap; 3], Spelling)>) {
+  var before = "", after = ""
+  for (gaps, name) in facts {
+    (start, end) = ("{gaps[0].text}a({gaps[1].text}", "{gaps[2].text}).")
+    before.add(start + name.text + end)
+    after.add(start + (if name.is_ed { `"#Zo ""II"""` } else { name.text }) + end)
+  }
+
+  expect Rules.parse(before).renamed("\u{c9}d \"I\"", `#Zo "II"`).text == after
+}
+
+test "any name that can be added is read back from renamed rules" (written: Text) {
+  name = records.parse_name(written) catch _ { return }
+  expect Rules.parse(`a("Al", "Bo").`).renamed("Al", name).names() == [name, "Bo"]
+}

@@ -45,6 +45,8 @@ pub fn Rule.condition_terms(self) -> List<Term> {
   @atoms().flat_map(atom => atom.terms) + @compared_terms()
 }
 
+pub fn Rule.names(self) -> List<Text> { names_in(@head.terms + @condition_terms()) }
+
 pub fn names_in(terms: [Term]) -> List<Text> {
   terms.filter_map(term => if term is :name(name) { name } else { none })
 }
@@ -68,6 +70,28 @@ pub fn parse_rules(text: Str) -> List<Rule> {
 pub fn parse_query(text: Str) -> Atom {
   var scanner = scan.new(text)
   read_query(edit scanner) catch e { fail mistake(e) }
+}
+
+const comment_or_name = ascii_set("#\"")
+const line_ends = ascii_set("\r\n")
+
+// Writes `new_name` wherever rules that have been parsed name `old_name`, and keeps all other
+// bytes.
+pub fn replace_name(text: Str, old_name: Str, new_name: Str) -> Text {
+  quoted = "\"" + new_name.replace("\"", "\"\"") + "\""
+  var scanner = scan.new(text), replaced = ""
+  loop {
+    replaced.add(scanner.eat_until_one_of(comment_or_name))
+    match scanner.peek_byte() {
+      none => return replaced
+      some('#') => replaced.add(scanner.eat_until_one_of(line_ends))
+      some(_) => {
+        start = scanner.offset()
+        name = read_name(edit scanner) catch _ { panic("these rules have been parsed") }
+        replaced.add(if name == old_name { quoted } else { scanner.text_since(start) })
+      }
+    }
+  }
 }
 
 fn mistake(error: scan.ParseError) -> Mistake {
