@@ -38,6 +38,23 @@ pub fn Records.remove(edit self, record: Record) -> Bool {
   true
 }
 
+pub fn Records.count_naming(self, name: Text) -> Size {
+  @all.count(record => record.parent == name or record.child == name)
+}
+
+pub fn Records.renamed(self, old_name: Text, new_name: Text) -> Records {
+  var renamed = Records.new()
+  renamed.add(@all.map(record => record.renamed(old_name, new_name)))
+  renamed
+}
+
+pub fn Record.renamed(self, old_name: Text, new_name: Text) -> Record {
+  Record {
+    parent: name_after(@parent, old_name, new_name),
+    child: name_after(@child, old_name, new_name),
+  }
+}
+
 pub fn Records.to_csv(self) -> Text {
   var writer = csv.Writer.for_programs(',', line_ending: :lf)
   writer.write_row(["parent", "child"])

@@ -42,6 +42,8 @@ pub fn Rules.parse(text: Str) -> Rules {
 // Everyone whom the rules name.
 pub fn Rules.names(self) -> List<Text> { @all.flat_map(rule => rule.names()) }
 
+pub fn Rules.count_naming(self, name: Text) -> Size { @all.count(rule => rule.names().has(name)) }
+
 // The new name has to come from `records.parse_name`.
 pub fn Rules.renamed(self, old_name: Str, new_name: Str) -> Rules {
   renamed = Rules.parse(syntax.replace_name(@text, old_name, new_name)) catch _ {
