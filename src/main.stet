@@ -10,6 +10,7 @@ import ./people { People }
 import ./plan { Layout }
 import ./query { Answers }
 import ./records { Record, Records }
+import ./renaming
 import ./rules { Rules }
 import ./runs { Positive, Workspace, Writer }
 import ./sorter { Sorter }
@@ -45,6 +46,7 @@ claim never uses files except [
   Store.wait_for_turn,
   Turn.save_records,
   Turn.save_rules,
+  Turn.save_both,
   Evaluation.begin,
   Evaluation.advance,
 ]
@@ -64,6 +66,7 @@ type Command =
   | load(file: cli.File, Load)  // add the records in a CSV file with columns parent and child
   | add(parent: Text, child: Text)  // add one record
   | remove(parent: Text, child: Text)  // remove one record
+  | rename(old_name: Text, new_name: Text)  // change someone's name in the records and the rules
   | records  // print the records as CSV
   | rules(file: cli.File?)  // replace the rules with those in a file, or print them
   | run(Run)  // derive all that follows from the rules, going on from the last completed round
@@ -135,6 +138,7 @@ fn dispatch(folder: Path, command: Command, buffer_rows: Positive) {
     :load(file, load) => add_records(folder, read_records(file), load.replace)
     :add(parent, child) => add_records(folder, [typed_record(parent, child)], false)
     :remove(parent, child) => remove_record(folder, typed_record(parent, child))
+    :rename(old_name, new_name) => rename(folder, typed_name(old_name), typed_name(new_name))
     :records => print(Store.open(folder).records().to_csv())
     :rules(some(file)) => set_rules(folder, read_rules(file))
     :rules(none) => print(Store.open(folder).rules().text)
@@ -151,6 +155,8 @@ fn as_typed(argument: Str) -> Text {
   system.raw_name_bytes(argument).into_text()
     else fail Mistake { message: "the command line isn't UTF-8 text" }
 }
+
+fn typed_name(name: Str) -> Text { records.parse_name(as_typed(name)) }
 
 fn typed_record(parent: Str, child: Str) -> Record {
   records.parse_record(as_typed(parent), as_typed(child))
@@ -206,6 +212,23 @@ fn save_records(turn: Turn, kept: Records) {
   turn.save_records(kept)
   warn_of_loops(kept)
   print("the store has {kept.all.size.with_noun("record", "records")}\n")
+}
+
+fn rename(folder: Path, old_name: Text, new_name: Text) {
+  turn = Store.open(folder).wait_for_turn()
+  renamed = renaming.rename(turn.store.records(), turn.store.rules(), old_name, new_name)
+
+  // A store may never have had records or rules, and shouldn't come to miss them.
+  if renamed.changed_rules == 0 {
+    turn.save_records(renamed.records)
+  } else if renamed.changed_records == 0 {
+    turn.save_rules(renamed.rules)
+  } else {
+    turn.save_both(renamed.records, renamed.rules)
+  }
+
+  warn_of_loops(renamed.records)
+  print("{renamed.summary()}\n")
 }
 
 fn run_rounds(dynasty: Store, options: Run, buffer_rows: Positive) {

@@ -124,7 +124,14 @@ test "a name with a comma isn't reported as two people" with scenarios {
 }
 
 test "each command that changes the records or evaluates warns of each loop" with scenarios {
-  command = each("db load family.csv", "db add Di Ed", "db remove Cy Di", "db run", all_ancestors)
+  command = each(
+    "db load family.csv",
+    "db add Di Ed",
+    "db remove Cy Di",
+    "db rename Di Ed",
+    "db run",
+    all_ancestors,
+  )
   with_family(() => {
     for record in ["Ann Ann", "Cy Bo"] { _ = output_of("db add {record}") }
     expect run_command(command).stderr
@@ -186,6 +193,7 @@ table Use       | command: Str                | needs_records: Bool | needs_rule
   load          | "load family.csv"           | true                | false
   add           | "add Di Ed"                 | true                | false
   remove        | "remove Ann Bo"             | true                | false
+  rename        | "rename Ann Zoe"            | true                | true
   print_records | "records"                   | true                | false
   loops         | "loops"                     | true                | false
   print_rules   | "rules"                     | false               | true
@@ -320,6 +328,7 @@ test "a run starts over after any change to the records or rules" with scenarios
       each(
         "db add Di Ed",
         "db remove Ann Bo",
+        "db rename Ann Zoe",
         "db load --replace renamed.csv",
         "db rules other.rules",
         "db rules commented.rules",
@@ -348,7 +357,8 @@ test "a store that another build paused or finished gives the right answers" wit
 }
 
 test "an older store is protected whole by its next change" with scenarios {
-  (change, lost) = (each("add Di Ed", "remove Al Bo", "rules new.rules"), each("records", "rules"))
+  (change, lost) =
+    (each("add Di Ed", "remove Al Bo", "rename Al Zo", "rules new.rules"), each("records", "rules"))
   scenarios.run(main, autostart: false, files: earlier_stores, () => {
     write_file("new.rules", ancestry)
     _ = output_of("finished {change}")
@@ -471,6 +481,8 @@ test "a name on the command line has to be UTF-8, as one in a file does" with sc
     "add Di {latin_1}",
     "add {latin_1} Ann",
     "remove Di {latin_1}",
+    "rename Di {latin_1}",
+    "rename {latin_1} Ed",
     "query 'parent(x, \"{latin_1}\")'",
   )
   with_family(() => {
@@ -773,6 +785,7 @@ test "a command that changes the store or evaluates waits its turn" with scenari
     "db load --replace other.csv",
     "db add Di Ed",
     "db remove Ann Bo",
+    "db rename Ann Zoe",
     "db rules other.rules",
     "db run",
     "db run --restart",
@@ -841,6 +854,91 @@ test "wherever the disk fills, only the last completed round's files are left" w
     }
 
     expect output_of(all_ancestors) == family_ancestors
+  })
+}
+
+test "a character is renamed in the records and the rules" with scenarios {
+  people =
+    "parent,child\nAldric,Berengar\nMaud,Berengar\nBerengar,Aldric II\nOsric,Aldric\nOsric,Wystan\n"
+  line = """
+    # "Aldric" takes the throne.
+    royal("Aldric").   royal("Aldric II").
+    royal(c) if royal(p) and parent(p, c).
+    rival(x) if parent(p, " Aldric ") and parent(p, x)
+      and not parent("Aldric", x) and x != "Aldric".  # Aldric's brothers
+
+    """
+  zoric = `"Zoric ""the Red"""`
+  scenarios.run(
+    main,
+    autostart: false,
+    files: [("people.csv", people), ("line.rules", line)],
+    () => {
+      expect output_of("saga load people.csv") == "the store has 5 records\n"
+      expect output_of("saga rules line.rules") == "the store has 4 rules\n"
+      expect output_of(`saga rename Aldric 'Zoric "the Red"'`) == "changed 2 records and 2 rules\n"
+      expect output_of("saga rules") == """
+        # "Aldric" takes the throne.
+        royal({zoric}).   royal("Aldric II").
+        royal(c) if royal(p) and parent(p, c).
+        rival(x) if parent(p, {zoric}) and parent(p, x)
+          and not parent({zoric}, x) and x != {zoric}.  # Aldric's brothers
+
+        """
+      expect run_command("saga rename Maud Wystan")
+        == refusal(1, "somebody is already named Wystan")
+      expect run_command("saga rename Aldric Edric") == refusal(1, "nobody is named Aldric")
+      expect output_of("saga rename ' Aldric II ' Cedric") == "changed 1 record and 1 rule\n"
+      expect output_of("saga query 'royal(x)'") == "Berengar\nCedric\n{zoric}\n"
+      expect read_file("people.csv") == people and read_file("line.rules") == line
+    },
+  )
+}
+
+// Ann is in both the records and these rules, Di only in the records, and York only in the rules.
+const heirs = `heir("Ann", "York"). heir(c, h) if heir(p, h) and parent(p, c).`
+const all_heirs = "db query 'heir(x, h)'"
+
+test "a rename that's refused changes nothing" with scenarios {
+  with_family(() => {
+    set_rules_to(heirs)
+    _ = output_of("db add Di \u{c9}d")
+    _ = output_of("db run --rounds 1")
+    files = all_files()
+    for (command, message) in [
+      ("db rename ' Zoe ' Ann", "nobody is named Zoe"),
+      ("db rename Ann ' Ann'", "somebody is already named Ann"),
+      ("db rename Ann E\u{301}d", "somebody is already named \u{c9}d"),
+      ("db rename Di York", "somebody is already named York"),
+      ("db rename Ann ' '", "a name can't be blank"),
+      ("db rename '' Zoe", "a name can't be blank"),
+      ("db rename Ann 'Z\u{85}e'", "a name can't hold a line break or other control character"),
+      ("typo rename Ann Zoe", "there is no store at typo; load some records to make one"),
+    ] {
+      expect run_command(command) == refusal(1, message) and all_files() == files
+    }
+  })
+}
+
+test "a store that has only records or only rules can be renamed in" with scenarios {
+  with_family(() => {
+    write_file("heirs.rules", heirs)
+    for command in ["bare load family.csv", "empty rules heirs.rules"] { _ = output_of(command) }
+    expect output_of("bare rename Bo Zoe") == "changed 2 records and 0 rules\n"
+    expect output_of("bare records") == "parent,child\nAnn,Zoe\nCy,Di\nZoe,Cy\n"
+    expect output_of("empty rename Ann Zoe") == "changed 0 records and 1 rule\n"
+    expect output_of("empty query 'heir(x, h)'") == "Zoe,York\n"
+    expect read_file_bytes("bare/rules.bin") is none
+      and read_file_bytes("empty/records.bin") is none
+  })
+}
+
+test "whatever fails, a rename changes both the records and the rules, or neither" with scenarios {
+  set_time_limit(120s)
+  name = each("Ann", "Di", "York")
+  with_family(() => {
+    set_rules_to(heirs)
+    check_all_or_nothing("db rename {name} Zoe", reads: ["db records", "db rules"])
   })
 }
 

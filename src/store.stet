@@ -6,7 +6,11 @@
 //   facts/N.run   the runs
 //   had-records   an empty marker, which tells a lost records.bin from one that was never saved
 //   had-rules     the same, for rules.bin
-import bytes
+//
+// Two files can't be replaced at once. So a change to both the records and the rules takes effect
+// by saving both in rules.bin, and they are then separated. Until then, records.bin isn't read. A
+// file of its own wouldn't do, since nobody could tell if it was lost with half the change made.
+import bytes { Bytes }
 import crc
 import io
 import ./failures { Damaged, Mistake, Remedy }
@@ -30,6 +34,15 @@ table Original | file: Str     | marker: Str   | remedy: Remedy {
 
 fn Original.damaged(self) -> Damaged { Damaged { file: @file, remedy: @remedy } }
 
+data Both { records: Records, rules_text: Text }
+
+Both is Bytes { is_saved = true }
+
+// This comes first in a rules.bin that holds both. No text begins with it.
+const both_tag: [u8; 1] = [0xff]
+
+fn decode_both(saved: [u8]) -> Both? { bytes.try_decode<Both>(try saved.strip_prefix(both_tag)) }
+
 pub fn Store.create(folder: Path) -> Store {
   io.make_folders(folder)
   Store { folder }
@@ -47,7 +60,14 @@ pub fn Store.open(folder: Path) -> Store {
 
 pub fn Store.wait_for_turn(take self) -> Turn {
   lock = io.lock("{@folder}/")
-  Turn { store: self, _lock: lock }
+  turn = Turn { store: self, _lock: lock }
+  if turn.store.both() is some(both) {
+    // The command that saved them was stopped, perhaps before they were durable.
+    turn.sync()
+    turn.separate(both)
+  }
+
+  turn
 }
 
 pub fn Store.records(self) -> Records {
@@ -55,6 +75,7 @@ pub fn Store.records(self) -> Records {
     io.read returned _ or Store.has(file: "had-records") returned false
   }
 
+  if @both() is some(both) { return both.records }
   saved = @read_original(:records) else return Records.new()
   bytes.try_decode<Records>(saved) else fail Original.records.damaged()
 }
@@ -72,13 +93,34 @@ pub fn Store.rules(self) -> Rules {
 
   saved = @read_original(:rules) else []
   damaged = Original.rules.damaged()
-  Rules.parse(saved.utf8() else fail damaged) catch _ { fail damaged }
+  both = decode_both(saved)
+  text = both?.rules_text else saved.utf8() else fail damaged
+  Rules.parse(text) catch _ { fail damaged }
 }
 
 pub fn Turn.save_rules(self, rules: Rules) {
   claim if succeeds { has_saved(rules.text.bytes) }
 
   @save_original(:rules, copy rules.text.bytes)
+}
+
+// Whatever fails, the store has both of these or neither.
+pub fn Turn.save_both(self, records: Records, rules: Rules) {
+  both = Both { records, rules_text: rules.text }
+  @save_original(:rules, concat([both_tag, bytes.encode(both)]))
+  @separate(both)
+}
+
+fn Turn.separate(self, both: Both) {
+  @save_records(both.records)
+  @save_original(:rules, copy both.rules_text.bytes)
+}
+
+// Returns none unless rules.bin holds both. If it's lost or damaged, records.bin is still whole, so
+// that's left for the commands that need the rules to report.
+fn Store.both(self) -> Both? {
+  saved = @read(Original.rules.file, Original.rules.remedy) catch Damaged(_) { return none }
+  decode_both(try saved)
 }
 
 pub fn Store.progress(self) -> Progress? {

@@ -5,7 +5,14 @@ import subprocess
 
 KIN = os.environ["PROGRAM"]
 WARNING = "kin: warning: Ann is their own ancestor\n"
-WARNING_COMMANDS = ["load records.csv", "add Ann Bo", "remove Ann Bo", "run", "query parent(x,y)"]
+WARNING_COMMANDS = [
+    "load records.csv",
+    "add Ann Bo",
+    "rename Bo Cy",
+    "remove Ann Cy",
+    "run",
+    "query parent(x,y)",
+]
 OTHER_COMMANDS = ["rules rules", "rules", "records", "status", "loops"]
 
 
