@@ -942,6 +942,67 @@ test "whatever fails, a rename changes both the records and the rules, or neithe
   })
 }
 
+// Stops a rename at any point, and gives the scene the names that Ann may be left with. Until the
+// next change, a power loss may still undo a rename that wasn't confirmed.
+fn after_stopped_rename(scene: fn([Text])) {
+  with_family(() => {
+    set_rules_to(heirs)
+    is_confirmed = simulate(() => run_command("db rename Ann Al")).exit_code == 0
+    names: List<Text> = if is_confirmed { ["Al"] } else { ["Ann", "Al"] }
+    scene(names)
+  })
+}
+
+test "a change that follows a stopped rename is kept, and splits nobody" with scenarios {
+  set_time_limit(120s)
+  change = each("add Di Ann", "load --replace family.csv", "rules new.rules", "rename York Kent")
+  after_stopped_rename(names => {
+    _ = output_of("db {change}")
+    power_loss()
+    kept = (output_of("db records"), output_of("db rules"))
+    expect names.any(name => {
+      (its_records, its_rules) = (family.replace("Ann", name), heirs.replace("Ann", name))
+      kept == match change {
+        "add Di Ann" => ("{its_records}Di,Ann\n", its_rules)
+        "load --replace family.csv" => (copy family, its_rules)
+        "rules new.rules" => (its_records, copy heirs)
+        else => (its_records, its_rules.replace("York", "Kent"))
+      }
+    })
+  })
+}
+
+test "a file that's lost or damaged after a stopped rename splits nobody" with scenarios {
+  set_time_limit(120s)
+  (file, is_lost) = (each("records", "rules"), each(true, false))
+  after_stopped_rename(_ => {
+    power_loss()
+
+    // While rules.bin holds both, records.bin isn't needed.
+    is_spare = file == "records" and read_file_bytes("db/rules.bin")?.first() == 0xff
+    if is_lost { remove_file("db/{file}.bin") } else { flip_a_bit("db/{file}.bin", 3) }
+    expect run_command(all_heirs)
+      == if is_spare {
+        CommandResult { stdout: "Al,York\nBo,York\nCy,York\nDi,York\n" }
+      } else {
+        refusal(3, if file == "records" { records_damaged } else { rules_damaged })
+      }
+
+    for command in ["db rules new.rules", "db load --replace family.csv"] { _ = output_of(command) }
+    expect output_of(all_heirs) == "Ann,York\nBo,York\nCy,York\nDi,York\n"
+  })
+}
+
+test "a rename and another command at once act as if they took turns" with scenarios {
+  set_time_limit(120s)
+  other = each("db rename Bo Zoe", "db add Di Ann", "db rules new.rules", "db records", "db rules")
+  with_family(() => {
+    set_rules_to(heirs)
+    (first, second) = each(("db rename Ann Zoe", other), (other, "db rename Ann Zoe"))
+    check_concurrent(first, second, reads: ["db records", "db rules"])
+  })
+}
+
 // What the model believes that the store holds.
 type World { records: List<(Text, Text)>, clauses: List<Clause> }
 
