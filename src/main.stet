@@ -308,7 +308,8 @@ fn begin_evaluation(take turn: Turn, buffer_rows: Positive, restarts: Bool) -> E
 
 // This takes no lock, so that it can watch a run. Each file that it reads is replaced whole.
 fn print_status(dynasty: Store) {
-  inputs = Inputs.new(this_build(), dynasty.records(), dynasty.rules())
+  (kept, rules) = dynasty.records_and_rules()
+  inputs = Inputs.new(this_build(), kept, rules)
   progress = dynasty.progress() else return print("not started\n")
   if progress.fingerprint != inputs.fingerprint {
     return print("out of date: the records or rules have changed\n")

@@ -1003,6 +1003,17 @@ test "a rename and another command at once act as if they took turns" with scena
   })
 }
 
+// The progress is for the old records and the new rules, so it's stale both before and after.
+test "status never takes the records from before a rename and the rules from after" with scenarios {
+  with_family(() => {
+    set_rules_to(heirs.replace("Ann", "Zoe"))
+    _ = output_of("db run")
+    set_rules_to(heirs)
+    (first, second) = each(("db rename Ann Zoe", "db status"), ("db status", "db rename Ann Zoe"))
+    check_concurrent(first, second, reads: ["db status"])
+  })
+}
+
 // What the model believes that the store holds.
 type World { records: List<(Text, Text)>, clauses: List<Clause> }
 

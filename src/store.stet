@@ -104,6 +104,16 @@ pub fn Turn.save_rules(self, rules: Rules) {
   @save_original(:rules, copy rules.text.bytes)
 }
 
+// This is for a command that has no turn, since both could change between reading one and the
+// other.
+pub fn Store.records_and_rules(self) -> (Records, Rules) {
+  loop {
+    earlier = @peek_at_rules()
+    originals = (@records(), @rules())
+    if @peek_at_rules() == earlier { return originals }
+  }
+}
+
 // Whatever fails, the store has both of these or neither.
 pub fn Turn.save_both(self, records: Records, rules: Rules) {
   both = Both { records, rules_text: rules.text }
@@ -116,11 +126,13 @@ fn Turn.separate(self, both: Both) {
   @save_original(:rules, copy both.rules_text.bytes)
 }
 
-// Returns none unless rules.bin holds both. If it's lost or damaged, records.bin is still whole, so
-// that's left for the commands that need the rules to report.
-fn Store.both(self) -> Both? {
-  saved = @read(Original.rules.file, Original.rules.remedy) catch Damaged(_) { return none }
-  decode_both(try saved)
+// Returns none unless rules.bin holds both.
+fn Store.both(self) -> Both? { decode_both(try @peek_at_rules()) }
+
+// Returns none if rules.bin is missing or damaged. records.bin is whole even then, so that's left
+// for the commands that need the rules to report.
+fn Store.peek_at_rules(self) -> List<u8>? {
+  @read(Original.rules.file, Original.rules.remedy) catch Damaged(_) { none }
 }
 
 pub fn Store.progress(self) -> Progress? {
