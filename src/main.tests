@@ -1134,3 +1134,35 @@ test "changes between rounds never leave a stale answer" (seed: u64) with scenar
     world.check_answers(edit rng, random_options(edit rng))
   })
 }
+
+test "after a rename, each answer is the model's from before, with the new name" (seed: u64)
+    with scenarios {
+  set_time_limit(120s)
+  has_not = each(false, true)
+  var rng = random.new(seed)
+  with_family(() => {
+    world = World.random(edit rng, has_not)
+    world.save()
+    _ = output_of("db run --rounds {rng.below(4)}")
+    old_name = model.names[rng.below(model.names.size)]
+    new_name = ["Al", "Bob", "Zoe"][rng.below(3)]
+    outcome = run_command("db rename {old_name} {new_name}")
+    (in_records, in_rules) = model.count_naming(old_name, world.records, world.clauses)
+    if in_records + in_rules == 0 {
+      expect outcome == refusal(1, "nobody is named {old_name}")
+      return
+    }
+
+    expect outcome.stdout
+      == "changed {in_records.with_noun("record")} and {in_rules.with_noun("rule")}\n"
+    before = model.solve(world.records, world.clauses)
+    for relation in Relation.all {
+      everything = Pattern { relation, terms: List.filled(relation.width, "_") }
+      for query in [everything, model.random_pattern(edit rng, relation)] {
+        answers = before.answers(query).replace(old_name, new_name)
+        expect output_of("db query '{query.written().replace(old_name, new_name)}'")
+          == answers.lines().sorted().map(line => "{line}\n").join("")
+      }
+    }
+  })
+}

@@ -108,6 +108,17 @@ pub fn needed_by(relation: Relation, clauses: [Clause]) -> List<Relation> {
   needed
 }
 
+// How many records and rules a rename changes.
+pub fn count_naming(name: Text, records: [(Text, Text)], clauses: [Clause]) -> (Int, Int) {
+  in_records = Set.of(records).count(((parent, child)) => name == parent or name == child)
+  in_rules = clauses.count(clause => {
+    ([clause.head] + clause.body + clause.denied).any(pattern => pattern.terms.has(name))
+      or clause.differences.any(((left, right)) => name == left or name == right)
+  })
+
+  (in_records, in_rules)
+}
+
 fn written(term: Text) -> Text {
   if names.has(term) { "\"{term}\"" } else { term }
 }
