@@ -10,7 +10,7 @@ import ./people { People }
 import ./plan { Layout }
 import ./query { Answers }
 import ./records { Record, Records }
-import ./renaming
+import ./renaming { Renamed }
 import ./rules { Rules }
 import ./runs { Positive, Workspace, Writer }
 import ./sorter { Sorter }
@@ -117,6 +117,7 @@ fn dispatch(folder: Path, command: Command, buffer_rows: Positive) {
     match command {
       :load(_, _) | :add(_, _) | :remove(_, _) => Turn.save_records returned _
       :rules(some(_)) => Turn.save_rules returned _
+      :rename(_, _) => save_renamed returned _
       else => true
     }
   }
@@ -130,7 +131,12 @@ fn dispatch(folder: Path, command: Command, buffer_rows: Positive) {
   }
 
   claim if succeeds
-      and command is :load(_, _) | :add(_, _) | :remove(_, _) | :run(_) | :query(_, _) {
+      and command is :load(_, _)
+        | :add(_, _)
+        | :remove(_, _)
+        | :rename(_, _)
+        | :run(_)
+        | :query(_, _) {
     warn_of_loops returned _
   }
 
@@ -215,10 +221,35 @@ fn save_records(turn: Turn, kept: Records) {
 }
 
 fn rename(folder: Path, old_name: Text, new_name: Text) {
+  // What's saved is a rename of what the store had, and one that's refused saves nothing.
+  claim before save_renamed(_, saved) {
+    last renaming.rename(records_were, rules_were, from, to) returned renamed
+      and identical(saved, renamed)
+      and (from, to) == (old_name, new_name)
+      and last Store.records returned stored_records
+      and identical(stored_records, records_were)
+      and last Store.rules returned stored_rules
+      and identical(stored_rules, rules_were)
+  }
+
+  claim never uses files except [files.read, Store.wait_for_turn, save_renamed]
+
   turn = Store.open(folder).wait_for_turn()
   renamed = renaming.rename(turn.store.records(), turn.store.rules(), old_name, new_name)
+  save_renamed(turn, renamed)
+  warn_of_loops(renamed.records)
+  print("{renamed.summary()}\n")
+}
 
-  // A store may never have had records or rules, and shouldn't come to miss them.
+// A store may never have had records or rules, and shouldn't come to miss them.
+fn save_renamed(turn: Turn, renamed: Renamed) {
+  // Neither is saved alone if the other has changed too.
+  claim if succeeds {
+    Turn.save_both(records: renamed.records, rules: renamed.rules) returned _
+      or (renamed.changed_rules == 0 and Turn.save_records(records: renamed.records) returned _)
+      or (renamed.changed_records == 0 and Turn.save_rules(rules: renamed.rules) returned _)
+  }
+
   if renamed.changed_rules == 0 {
     turn.save_records(renamed.records)
   } else if renamed.changed_records == 0 {
@@ -226,9 +257,6 @@ fn rename(folder: Path, old_name: Text, new_name: Text) {
   } else {
     turn.save_both(renamed.records, renamed.rules)
   }
-
-  warn_of_loops(renamed.records)
-  print("{renamed.summary()}\n")
 }
 
 fn run_rounds(dynasty: Store, options: Run, buffer_rows: Positive) {

@@ -43,6 +43,10 @@ pub fn Records.count_naming(self, name: Text) -> Size {
 }
 
 pub fn Records.renamed(self, old_name: Text, new_name: Text) -> Records {
+  claim every record: Record {
+    result.all.has(record) == any was in @all { record == was.renamed(old_name, new_name) }
+  }
+
   var renamed = Records.new()
   renamed.add(@all.map(record => record.renamed(old_name, new_name)))
   renamed
@@ -76,6 +80,8 @@ pub fn parse_name(written: Str) -> Text {
 
 // What someone is called after a rename.
 pub fn name_after(name: Str, old_name: Str, new_name: Str) -> Text {
+  claim (name == old_name and result == new_name) or (name != old_name and result == name)
+
   if name == old_name { new_name } else { name }
 }
 

@@ -1,6 +1,6 @@
 // Gives one person a new name, in both the records and the rules.
 import ./failures { Mistake }
-import ./records { Records }
+import ./records { Record, Records, name_after }
 import ./rules { Rules }
 
 pub type Renamed {
@@ -10,8 +10,51 @@ pub type Renamed {
   pub readonly changed_rules: Size,
 }
 
+spec fn in_records(name: Text, records: Records) -> Bool {
+  any record in records.all { record.parent == name or record.child == name }
+}
+
+spec fn is_named(name: Text, records: Records, in_rules: [Text]) -> Bool {
+  in_records(name, records) or in_rules.has(name)
+}
+
 // Both names have to come from `records.parse_name`.
 pub fn rename(records: Records, rules: Rules, old_name: Text, new_name: Text) -> Renamed {
+  claim if rules.names() returns in_rules {
+    fails == (not is_named(old_name, records, in_rules) or is_named(new_name, records, in_rules))
+  }
+
+  // Nobody is joined: two people who had different names still do.
+  claim if succeeds {
+    every a: Text, b: Text {
+      if is_named(a, records, rules.names()) and is_named(b, records, rules.names()) and a != b {
+        name_after(a, old_name, new_name) != name_after(b, old_name, new_name)
+      }
+    }
+  }
+
+  // Nobody is split: the old name is left nowhere.
+  claim if succeeds { not is_named(old_name, result.records, result.rules.names()) }
+
+  // The records are just those from before, and the rules name the same people in the same order.
+  claim if succeeds {
+    every record: Record {
+      result.records.all.has(record) == any was in records.all {
+        record.parent == name_after(was.parent, old_name, new_name)
+          and record.child == name_after(was.child, old_name, new_name)
+      }
+    }
+  }
+
+  claim if succeeds {
+    result.rules.names() == rules.names().map(name => name_after(name, old_name, new_name))
+  }
+
+  claim if succeeds {
+    (result.changed_records == 0) == (not in_records(old_name, records))
+      and (result.changed_rules == 0) == (not rules.names().has(old_name))
+  }
+
   changed_records = records.count_naming(old_name)
   changed_rules = rules.count_naming(old_name)
   if changed_records == 0 and changed_rules == 0 {

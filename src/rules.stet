@@ -42,10 +42,17 @@ pub fn Rules.parse(text: Str) -> Rules {
 // Everyone whom the rules name.
 pub fn Rules.names(self) -> List<Text> { @all.flat_map(rule => rule.names()) }
 
-pub fn Rules.count_naming(self, name: Text) -> Size { @all.count(rule => rule.names().has(name)) }
+pub fn Rules.count_naming(self, name: Text) -> Size {
+  claim (result > 0) == @names().has(name)
+
+  @all.count(rule => rule.names().has(name))
+}
 
 // The new name has to come from `records.parse_name`.
 pub fn Rules.renamed(self, old_name: Str, new_name: Str) -> Rules {
+  claim result.names() == @names().map(name => records.name_after(name, old_name, new_name))
+  claim if old_name != new_name { not result.names().has(old_name) }
+
   renamed = Rules.parse(syntax.replace_name(@text, old_name, new_name)) catch _ {
     panic("whether rules make sense doesn't depend on whom they name")
   }

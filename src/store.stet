@@ -59,6 +59,13 @@ pub fn Store.open(folder: Path) -> Store {
 }
 
 pub fn Store.wait_for_turn(take self) -> Turn {
+  // Nothing is changed on top of a change that's half made.
+  claim if succeeds { Store.both returned none or Turn.separate returned _ }
+  claim before Store.both(_) { io.lock returned _ }
+  claim before Turn.separate(_, both) {
+    Turn.sync returned _ and last Store.both returned some(found) and found == both
+  }
+
   lock = io.lock("{@folder}/")
   turn = Turn { store: self, _lock: lock }
   if turn.store.both() is some(both) {
@@ -72,7 +79,9 @@ pub fn Store.wait_for_turn(take self) -> Turn {
 
 pub fn Store.records(self) -> Records {
   claim if succeeds {
-    io.read returned _ or Store.has(file: "had-records") returned false
+    Store.both returned some(_)
+      or Store.read(file: "records.bin") returned some(_)
+      or Store.has(file: "had-records") returned false
   }
 
   if @both() is some(both) { return both.records }
@@ -116,18 +125,37 @@ pub fn Store.records_and_rules(self) -> (Records, Rules) {
 
 // Whatever fails, the store has both of these or neither.
 pub fn Turn.save_both(self, records: Records, rules: Rules) {
+  claim before Turn.separate(_, both) {
+    both.records == records
+      and both.rules_text == rules.text
+      and has_saved(both_tag[..] + bytes.written(both))
+  }
+
+  claim if succeeds { Turn.separate returned _ }
+
   both = Both { records, rules_text: rules.text }
   @save_original(:rules, concat([both_tag, bytes.encode(both)]))
   @separate(both)
 }
 
 fn Turn.separate(self, both: Both) {
-  @save_records(both.records)
+  // rules.bin holds the records until records.bin does.
+  claim before Turn.save_original(_, original, _) {
+    original is :records or has_saved(bytes.written(both.records))
+  }
+
+  claim if succeeds { has_saved(both.rules_text.bytes) }
+
+  @save_original(:records, bytes.encode(both.records))
   @save_original(:rules, copy both.rules_text.bytes)
 }
 
 // Returns none unless rules.bin holds both.
-fn Store.both(self) -> Both? { decode_both(try @peek_at_rules()) }
+fn Store.both(self) -> Both? {
+  claim if succeeds and result is not none { Store.read(file: "rules.bin") returned some(_) }
+
+  decode_both(try @peek_at_rules())
+}
 
 // Returns none if rules.bin is missing or damaged. records.bin is whole even then, so that's left
 // for the commands that need the rules to report.
@@ -253,6 +281,8 @@ fn Store.has(self, file: Str) -> Bool { io.exists("{@folder}/{file}") }
 
 // Returns none if the file is missing.
 fn Store.read(self, file: Str, remedy: Remedy) -> List<u8>? {
+  claim if succeeds and result is not none { io.read returned _ }
+
   var contents = io.read("{@folder}/{file}") catch io.Error { reason: :missing, .. } { return none }
   size = contents.size - 4
   if size < 0 or contents.le32(size) != crc.crc32c(0, contents[..size]) {
