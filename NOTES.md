@@ -31,7 +31,12 @@ None.
 - Removing a record that isn't there is a mistake.
 - A rename needs both the records and the rules, and warns of loops even if it changes no record. A
   name that's only in a comment is nobody's. One that's only under `not` or beside `!=` is in a rule,
-  so it can be renamed, and nobody else can be given it.
+  so it can be renamed, and nobody else can be given it. Its counts have commas, as in "2,000 rules".
+- A rename that was stopped after it took effect is finished by the next command that waits its turn,
+  even one that's then refused. That changes no record and no rule, but needs room for records.bin.
+  Until then records.bin isn't needed, and losing rules.bin may undo the rename in the records.
+- Every command looks in rules.bin for such a rename. So if that file is there but the system won't
+  read it, even `records` exits with 2.
 - A name beside `!=` is in a condition, so it's warned of too if nobody has it. `run` warns of
   unknown names before its first line, even if it has nothing left to do.
 - A loop is a group of people who are all each other's ancestors. Their other descendants aren't in

@@ -40,6 +40,7 @@ Each is written `kin STORE COMMAND`, where STORE is a folder. Loading records or
 |-|-|
 | `load FILE` | Adds the records in a CSV file whose header names the columns `parent` and `child`. With `--replace`, they replace all that the store has |
 | `add PARENT CHILD`, `remove PARENT CHILD` | Changes one record |
+| `rename OLD NEW` | Changes someone's name in the records and the rules |
 | `records` | Prints the records as CSV |
 | `rules FILE` | Replaces the rules. With no file, it prints them |
 | `query PATTERN` | Finishes the evaluation if need be, and prints the facts that match as CSV, sorted by name. `--count` only counts them |
@@ -63,8 +64,40 @@ Once records or rules have been saved, even none, a missing records.bin or rules
 command that needs the file names it, exits with 3 and changes nothing. `load FILE --replace` mends
 the records, and `rules FILE` the rules. The store knows what it had by the empty files had-records
 and had-rules, so copy those along with the rest. A store from before they existed opens as it is,
-and is protected from its next confirmed `load`, `add`, `remove` or `rules FILE` on. A missing
-progress.bin only starts evaluation over.
+and is protected from its next confirmed `load`, `add`, `remove`, `rename` or `rules FILE` on. A
+missing progress.bin only starts evaluation over.
+
+## Renaming a character
+`rename` changes a name in the store's records, and wherever its rules have that name in double
+quotes. The files that you loaded are left alone, and loading them again would bring the old name
+back. So print fresh copies, and work on those.
+
+```console
+$ kin draft load examples/dynasty.csv
+the store has 8 records
+$ kin draft rules examples/kinship.rules
+the store has 8 rules
+$ kin draft rename Aldric Zoric
+changed 2 records and 1 rule
+$ kin draft rename Maud Zoric
+kin: somebody is already named Zoric
+(exit code 1)
+$ kin draft records > fresh.csv
+$ kin draft rules > fresh.rules
+$ grep Zoric fresh.csv fresh.rules
+fresh.csv:Zoric,Berengar
+fresh.csv:Zoric,Brenna
+fresh.rules:lucky("Zoric").
+```
+
+Both names are read as `add` reads them, and only whole names match, so Aldric II would keep his. The
+rest of the rules' text stays as you wrote it, and that includes a name in a comment. The store only
+has a CSV file's `parent` and `child`, so don't print over one whose other columns you want to keep.
+
+A rename is refused, with exit code 1 and no change, if the old name is in no record and no rule, or
+else if the new one is in any. If it's killed or the disk fails, both the records and the rules have
+been renamed, or neither has. Run it again: "nobody is named Aldric" then means that it had worked.
+Evaluation starts over afterward.
 
 ## Rules
 ```
@@ -163,6 +196,11 @@ kin that wrote it, and if they no longer match it, everything derived is thrown 
 known by the linker's hash of its code, so there is no version to raise. After any upgrade a store
 keeps its records and rules, and starts its evaluation over once.
 
+A rename that changes both the records and the rules takes effect by saving both in rules.bin. It then
+writes records.bin, and rules.bin again with only the rules. If it's stopped in between, the records
+are read from rules.bin, and the next command that takes the lock finishes the job. Among two million
+records and 20,000 rules, a rename took 2 s and 410 MB, which is about what an `add` takes.
+
 Memory holds the records, and a few sort buffers of `--buffer` rows each. On one machine, 89 million
 cousins among 16,000 people took 17 s, 28 MB of memory and 690 MB of disk, and the ancestors of a
 million people took 3 s and 320 MB of memory. Each round waits for the disk, so a single line of
@@ -226,14 +264,29 @@ those files: sorting, merging, searching and joining rows are only tested.
   failures at each file operation, after a kill followed by a power loss, and after real kills.
   So is that a round that fills the disk gives the room back.
 
+### Renaming
+- **Proved:** a rename is refused exactly if the old name is nowhere or the new one is somewhere, and
+  then it saves nothing of its own. Otherwise people who had different names still do, the old name is
+  left nowhere, and the records are just those from before with the new name in its place.
+- **Proved:** the renamed rules name the same people in the same order. This rests on parsing the new
+  text and comparing its names, which is done on every rename and stops the program if they differ.
+- **Proved:** a rename is only confirmed once all that it changes is durably saved. If that's both the
+  records and the rules, they're saved together before either is saved alone. A command that takes the
+  lock and finds them together separates them before it goes on.
+- **Only tested:** that the rest of the rules' text is kept, that all the names in a rule are found,
+  the counts, and that every answer is the brute-force model's from before, renamed and sorted. So is
+  that no command sees half a rename, whether it runs beside one or after a kill, a power loss or a
+  disk failure at any file operation.
+
 ### Changing the store
 - **Checked by the compiler:** the store's files are only changed through the value that holds its
   lock, or by the evaluation that owns that value. A query has to have it to open its answers.
 - **Proved:** a command that takes the lock reads no records, rules or progress before it. `status`,
   `records`, `loops` and printing the rules never take it.
-- **Proved:** `load`, `add` and `remove` save the records that they read with just the change asked
-  for, and no change is confirmed before its bytes are durably saved. Working out that change from
-  the command line and the CSV file is only tested, as is reading the records and rules back.
+- **Proved:** apart from finishing a stopped rename, `load`, `add` and `remove` save the records that
+  they read with just the change asked for, and no change is confirmed before its bytes are durably
+  saved. Working out that change from the command line and the CSV file is only tested, as is reading
+  the records and rules back.
 - **Proved:** a missing records.bin or rules.bin only reads as empty if a look for its marker found
   none, and no progress is thrown away until both have been read. That each confirmed change leaves
   the markers, and that a stopped first save isn't taken for damage, are only tested.
