@@ -244,6 +244,10 @@ fn rename(folder: Path, old_name: Text, new_name: Text) {
 // A store may never have had records or rules, and shouldn't come to miss them.
 fn save_renamed(turn: Turn, renamed: Renamed) {
   // Neither is saved alone if the other has changed too.
+  claim before Turn.save_records(_, _) { renamed.changed_rules == 0 }
+  claim before Turn.save_rules(_, _) { renamed.changed_records == 0 }
+
+  // All that has changed is saved.
   claim if succeeds {
     Turn.save_both(records: renamed.records, rules: renamed.rules) returned _
       or (renamed.changed_rules == 0 and Turn.save_records(records: renamed.records) returned _)

@@ -133,6 +133,11 @@ pub fn Turn.save_both(self, records: Records, rules: Rules) {
 
   claim if succeeds { Turn.separate returned _ }
 
+  // The first thing to be saved holds both.
+  claim before Turn.save_original(_, original, contents) {
+    Turn.save_original returned _ or (original is :rules and contents.starts_with(both_tag))
+  }
+
   both = Both { records, rules_text: rules.text }
   @save_original(:rules, concat([both_tag, bytes.encode(both)]))
   @separate(both)
