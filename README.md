@@ -207,58 +207,61 @@ million people took 3 s and 320 MB of memory. Each round waits for the disk, so 
 2,000 generations took 12 s.
 
 ## What's proved and what's tested
-The proofs cover which files are read, written and kept, and in what order. They stop at the rows in
-those files: sorting, merging, searching and joining rows are only tested.
+The proofs cover which steps a command takes, and in what order. **That the answers are right is only
+tested**, against a brute-force model on random records and rules. No proof below covers:
+- reading the command line, a CSV file or the text of the rules
+- sorting, merging, searching and joining facts, or picking out and printing those that a query asks for
+- that the records, the rules and the progress each go to the right file, and come back from it. Where
+  a proof says "saved", it means that those bytes were written to disk so as to survive a power loss.
 
 ### Loops
 - **Proved:** two people are found to share a loop exactly if each is the other's ancestor, so
-  someone is in one exactly if they are their own. This rests on a check of the graph library's
-  answer, which runs on every call and stops the program if it fails.
-- **Proved:** a `run` or `query` can't take rounds without end. Each round adds to the old facts or
-  begins one of the stages, and is refused if an index has more facts than its people could make,
-  which is checked on every round. That limit is huge for a large dynasty, so it says nothing of how
-  long a query takes.
+  someone is in one exactly if they are their own. A library finds the loops. Its answer is checked
+  on every call, and the program stops if it's wrong.
+- **Proved:** a `run` or `query` can't take rounds without end. This rests on a check in every round,
+  which stops the program if a relation has more facts than its people could make. That limit is huge
+  for a large dynasty, so it says nothing of how long a query takes.
 - **Only tested:** that each single round ends, that neither check ever fails, the records that
   `loops` lists, and that the warnings name everyone who was found.
 
 ### Rounds
-- **Proved:** a round keeps every file of known facts, or else a merge of it, and has as many old
-  facts as were known before. The size of each merge is checked as it's made.
-- **Proved:** a fact is only written as new after a search of all its relation's old facts has missed
-  it, and every fact that the search misses is written. Each of the relation's indexes gets as many,
-  which is checked as they're copied.
-- **Proved:** each combination of facts that a round can meet, and that has a new fact, is given to
-  one of the plan's joins. So those that are left out couldn't have matched. The split into old and
-  new gives it to no other of the rule's joins, and gives none a combination of old facts alone.
-  A round that follows new facts runs the joins of each rule that has begun, unless its relation is
-  complete, on the facts that the round before left.
-- **Only tested:** that the search, the merges and the joins get the right rows. The answers are
-  compared with a brute-force model, on random records and rules. So is each round's count of new
-  facts, for rules without `not`.
+- **Proved:** a round keeps every file of known facts, or else a merge of it. The number of facts in
+  each merge is checked as it's made.
+- **Proved:** a fact is only written as new after a search of its relation's known facts has missed
+  it, and every fact that the search misses is written. Each other sorted copy of the relation gains
+  as many, which is checked as they're copied.
+- **Proved:** for each rule that has begun and can still add facts, a round runs joins that are planned
+  to cover every combination with a new fact. They're given the facts that the round before left.
+- **Proved:** the way that facts are split into old and new gives each such combination to just one of
+  a rule's joins, and gives none a combination of old facts alone.
+- **Only tested:** that the joins keep to that split, and so do no work twice, and that all they derive
+  reaches the search. For rules without `not`, each round's count of new facts is compared with the
+  model's.
 
 ### Not
-- **Proved:** the search for circles refuses rules exactly if one of them denies its own relation, or
-  one that depends on it, and no such rules are ever accepted. It rests on the same check as loops do.
-- **Proved:** a join only denies a relation whose stage is over, and no round adds a fact to such a
-  relation. A relation's stage is never before that of one of its rules, or of anything that they
-  read.
+- **Proved:** rules are refused as a circle exactly if one of them denies its own relation, or one that
+  depends on it, and no such rules are ever accepted. This rests on the same check as loops do.
+- **Proved:** a `not` is only judged on a relation whose stage is over, and no round adds a fact to such
+  a relation. Its stage isn't over until its rules have begun, and ends no earlier than the stage of
+  anything that they read.
 - **Proved:** no stage is skipped, or left while a fact is new. A stage's first round runs each rule
   that waited for it, on all the facts, and answers are only read once no rule is waiting.
-- **Only tested:** that `not` is read rightly, that it's judged only once its variables are known,
-  that its search gets the right rows, and that working out the stages ends. So are the other
-  refusals, the line and relations that a circle's message gives, and the warnings of unknown names.
+- **Only tested:** that a `not` is judged only once its variables are known, and that working out the
+  stages ends. So are the other refusals, the line and relations that a circle's message gives, and
+  the warnings of unknown names.
 
 ### Resuming, and changed inputs
-- **Proved:** the bytes that are saved as progress read back as the same progress. An evaluation takes
-  it up only if its fingerprint is that of the running build and of the records and rules just read,
-  and then never throws it away, unless you ask it to restart. Answers are only read once no fact is
-  still new.
-- **Proved:** the fingerprint is a SHA-256 over the build's id, all the records and the rules' whole
-  text. An evaluation's tag for its checksums is the first 32 bits of that. That a file with another
-  tag is refused, and that an edit to the code changes the id, are only tested.
-- **Proved:** apart from a sort's scratch files, each file of facts is synced as it's finished, and
-  their folder before the progress is saved. None is cleared away until the progress has been saved,
-  synced or removed for good, even on resuming. The clearing spares every file that it lists.
+- **Proved:** `run` and `query` only work with progress whose fingerprint is current. That's a SHA-256
+  over the running build's id, all the records and the rules' whole text, as just read.
+- **Proved:** the bytes that are saved as progress read back as the same progress. If its fingerprint
+  is current, an evaluation that begins goes on from just that progress, unless you ask it to restart.
+  Answers are only read once no fact is still new.
+- **Proved:** each file of facts is synced to disk as it's finished, apart from a sort's scratch files,
+  and their folder is synced before the progress is saved. Old files are only cleared away once the
+  progress is safely on disk or removed for good, and never a file that the progress lists.
+- **Only tested:** that a change makes evaluation start over with none of the old facts, that `status`
+  notices it, and that an edit to the code changes the build's id. So is that a file of facts from
+  other records or rules is refused, by 32 bits of the fingerprint that go into its checksums.
 - **Only tested:** that a resumed run does the same rounds and gives the same answers as an unbroken
   one. That's tried after every round on random rules, after simulated kills, power losses and disk
   failures at each file operation, after a kill followed by a power loss, and after real kills.
@@ -266,30 +269,29 @@ those files: sorting, merging, searching and joining rows are only tested.
 
 ### Renaming
 - **Proved:** a rename is refused exactly if the old name is nowhere or the new one is somewhere, and
-  then it saves nothing of its own. Otherwise people who had different names still do, the old name is
-  left nowhere, and the records are just those from before with the new name in its place.
-- **Proved:** the renamed rules name the same people in the same order. This rests on parsing the new
-  text and comparing its names, which is done on every rename and stops the program if they differ.
-- **Proved:** a rename is only confirmed once all that it changes is durably saved. If that's both the
-  records and the rules, they're saved together before either is saved alone. A command that takes the
-  lock and finds them together separates them before it goes on.
-- **Only tested:** that the rest of the rules' text is kept, that all the names in a rule are found,
-  the counts, and that every answer is the brute-force model's from before, renamed and sorted. So is
-  that no command sees half a rename, whether it runs beside one or after a kill, a power loss or a
-  disk failure at any file operation.
+  then none of it is saved. Otherwise people who had different names still do, the old name is left
+  nowhere, and the records are just those from before with the new name in its place.
+- **Checked on every rename:** the new rules have the same names in the same order, with the new one
+  in place of the old. The program stops if they don't.
+- **Proved:** a rename is only confirmed once all that it changes is saved. If that's both the records
+  and the rules, they're saved together before either is saved alone. A command that takes the lock
+  and finds them together separates them before it goes on.
+- **Only tested:** that all the names in a rule are found, which the lines above rely on. So are the
+  counts, that the rest of the rules' text is kept, and that every answer is as before, renamed and
+  sorted. So is that no command sees half a rename, whether it runs beside one or after a kill, a
+  power loss or a disk failure at any file operation.
 
 ### Changing the store
-- **Checked by the compiler:** the store's files are only changed through the value that holds its
-  lock, or by the evaluation that owns that value. A query has to have it to open its answers.
+- **Checked by the compiler:** a command has to hold the store's lock to change its files, or to open
+  a query's answers.
 - **Proved:** a command that takes the lock reads no records, rules or progress before it. `status`,
   `records`, `loops` and printing the rules never take it.
 - **Proved:** apart from finishing a stopped rename, `load`, `add` and `remove` save the records that
-  they read with just the change asked for, and no change is confirmed before its bytes are durably
-  saved. Working out that change from the command line and the CSV file is only tested, as is reading
-  the records and rules back.
-- **Proved:** a missing records.bin or rules.bin only reads as empty if a look for its marker found
-  none, and no progress is thrown away until both have been read. That each confirmed change leaves
-  the markers, and that a stopped first save isn't taken for damage, are only tested.
+  they read with just the change asked for. They and `rules FILE` only confirm once they have saved.
+- **Proved:** a missing records.bin or rules.bin only reads as empty if its marker, had-records or
+  had-rules, was missing too. No progress is thrown away until the records and rules have been read.
+- **Only tested:** that the records and rules read back as they were saved, that each confirmed change
+  leaves the markers, and that a stopped first save isn't taken for damage.
 - **Only tested:** that the lock keeps other commands waiting, that a query lets go of it before it
   prints, and that a change is all or nothing whatever fails.
 
