@@ -71,3 +71,62 @@ I saw each of these. None breaks what README.md or NOTES.md says, but each could
   another's facts/, links, and the program replaced while it waited its turn.
 - Twenty odd CSV files, and the NFC form of each character of Unicode 14 from U+00A0 up.
 - 300,000 stated facts (1 s), 3,000 rules with conditions (5 s) and 500 recursive relations (20 s).
+
+## 2027-01-06, a second review, at 8e052b5
+This looked where the first didn't. It found one more bug, also of speed. I saw no wrong answer, no
+lost change and no panic.
+
+### Bug: asking for one stated person's relatives takes minutes
+Load the 23,172 records from the review above, and `run` these rules. The last asks who shares an
+ancestor with the hero.
+
+```
+ancestor(a, d) if parent(a, d).
+ancestor(a, d) if parent(a, c) and ancestor(c, d).
+hero("P29_0").
+relative(y) if hero(x) and ancestor(a, x) and ancestor(a, y).
+```
+
+- **What's right:** 11,600 facts of `relative`, in about 26 s. That's how long the program takes if
+  the last rule is written as these two:
+  `forebear(a) if hero(x) and ancestor(a, x).  relative(y) if forebear(a) and ancestor(a, y).`
+- **What it did:** I stopped it after 20 minutes, when it had completed 13 of about 31 rounds. With
+  100 people to a generation it gave the right answers after 104 s, and 131 s on a second try, against
+  3 s. Other runs shared the machine during all of these.
+- **Why it counts:** this is the plain way to ask for someone's blood relatives, and every query waits
+  for it. README.md does say that kin can't tell which relation matches few people. But its remedy is
+  to write that relation before the pair, and this rule does just that. Unlike the first review's
+  rule, it has no `_`.
+
+### For the owner to decide
+I saw each of these. None breaks what README.md or NOTES.md says, but each could hurt.
+
+1. **A misspelt variable changes the answers without a warning.** On examples/dynasty.csv,
+   `grand(g, c) if parent(g, mid) and parent(mdi, c).` has 36 answers, where 6 were meant. The query
+   `parent(aldric, x)` matches all 8 records.
+2. **A name that's misspelt in a stated fact is never warned of.** With `lucky("Aldrik").` in
+   examples/kinship.rules, `lucky(x)` gives Aldrik alone. The query `ancestor("Aldrik", x)` then has
+   no answers and no warning either. README.md's rule for warnings allows this.
+3. **Names that look alike split a person.** "D'Arcy" with a straight apostrophe and with a curly one
+   are two people. So is "Corvin the Bold" with a no-break space, which prints the same. The children
+   of one don't get the other's ancestors. NOTES.md says that names are compared exactly.
+4. **Empty input erases the rules.** `kin typo rules | kin saga rules /dev/stdin` says "the store has
+   0 rules", though the first command failed. After a rename, those may be the only current copy.
+5. **`add` to a misspelt store makes a new one.** `kin sgaa add Aldric Wystan` says "the store has
+   1 record" and exits with 0. README.md only says that loading makes a store.
+6. **`run` and `status` don't notice that facts/ is lost.** Delete it from a finished store: both say
+   "finished" and exit with 0, and `status` still counts the facts. A query does report the damage.
+
+### What I tried
+- 2,255 random stores against a new model, with relations of up to seven people, up to nine
+  conditions, and relations and variables called `if`, `and` and `not`. They met 6,392 real kills,
+  with the buffer and some records changed in between. All 22,772 queries matched, many with names,
+  `_` and repeated variables, and so did all that `loops` printed.
+- A dozen kinds of rule on 3,000 people, for speed. Only the one above was slow.
+- 576 million facts in one file of 4.6 GB, which were searched, counted and denied (114 s to derive,
+  in 27 MB of memory). A loop of a million people, 300,000 loops of one, and a million long names.
+- A backup moved or copied over a store during a query. The query failed, and the next one was right.
+- A rename in a copy made of hard links, and the store's files copied over each other. A rules.bin
+  that links to another store is refused with exit code 2, as a linked facts/ is.
+- Four signals while running and while waiting, closed standard streams, odd store names, options in
+  each position, and every private-use, format and unassigned character on the command line.
