@@ -1,3 +1,4 @@
+import io
 import random
 import system { FakeDisk }
 import ./helpers { new_workspace, some_build }
@@ -9,11 +10,12 @@ with Fs, Disk, FileInfo, FileControl = FakeDisk.new()
 const linear = "up(a, d) if parent(a, d). up(a, d) if parent(a, m) and up(m, d)."
 const doubling = "up(a, d) if parent(a, d). up(a, d) if up(a, m) and up(m, d)."
 
-fn evaluate(links: [(Int, Int)], rules_text: Str) -> List<Round> {
+fn evaluate(links: [(Int, Int)], rules_text: Str, buffer_rows: Positive = 8) -> List<Round> {
   var records = Records.new()
   records.add(links.map(((parent, child)) => Record { parent: "p{parent}", child: "p{child}" }))
   inputs = Inputs.new(some_build, records, Rules.parse(rules_text))
-  var space = new_workspace(8)
+  io.remove_tree("facts")
+  var space = new_workspace(buffer_rows)
   var all: List<Round> = [first(edit space, inputs)]
   while not all[all.size - 1].progress.is_finished(inputs.plan) {
     all.push(next(edit space, inputs, all[all.size - 1].progress))
@@ -129,4 +131,43 @@ test "people who are linked by their records are never paired up by a group" (se
     title(x, h, "Duke") if house(x, h).
     heir(v0, v1) if {family_conditions(edit rng).join(" and ")}.
     """)
+}
+
+// Person n is in generation n / width, and has two parents in the one before.
+fn dynasty_of(generations: Size, width: Positive) -> List<(Int, Int)> {
+  var links = List<(Int, Int)>()
+  for child in width..generations * width {
+    elders = (child / width - 1) * width
+    links.push((child - width, child))
+    links.push((elders + (child * 7 + child / width) % width, child))
+  }
+
+  links
+}
+
+fn final_count(all: [Round], relation: Str, width: Size) -> Int {
+  all[all.size - 1].progress.count(Layout.main(relation, width), :either)
+}
+
+// Each asks only whether v has a fact, so how many v has should make no difference.
+const existence_conditions: List<Text> = [
+  "up(v, _)",
+  "up(_, v)",
+  "up(v, unused)",
+  "up(unused, v)",
+  "line(v, _, _)",
+  "line(_, unused, v)",
+  `line(v, "Tudor", _)`,
+  `line(_, "Tudor", v)`,
+]
+
+test "asking whether someone has a fact never derives more than it does by way of a helper" {
+  set_time_limit(120s)
+  (asks, other) = (each(existence_conditions), each("up(v, w)", "up(w, v)"))
+  conditions = each("{asks} and {other}", "{other} and {asks}")
+  (links, common) = (dynasty_of(12, 3), linear + ` line(a, "Tudor", d) if up(a, d).`)
+  plain = evaluate(links, "{common} r(v, w) if {conditions}.", 100)
+  helped = evaluate(links, "{common} has(v) if {asks}. r(v, w) if {other} and has(v).", 100)
+  expect final_count(plain, "r", 2) == final_count(helped, "r", 2)
+  expect plain.sum(round => round.derived) <= helped.sum(round => round.derived)
 }
