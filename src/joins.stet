@@ -35,8 +35,10 @@ fn run_step(
 ) -> Int {
   var facts = Merge.of(space, progress.runs(step.layout, step.age))
   var joined = List.filled(step.output.size, Person(0)), count = 0
-  if step.is_denied {
-    input.each(row => if not facts.has(row[..step.key_size]) {
+  if step.used_size() == step.key_size {
+    input.each(row => {
+      if facts.has(row[..step.key_size]) == step.is_denied { return }
+      if not passes_checks(step, row, []) { return }
       for column, source in step.output { joined[column] = look_up(source, row, []) }
       output.push(edit space, joined)
       count += 1
@@ -45,14 +47,39 @@ fn run_step(
     return count
   }
 
-  input.each(row => facts.each_match(row[..step.key_size], fact => {
-    if not passes_checks(step, row, fact) { return }
-    for column, source in step.output { joined[column] = look_up(source, row, fact) }
-    output.push(edit space, joined)
-    count += 1
-  }))
+  var repeats = Repeats.of(space, progress, step)
+  input.each(row => {
+    repeats.previous.clear()
+    facts.each_match(row[..step.key_size], fact => {
+      if repeats.has(fact) or not passes_checks(step, row, fact) { return }
+      for column, source in step.output { joined[column] = look_up(source, row, fact) }
+      output.push(edit space, joined)
+      count += 1
+    })
+  })
 
   count
+}
+
+// Facts that are alike lead to the same conclusions, so a step needs only one of them. If a new
+// fact is like an old one, that has been joined with the other old facts in earlier rounds, and the
+// rule's other joins take it to the new ones.
+type Repeats { used_size: Size, older: Merge, previous: List<Person> = [] }
+
+fn Repeats.of(space: Workspace, progress: Progress, step: Step) -> Repeats {
+  used_size = step.used_size()
+  needs_older = step.age is :newest and used_size < step.layout.columns.size
+  older = if needs_older { progress.runs(step.layout, :older) } else { [] }
+  Repeats { used_size, older: Merge.of(space, older) }
+}
+
+fn Repeats.has(edit self, fact: [Person]) -> Bool {
+  if @used_size == fact.size { return false }
+  used = fact[..@used_size]
+  if used == @previous { return true }
+  @previous.clear()
+  @previous.extend(used)
+  @older.has(used)
 }
 
 fn passes_checks(step: Step, row: [Person], fact: [Person]) -> Bool {

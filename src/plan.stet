@@ -63,6 +63,13 @@ pub data Step {
   output: List<Source>,
 }
 
+// Facts that have the same first `used_size` people are alike, since the step looks no further.
+pub fn Step.used_size(self) -> Size {
+  sources = @checks.flat_map(check => [check.left, check.right]) + @output
+  sources.filter_map(source => if source is :fact(column) { column + 1 } else { none }).max()
+    else @key_size
+}
+
 // `seed` is the first step's only input row. The last step's output rows are facts of `relation`.
 // Its rule waits until the stage `start`.
 pub data Join { relation: Text, start: Size, seed: List<Person>, steps: List<Step> }
@@ -145,7 +152,7 @@ pub fn Plan.of(rules: Rules, people: People) -> Plan {
         and are_from_rules(joins, stages, rules)
 
       if not can_match(rules, rule, new_at) { continue }
-      join = plan_join(rule, new_at, stages, people)
+      join = plan_join(rules, rule, new_at, stages, people)
       for step in join.steps { layouts.push_unique(step.layout) }
       joins.push(join)
     }
@@ -210,7 +217,7 @@ pub fn opening_join(
   firsts = List.filled_by(rule.body.size, at => Size(at)).filter(at => can_match(rules, rule, at))
   first = firsts.min_by(at => count(Layout.main(rule.body[at].relation, rule.body[at].terms.size)))
     else panic("a rule that has conditions has a join")
-  join = plan_join(rule, first, stages, people)
+  join = plan_join(rules, rule, first, stages, people)
   Join { ..join, steps: join.steps.map(step => Step { ..step, age: :either }) }
 }
 
@@ -238,7 +245,7 @@ fn can_match(rules: Rules, rule: Rule, new_at: Int) -> Bool {
     or (new_at == 0 and rule.body.all(atom => rules.has_given_facts(atom.relation)))
 }
 
-fn plan_join(rule: Rule, new_at: Size, stages: Stages, people: People) -> Join {
+fn plan_join(rules: Rules, rule: Rule, new_at: Size, stages: Stages, people: People) -> Join {
   proved require new_at < rule.body.size
   claim is_join_of(result, stages, rule, new_at)
 
@@ -259,7 +266,7 @@ fn plan_join(rule: Rule, new_at: Size, stages: Stages, people: People) -> Join {
     atoms_left.remove(atoms_left.find(at) else panic("the next atom is one of those left"))
     (atom, is_denied) = (atoms[at], at >= rule.body.size)
     key = key_columns(atom, input)
-    columns = key + List.filled_by(atom.terms.size, c => Size(c)).filter(c => not key.has(c))
+    columns = column_order(atom, key, if at == new_at { asked_by(rules, rule, at) } else { [] })
     scope = Scope { input, fact: columns.map(column => atom.terms[column]), people }
     checks = scope.repeated_variables(key.size) + scope.take_differences(edit differences)
 
@@ -322,6 +329,28 @@ fn is_known(term: Term, known: [Term]) -> Bool {
 // The columns that an atom can be looked up by.
 fn key_columns(atom: Atom, known: [Term]) -> List<Size> {
   List.filled_by(atom.terms.size, c => Size(c)).filter(c => is_known(atom.terms[c], known))
+}
+
+// The key comes first, and then the preferred columns.
+fn column_order(atom: Atom, key: [Size], preferred: [Size]) -> List<Size> {
+  List
+    .filled_by(atom.terms.size, c => Size(c))
+    .sorted_by(c => (not key.has(c), not preferred.has(c)))
+}
+
+// If another of the rule's joins only asks whether this atom has a fact, these are the columns that
+// it asks by. Its index has to be kept anyway, and has the facts that are alike side by side.
+fn asked_by(rules: Rules, rule: Rule, at: Size) -> List<Size> {
+  terms = rule.head.terms + rule.condition_terms()
+  used =
+    rule.body[at].terms.filter(term => term is :variable(_) and terms.count(t => t == term) > 1)
+  for other, atom in rule.body {
+    if other != at and used.all(term => atom.terms.has(term)) and rules.is_derived(atom.relation) {
+      return key_columns(rule.body[at], used)
+    }
+  }
+
+  []
 }
 
 // A row can't be empty, so one that has nobody to pass on holds this, which nothing reads.
