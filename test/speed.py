@@ -10,9 +10,10 @@ import sys
 
 KIN = os.environ["PROGRAM"]
 WIDTH = int(sys.argv[1]) if len(sys.argv) > 1 else 100
-ANCESTRY = """
+COMMON_RULES = """
 ancestor(a, d) if parent(a, d).
 ancestor(a, d) if parent(a, c) and ancestor(c, d).
+hero("P29_0").
 """
 
 
@@ -33,10 +34,10 @@ def cpu_seconds():
 
 def evaluate(rules, query):
     with open("rules", "w") as file:
-        file.write(ANCESTRY + rules)
+        file.write(COMMON_RULES + rules)
     kin("rules", "rules")
     before = cpu_seconds()
-    kin("run")
+    kin("run", "--restart")
     return cpu_seconds() - before, kin("query", query)
 
 
@@ -62,6 +63,12 @@ for anyone in ["_", "unused"]:
         ["ancestor(a, d)", f"ancestor(d, {anyone})"],
         "elder(d) if ancestor(d, _). inner(a, d) if ancestor(a, d) and elder(d).",
     )
+
+compare(
+    "relative(y)",
+    ["hero(x)", "ancestor(a, x)", "ancestor(a, y)"],
+    "forebear(a) if hero(x) and ancestor(a, x). relative(y) if forebear(a) and ancestor(a, y).",
+)
 
 peak = resource.getrusage(resource.RUSAGE_CHILDREN).ru_maxrss
 peak_mb = peak >> (20 if sys.platform == "darwin" else 10)
