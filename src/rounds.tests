@@ -171,3 +171,43 @@ test "asking whether someone has a fact never derives more than it does by way o
   expect final_count(plain, "r", 2) == final_count(helped, "r", 2)
   expect plain.sum(round => round.derived) <= helped.sum(round => round.derived)
 }
+
+// A join reads each fact that it tries, and each row that it can't hold in memory. So this measures
+// the work of all its steps, where `derived` only counts the last.
+fn blocks_read_for_kin(rules_text: Str) -> (Int, Int) {
+  // Person 0 has a hundred children, each of whom has a child and a grandchild.
+  links = List.filled_by(300, n => (max(n - 99, 0), n + 1))
+  before = Disk.read_at_yielding.calls.size
+  all = evaluate(links, rules_text, 32)
+  (Disk.read_at_yielding.calls.size - before, final_count(all, "kin", 1))
+}
+
+// Ways for a rule to say who x is.
+table Heroes | conditions: Str                | rules_text: Str {
+  one        | "hero(x)"                      | `hero("p150").`
+  several    | "hero(x)"                      | `hero("p150"). hero("p5"). hero("p250").`
+  derived    | "hero(x)"                      | `hero(x) if parent("p74", x).`
+  many       | "hero(x)"                      | `hero(x) if parent("p0", x).`
+  by_name    | `role(x, "hero")`              | `role("p150", "hero"). role("p250", "foe").`
+  by_any     | "role(_, x)"                   | `role("hero", "p150"). role("bard", "p150").`
+  by_record  | `parent("p74", x)`             | ""
+  by_another | "hero(h) and parent(x, h)"     | `hero("p150").`
+  by_denial  | "hero(x) and not parent(x, _)" | `hero("p250"). hero("p14").`
+}
+
+test "heroes' kin take at most three times the work that they do by way of a helper" {
+  set_time_limit(120s)
+  heroes = each(Heroes.all)
+  var conditions: List<Text> = ["up(a, x)", "up(a, y)"]
+  if each(false, true) { conditions.reverse() }
+  conditions.insert(each(0..3), heroes.conditions)
+  common = "{linear} {heroes.rules_text}"
+  (work, answers) = blocks_read_for_kin("{common} kin(y) if {conditions.join(" and ")}.")
+  (helped_work, helped_answers) = blocks_read_for_kin("""
+    {common}
+    forebear(a) if {heroes.conditions} and up(a, x).
+    kin(y) if forebear(a) and up(a, y).
+    """)
+  expect answers == helped_answers
+  expect 0 < work <= 3 * helped_work
+}
