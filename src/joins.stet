@@ -1,44 +1,69 @@
 // Runs one join of a plan. Each step's input is sorted by its key, so a step reads its index from
-// front to back, skipping what it doesn't need, and holds nothing in memory but its sort buffers.
+// front to back, skipping what it doesn't need, and holds only its buffers and a sieve in memory.
+import ./matches { Matches }
 import ./merge { Merge }
 import ./people { Person }
 import ./plan { Join, Source, Step }
 import ./progress { Progress }
 import ./runs { Workspace }
+import ./sieve { Sieve }
 import ./sorter { SortedRows, Sorter }
+
+// The sieve reads this many facts in less time than a row takes to be sorted and looked up. Keeping
+// within that means that a sieve which drops nobody never costs much.
+const facts_per_row = 4
 
 // Adds the facts that the join derives to `found`, and returns how many, counting repeats.
 pub fn run(edit space: Workspace, progress: Progress, join: Join, edit found: Sorter) -> Int {
-  if join.steps.any(
-    step => not step.is_denied and progress.runs(step.layout, step.age).is_empty()
-  ) {
-    return 0
+  sizes = join.steps.map(step => progress.count(step.layout, step.age))
+  for at, step in join.steps {
+    if not step.is_denied and sizes[at] == 0 { return 0 }
   }
 
-  last = join.steps.size - 1
-  var input = SortedRows.in_memory(join.seed, join.seed.size)
-  for step in join.steps[..last] {
+  // The sieve hasn't read these steps' facts. The smallest come first, to sift the others.
+  var unread = List
+    .filled_by(join.steps.size, at => at)
+    .filter(at => not join.steps[at].is_denied)
+    .sorted_by(at => sizes[at])
+  var sieve = Sieve.new(), input = SortedRows.in_memory(join.seed, join.seed.size), rows = 1
+  for at, step in join.steps {
+    // A step that only asks multiplies nothing, so it's not worth reading more for.
+    affordable = if step.only_asks() { 0 } else { rows * facts_per_row }
+    unread.retain(later => later > at)
+    while not unread.is_empty() and sizes[unread[0]] <= affordable {
+      sieve.narrow(space, progress, join.steps[unread.remove(0)])
+    }
+
+    matches_once =
+      step.any_match_will_do and not unread.any(later => step.finds_someone_for(join.steps[later]))
+    lookup = Lookup { step, sieve, rows, matches_once }
+    if at == join.steps.size - 1 { return lookup.run(edit space, progress, input, edit found) }
+
     var output = Sorter.new(step.output.size)
-    _ = run_step(edit space, progress, step, input, edit output)
+    rows = lookup.run(edit space, progress, input, edit output)
     input = output.finish(edit space)
   }
 
-  run_step(edit space, progress, join.steps[last], input, edit found)
+  panic("a join has a last step")
 }
 
-fn run_step(
+// A step as it's taken in this round, with at most this many input rows.
+type Lookup { step: read Step, sieve: read Sieve, rows: Int, matches_once: Bool }
+
+fn Lookup.run(
+  self,
   edit space: Workspace,
   progress: Progress,
-  step: Step,
   take input: SortedRows,
   edit output: Sorter,
 ) -> Int {
-  var facts = Merge.of(space, progress.runs(step.layout, step.age))
+  (step, row_filter) = (@step, @sieve.filter(@step.input))
   var joined = List.filled(step.output.size, Person(0)), count = 0
-  if step.used_size() == step.key_size {
+  if step.only_asks() {
+    var facts = Merge.of(space, progress.runs(step.layout, step.age))
     input.each(row => {
+      if not row_filter.passes(row) or not passes_checks(step, row, []) { return }
       if facts.has(row[..step.key_size]) == step.is_denied { return }
-      if not passes_checks(step, row, []) { return }
       for column, source in step.output { joined[column] = look_up(source, row, []) }
       output.push(edit space, joined)
       count += 1
@@ -47,39 +72,19 @@ fn run_step(
     return count
   }
 
-  var repeats = Repeats.of(space, progress, step)
-  input.each(row => {
-    repeats.previous.clear()
-    facts.each_match(row[..step.key_size], fact => {
-      if repeats.has(fact) or not passes_checks(step, row, fact) { return }
+  max_kept = if @rows > 1 { space.buffer_rows } else { 0 }
+  var facts = Matches.of(space, progress, step, @sieve.filter(step.fact), max_kept)
+  input.each(row => if row_filter.passes(row) {
+    facts.each(row[..step.key_size], fact => {
+      if not passes_checks(step, row, fact) { return true }
       for column, source in step.output { joined[column] = look_up(source, row, fact) }
       output.push(edit space, joined)
       count += 1
+      not @matches_once
     })
   })
 
   count
-}
-
-// Facts that are alike lead to the same conclusions, so a step needs only one of them. If a new
-// fact is like an old one, that has been joined with the other old facts in earlier rounds, and the
-// rule's other joins take it to the new ones.
-type Repeats { used_size: Size, older: Merge, previous: List<Person> = [] }
-
-fn Repeats.of(space: Workspace, progress: Progress, step: Step) -> Repeats {
-  used_size = step.used_size()
-  needs_older = step.age is :newest and used_size < step.layout.columns.size
-  older = if needs_older { progress.runs(step.layout, :older) } else { [] }
-  Repeats { used_size, older: Merge.of(space, older) }
-}
-
-fn Repeats.has(edit self, fact: [Person]) -> Bool {
-  if @used_size == fact.size { return false }
-  used = fact[..@used_size]
-  if used == @previous { return true }
-  @previous.clear()
-  @previous.extend(used)
-  @older.has(used)
 }
 
 fn passes_checks(step: Step, row: [Person], fact: [Person]) -> Bool {

@@ -42,7 +42,17 @@ pub fn random_pattern(edit rng: Rng, relation: Relation) -> Pattern {
 }
 
 fn random_clause(edit rng: Rng, relation: Relation, usable: [Relation]) -> Clause {
-  body = List.filled_by([0, 1, 1, 1, 2, 2, 2, 3][rng.below(8)], _ => {
+  body_size = [0, 1, 1, 1, 2, 2, 2, 3][rng.below(8)]
+  clause_of_size(edit rng, relation, usable, body_size)
+}
+
+fn clause_of_size(
+  edit rng: Rng,
+  relation: Relation,
+  usable: [Relation],
+  body_size: Size,
+) -> Clause {
+  body = List.filled_by(body_size, _ => {
     used = if rng.below(3) == 0 { Relation.parent } else { usable[rng.below(usable.size)] }
     random_pattern(edit rng, used)
   })
@@ -64,6 +74,30 @@ pub fn random_clauses(edit rng: Rng) -> List<Clause> {
   Relation.all[1..].flat_map(relation => {
     List.filled_by(1 + rng.below(3), _ => random_clause(edit rng, relation, Relation.all))
   })
+}
+
+// `duo` grows for several rounds, `solo` and `pair` hold of a few people, and one long rule for
+// `trio` joins them. No other rule could make up for an answer that it missed.
+pub fn clauses_with_long_rule(edit rng: Rng) -> List<Clause> {
+  duo = Pattern { relation: :duo, terms: ["x", "y"] }
+  var clauses: List<Clause> = [
+    Clause { head: duo, body: [Pattern { ..duo, relation: :parent }], differences: [] },
+    Clause {
+      head: Pattern { ..duo, terms: ["x", "z"] },
+      body: [duo, Pattern { relation: :parent, terms: ["y", "z"] }],
+      differences: [],
+    },
+  ]
+
+  for relation in [Relation.solo, :solo, :pair, :pair, :pair, :pair] {
+    body_size = rng.below(4) / 3
+    clauses.push(clause_of_size(edit rng, relation, [:duo], body_size))
+  }
+
+  body_size = 2 + rng.below(4)
+  var long = clause_of_size(edit rng, :trio, [:solo, :duo, :duo, :pair], body_size)
+  if rng.below(4) == 0 { long.deny_one_of(edit rng, [:parent, :solo, :pair]) }
+  clauses + [long]
 }
 
 // Has the clause deny one of these relations too, unless it only states a fact.

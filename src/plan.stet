@@ -49,6 +49,9 @@ pub proof fn each_new_combination_is_tried_once(is_new: [Bool], new_at: Size) {
 // Where a step finds a person: in the plan itself, in the row that it took, or in the fact.
 pub type Source = person(Person) | input(Size) | fact(Size)
 
+// What a column of a step's input rows or facts stands for.
+pub type Slot = person(Person) | variable(Text) | anyone
+
 pub data Check { left: Source, right: Source, are_same: Bool }
 
 // A fact matches an input row if their first `key_size` people are the same, and the checks pass.
@@ -58,9 +61,14 @@ pub data Step {
   is_denied: Bool,
   layout: Layout,
   age: Age,
+  input: List<Slot>,
+  fact: List<Slot>,
   key_size: Size,
   checks: List<Check>,
   output: List<Source>,
+
+  // Whether one match is enough for a row, provided that the later steps are sure to accept it.
+  any_match_will_do: Bool,
 }
 
 // Facts that have the same first `used_size` people are alike, since the step looks no further.
@@ -68,6 +76,14 @@ pub fn Step.used_size(self) -> Size {
   sources = @checks.flat_map(check => [check.left, check.right]) + @output
   sources.filter_map(source => if source is :fact(column) { column + 1 } else { none }).max()
     else @key_size
+}
+
+// Whether the step needs nobody from a fact, and so only asks whether there is one.
+pub fn Step.only_asks(self) -> Bool { @used_size() == @key_size }
+
+// Whether the later step asks about a variable that this one is the first to find.
+pub fn Step.finds_someone_for(self, later: Step) -> Bool {
+  @fact[@key_size..].any(slot => slot is :variable(_) and later.fact.has(slot))
 }
 
 // `seed` is the first step's only input row. The last step's output rows are facts of `relation`.
@@ -250,6 +266,7 @@ fn plan_join(rules: Rules, rule: Rule, new_at: Size, stages: Stages, people: Peo
   claim is_join_of(result, stages, rule, new_at)
 
   atoms = rule.atoms()
+  lone = rule.lone_variables()
 
   // These are the conditions that no step has dealt with yet.
   var atoms_left = List.filled_by(atoms.size, at => at), differences = copy rule.differences
@@ -272,23 +289,32 @@ fn plan_join(rules: Rules, rule: Rule, new_at: Size, stages: Stages, people: Peo
 
     known = scope.input + scope.fact
     next = atoms_left.min_by(other => likely_cost(atoms[other], other >= rule.body.size, known))
+    wanted = copy rule.head.terms + differences.flat_map(((left, right)) => [left, right])
     output = if next is some(next_at) {
-      needed = copy rule.head.terms
-        + atoms_left.flat_map(other => atoms[other].terms)
-        + differences.flat_map(((left, right)) => [left, right])
+      needed = wanted + atoms_left.flat_map(other => atoms[other].terms)
       input_terms(atoms[next_at], known, needed)
     } else {
       rule.head.terms
     }
 
+    // A sieve can answer for a plain atom about one person, but for no other.
+    unsieved = atoms_left.filter(
+      other => other >= rule.body.size or used_variables(atoms[other], lone).size > 1
+    )
+    told_apart = wanted + unsieved.flat_map(other => atoms[other].terms)
     steps.push(Step {
       atom: proof_only(at),
       is_denied,
       layout: Layout { relation: atom.relation, columns },
       age: age_of(at, new_at),
+      input: scope.input.map(term => scope.slot(term)),
+      fact: scope.fact.map(term => scope.slot(term)),
       key_size: key.size,
       checks,
       output: output.map(term => scope.source(term)),
+      any_match_will_do: scope.fact[key.size..].all(
+        term => term is :anyone or not told_apart.has(term)
+      ),
     })
 
     at = next
@@ -299,9 +325,9 @@ fn plan_join(rules: Rules, rule: Rule, new_at: Size, stages: Stages, people: Peo
 
 // How many rows an atom is likely to make of each one, from the fewest to the most. A denial can't
 // be judged until all its variables are known, which they are once the body has been joined.
-type Matches = at_most_one | a_family | any_group | the_same_for_every_row | not_ready
+type Fanout = at_most_one | a_family | any_group | the_same_for_every_row | not_ready
 
-fn likely_matches(atom: Atom, is_denied: Bool, known: [Term]) -> Matches {
+fn likely_matches(atom: Atom, is_denied: Bool, known: [Term]) -> Fanout {
   if is_denied {
     is_ready = atom.terms.all(term => term is :anyone or is_known(term, known))
     return if is_ready { :at_most_one } else { :not_ready }
@@ -331,6 +357,10 @@ fn key_columns(atom: Atom, known: [Term]) -> List<Size> {
   List.filled_by(atom.terms.size, c => Size(c)).filter(c => is_known(atom.terms[c], known))
 }
 
+fn used_variables(atom: Atom, lone: [Text]) -> List<Term> {
+  atom.terms.filter(term => term is :variable(variable) and not lone.has(variable))
+}
+
 // The key comes first, and then the preferred columns.
 fn column_order(atom: Atom, key: [Size], preferred: [Size]) -> List<Size> {
   List
@@ -341,9 +371,7 @@ fn column_order(atom: Atom, key: [Size], preferred: [Size]) -> List<Size> {
 // If another of the rule's joins only asks whether this atom has a fact, these are the columns that
 // it asks by. Its index has to be kept anyway, and has the facts that are alike side by side.
 fn asked_by(rules: Rules, rule: Rule, at: Size) -> List<Size> {
-  terms = rule.head.terms + rule.condition_terms()
-  used =
-    rule.body[at].terms.filter(term => term is :variable(_) and terms.count(t => t == term) > 1)
+  used = used_variables(rule.body[at], rule.lone_variables())
   for other, atom in rule.body {
     if other != at and used.all(term => atom.terms.has(term)) and rules.is_derived(atom.relation) {
       return key_columns(rule.body[at], used)
@@ -368,6 +396,14 @@ fn input_terms(atom: Atom, known: [Term], needed: [Term]) -> List<Term> {
 
 // What each column of a step's input rows and facts stands for.
 type Scope { input: List<Term>, fact: List<Term>, people: read People }
+
+fn Scope.slot(self, term: Term) -> Slot {
+  match term {
+    :name(name) => :person(@people.number(name))
+    :variable(variable) => :variable(variable)
+    :anyone => :anyone
+  }
+}
 
 fn Scope.source(self, term: Term) -> Source {
   match term {

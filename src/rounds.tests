@@ -2,6 +2,7 @@ import io
 import random
 import system { FakeDisk }
 import ./helpers { new_workspace, some_build }
+import ./model
 import ./records { Record, Records }
 import ./rules { Rules }
 
@@ -11,8 +12,12 @@ const linear = "up(a, d) if parent(a, d). up(a, d) if parent(a, m) and up(m, d).
 const doubling = "up(a, d) if parent(a, d). up(a, d) if up(a, m) and up(m, d)."
 
 fn evaluate(links: [(Int, Int)], rules_text: Str, buffer_rows: Positive = 8) -> List<Round> {
+  evaluate_named(links.map(((parent, child)) => ("p{parent}", "p{child}")), rules_text, buffer_rows)
+}
+
+fn evaluate_named(links: [(Text, Text)], rules_text: Str, buffer_rows: Positive) -> List<Round> {
   var records = Records.new()
-  records.add(links.map(((parent, child)) => Record { parent: "p{parent}", child: "p{child}" }))
+  records.add(links.map(((parent, child)) => Record { parent, child }))
   inputs = Inputs.new(some_build, records, Rules.parse(rules_text))
   io.remove_tree("facts")
   var space = new_workspace(buffer_rows)
@@ -210,4 +215,32 @@ test "heroes' kin take at most three times the work that they do by way of a hel
     """)
   expect answers == helped_answers
   expect 0 < work <= 3 * helped_work
+}
+
+test "what a long rule's joins leave out never costs a round a fact" (seed: u64) {
+  set_time_limit(120s)
+  var rng = random.new(seed)
+  for _ in 0..10 {
+    links = List.filled_by(3 + rng.below(4), _ => model.random_record(edit rng))
+    clauses = model.clauses_with_long_rule(edit rng)
+    rules_text = clauses.map(clause => clause.written()).join("\n")
+    all = evaluate_named(links, rules_text, [1, 2, 100][rng.below(3)])
+    expected = model.solve(links, clauses)
+    expect final_count(all, "trio", 3) == expected.facts.count(fact => fact.0 is :trio)
+    if clauses.all(clause => clause.denied.is_empty()) {
+      expect all[1..].map(round => round.new_facts) == expected.new_facts
+    }
+  }
+}
+
+// Only the last of p0's nine children will do, and the sieve can't tell that from the others.
+test "a lookup goes past its first match if a later step may turn that one down" {
+  condition = each("parent(x, _)", "same(x, x)", "both(x, u, u)", "not same(x, \"p0\")")
+  all = evaluate(List.filled_by(9, n => (0, n + 1)) + [(9, 99)], """
+    first("p0").
+    same("p1", "p2"). same("p2", "p1"). same("p1", "p0"). same("p9", "p9").
+    both("p1", "p1", "p2"). both("p1", "p2", "p1"). both("p9", "p1", "p1").
+    r(a) if first(a) and parent(a, x) and {condition}.
+    """)
+  expect final_count(all, "r", 1) == 1
 }

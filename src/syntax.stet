@@ -45,6 +45,16 @@ pub fn Rule.condition_terms(self) -> List<Term> {
   @atoms().flat_map(atom => atom.terms) + @compared_terms()
 }
 
+// The variables that appear just once, counting the conclusion, and so mean the same as `_`.
+pub fn Rule.lone_variables(self) -> List<Text> {
+  var counts = Map<Text, Int>()
+  for term in @head.terms + @condition_terms() {
+    if term is :variable(variable) { counts.increment(variable) }
+  }
+
+  counts.filter_map((variable, count) => if count == 1 { variable } else { none })
+}
+
 pub fn Rule.names(self) -> List<Text> { names_in(@head.terms + @condition_terms()) }
 
 pub fn names_in(terms: [Term]) -> List<Text> {
