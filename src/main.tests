@@ -151,6 +151,15 @@ test "rules are replaced whole, unless the new ones have a mistake" with scenari
   })
 }
 
+test "an empty file doesn't erase the rules" with scenarios {
+  with_family(() => {
+    write_file("blank.rules", "")
+    expect run_command("db rules blank.rules")
+      == refusal(1, "blank.rules is empty; to clear the rules, give a file with only a comment")
+    expect output_of("db rules") == ancestry
+  })
+}
+
 test "the last record and the last rule can be taken away" with scenarios {
   with_family(() => {
     write_file("none.csv", "parent,child\n")
