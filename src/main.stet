@@ -179,6 +179,9 @@ fn read_rules(file: cli.File) -> Rules {
 }
 
 fn set_rules(folder: Path, rules: Rules) {
+  // Empty input never erases the rules, or makes a store.
+  proved require rules.text.chars.any(c => not c.is_space())
+
   Store.create(folder).wait_for_turn().save_rules(rules)
   print("the store has {rules.all.size.with_noun("rule", "rules")}\n")
 }

@@ -160,6 +160,33 @@ test "an empty file doesn't erase the rules" with scenarios {
   })
 }
 
+table Blank       | text: Str {
+  space           | " "
+  tab             | "\t"
+  lf              | "\n"
+  cr              | "\r"
+  form_feed       | "\u{c}"
+  no_break        | "\u{a0}"
+  byte_order_mark | "\u{feff}"
+}
+
+test "input that has nothing in it changes no store, and makes none" (blanks: List<Blank>)
+    with scenarios {
+  with_family(() => {
+    write_file("blank", blanks.map(blank => blank.text).join(""))
+    files = all_files()
+    for folder in ["db", "new"] {
+      for command in ["rules", "load", "load --replace"] {
+        outcome = run_command("{folder} {command} blank")
+        expect outcome.exit_code == 1 and outcome.stdout == "" and all_files() == files
+        expect command != "rules" or outcome.stderr.contains("is empty")
+      }
+    }
+
+    expect not main_host().edit_disk(disk => disk.is_folder("new"))
+  })
+}
+
 test "the last record and the last rule can be taken away" with scenarios {
   with_family(() => {
     write_file("none.csv", "parent,child\n")
