@@ -21,6 +21,7 @@ None.
     refused for that.
 13. A rename never joins two people or splits one, even if it's stopped: every answer is as before,
     with the new name in place of the old, and sorted as usual.
+14. Empty input never erases my rules.
 
 ## Other rules
 - Names are compared exactly, including case, once they are trimmed and put in Unicode's form NFC.
@@ -42,6 +43,7 @@ None.
 - A loop is a group of people who are all each other's ancestors. Their other descendants aren't in
   it. Every command that changes the records or evaluates warns of each loop, before it prints
   its result. There and in `loops`, a name that has a comma or a quote goes in quotes.
+- Rules count as empty if they have only Unicode's white space and byte order marks.
 - A rule can't define `parent`. A line of rules may end in LF, CR LF or CR.
 - A circle through a `not` is reported at the line of that word, as the shortest circle through it,
   and only once the rules have no other mistake. A rule that makes no sense in itself is reported at

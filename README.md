@@ -50,6 +50,8 @@ Each is written `kin STORE COMMAND`, where STORE is a folder. Loading records or
 
 The store keeps its own copy of the records and rules, so load a file again after you edit it.
 
+- `rules FILE` refuses a file that's empty or only white space, as a failed pipe gives, and changes
+  nothing. To clear the rules, give it a file with only a comment.
 - A query over a loop warns of it on standard error, answers from the records as they stand, and
   exits with 0.
 - The records have to fit in memory, at about 300 bytes each. Derived facts can outgrow it.
@@ -288,6 +290,7 @@ tested**, against a brute-force model on random records and rules. No proof belo
   `records`, `loops` and printing the rules never take it.
 - **Proved:** apart from finishing a stopped rename, `load`, `add` and `remove` save the records that
   they read with just the change asked for. They and `rules FILE` only confirm once they have saved.
+- **Proved:** `rules FILE` only makes a store or saves rules if they have more than white space.
 - **Proved:** a missing records.bin or rules.bin only reads as empty if its marker, had-records or
   had-rules, was missing too. No progress is thrown away until the records and rules have been read.
 - **Only tested:** that the records and rules read back as they were saved, that each confirmed change

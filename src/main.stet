@@ -173,8 +173,18 @@ fn read_records(file: cli.File) -> List<Record> {
   records.parse_csv(text) catch e { fail Mistake { message: "{file.text()}: {e.message}" } }
 }
 
+// An empty file is what a failed pipe leaves. It's refused here and not by `Rules.parse`, since a
+// store may already have empty rules.
 fn read_rules(file: cli.File) -> Rules {
+  claim if succeeds { result.text.chars.any(c => not c.is_space()) }
+
   text = io.read_text(file.path())
+  if text.chars.all(c => c.is_space() or c == '\u{feff}') {
+    fail Mistake {
+      message: "{file.text()} is empty; to clear the rules, give a file with only a comment",
+    }
+  }
+
   Rules.parse(text) catch e { fail Mistake { message: "{file.text()}: {e.message}" } }
 }
 

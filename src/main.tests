@@ -191,9 +191,19 @@ test "the last record and the last rule can be taken away" with scenarios {
   with_family(() => {
     write_file("none.csv", "parent,child\n")
     _ = output_of("db load --replace none.csv")
-    set_rules_to("")
+    set_rules_to("# None.")
     power_loss()
-    expect output_of("db records") == "parent,child\n" and output_of("db rules") == ""
+    expect output_of("db records") == "parent,child\n" and output_of("db rules") == "# None."
+    expect run_command(all_ancestors) == refusal(1, "no rule defines ancestor")
+  })
+}
+
+test "a store that already has empty rules still works" with scenarios {
+  with_family(() => {
+    write_file("db/rules.bin", [u8(0); 4])  // This is the checksum of no bytes.
+    expect run_command("db rules") == CommandResult {}
+    expect output_of("db rename Di Ed") == "changed 1 record and 0 rules\n"
+    expect output_of(`db query 'parent("Cy", c)'`) == "Cy,Ed\n"
   })
 }
 
@@ -287,7 +297,7 @@ test "after a confirmed change, just the files that were ever saved are missed" 
   changes = ["load family.csv", "load none.csv", "add Di Ed", "rules new.rules", "rules none.rules"]
   with_family(() => {
     write_file("none.csv", "parent,child\n")
-    write_file("none.rules", "")
+    write_file("none.rules", "# None.")
     var has_records = false, has_rules = false
     for _ in 0..=rng.below(4) {
       if rng.below(2) == 0 { make_older("new") }
