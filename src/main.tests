@@ -70,6 +70,40 @@ test "a mistake in the records changes nothing" with scenarios {
   })
 }
 
+fn warnings(messages: [Text]) -> Text {
+  messages.map(message => "kin: warning: {message}\n").join("")
+}
+
+const joined_csv =
+  "parent,child\nAl,Bo\nAl,Cy\nBo,Di\nParent,Child\nCy,Ed\nNan,Ed\nDi,Fay\nXan,Yul\n"
+
+const ditto_csv = "parent,child,note\nNan,Gil,exiled\nNan,Hal,\"\nNan,Ivo,\"\n"
+
+// Runs a test's commands on a machine whose store, db, has the records from those two files.
+fn with_slips(scene: fn()) {
+  files = [("joined.csv", joined_csv), ("ditto.csv", ditto_csv)]
+  scenarios.run(main, autostart: false, files: files.map(x => (x.0, x.1.bytes)), () => {
+    expect run_command("db load joined.csv") == CommandResult {
+      stdout: "the store has 8 records\n",
+      stderr: warnings(["line 5: this row repeats the header"]),
+    }
+
+    expect run_command("db load ditto.csv") == CommandResult {
+      stdout: "the store has 10 records\n",
+      stderr: warnings(["line 3: a quoted cell runs on to line 4"]),
+    }
+
+    scene()
+  })
+}
+
+test "a repeated header and ditto marks are loaded, with a warning" with scenarios {
+  with_slips(() => {
+    expect output_of(`db query 'parent("Parent", c)'`) == "Parent,Child\n"
+    expect output_of(`db query 'parent("Nan", c)'`) == "Nan,Ed\nNan,Gil\nNan,Hal\n"
+  })
+}
+
 test "a folder that isn't a store is left alone" with scenarios {
   with_family(() => {
     expect run_command("db/.. run")
