@@ -104,6 +104,59 @@ test "a repeated header and ditto marks are loaded, with a warning" with scenari
   })
 }
 
+table Row    | parent: Str       | child: Str      | is_header: Bool {
+  record     | "Ann"             | "Bo"            | false
+  blank      | ""                | " "             | false
+  half_alike | "parent"          | "Bo"            | false
+  other_half | "parents"         | "child"         | false
+  header     | "parent"          | "child"         | true
+  quoted     | `"Parent"`        | `" CHILD"`      | true
+  padded     | " pArent\u{a0}"   | "\tchild "      | true
+  marked     | "\u{feff} parent" | "\u{feff}Child" | true
+}
+
+// How many lines a row's first and last cells run on for.
+type Breaks = Int where 0 <= it <= 2
+
+test "each cell that spans lines and each repeated header is warned of, in the file's order" (
+  first: [Breaks; 2],
+  rows: List<(Row, [Breaks; 2])>,
+  is_child_first: Bool,
+  has_cr: Bool,
+) with scenarios {
+  ending = if has_cr { "\r\n" } else { "\n" }
+  var text = "", expected = List<Text>(), all = copy rows
+  all.insert(0, (:header, first))
+  for at, (row, breaks) in all {
+    var line = text.count("\n") + 1
+    if at > 0 and row.is_header { expected.push("line {line}: this row repeats the header") }
+    for count in breaks {
+      if count > 0 {
+        expected.push("line {line}: a quoted cell runs on to line {line + count}")
+      }
+
+      line += count
+    }
+
+    notes = breaks.map(count => "\"{ending.repeat(count)}\"")
+    names = if is_child_first { "{row.child},{row.parent}" } else { "{row.parent},{row.child}" }
+    text.add("{notes[0]},{names},{notes[1]}{ending.repeat(1 + at % 2)}")
+  }
+
+  with_family(() => {
+    write_file("slips.csv", text)
+    outcome = run_command("db load --replace slips.csv")
+    expect outcome.exit_code == 0 and outcome.stderr == warnings(expected)
+
+    // A file that isn't loaded gets no warnings.
+    write_file("bad.csv", "{text}Ed")
+    expect run_command("db load bad.csv")
+      == refusal(1, "bad.csv: line {text.count("\n") + 1}: expected 4 cells, but found 1")
+    remove_file("db/records.bin")
+    expect run_command("db load slips.csv") == refusal(3, records_damaged)
+  })
+}
+
 test "a folder that isn't a store is left alone" with scenarios {
   with_family(() => {
     expect run_command("db/.. run")
