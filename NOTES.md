@@ -1,7 +1,9 @@
 # Notes
 
 ## Open questions
-None.
+- Should a row whose parent is "child" and whose child is "parent" be warned of too? It comes from
+  joining two files whose columns are in opposite orders, and the rows after it load upside down. It
+  doesn't repeat the header, so for now it gets no warning.
 
 ## Rules that must always hold
 1. I get every answer that follows from my records and rules, each once, and no others.
@@ -29,6 +31,8 @@ None.
   the command line too.
 - A repeated record counts once, and a person may have any number of parents. A CSV file's other
   columns and blank rows are ignored. A file that has a mistake isn't loaded at all.
+- A file's warnings come once it's saved, and before those of loops. A cell that spans lines is warned
+  of even in the header or a blank row. A lone CR in a cell doesn't end a line.
 - Removing a record that isn't there is a mistake.
 - A rename needs both the records and the rules, and warns of loops even if it changes no record. A
   name that's only in a comment is nobody's. One that's only under `not` or beside `!=` is in a rule,

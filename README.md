@@ -50,6 +50,10 @@ Each is written `kin STORE COMMAND`, where STORE is a folder. Loading records or
 
 The store keeps its own copy of the records and rules, so load a file again after you edit it.
 
+- `load` warns of two slips that are valid CSV, and loads the file all the same. "line 3: a quoted cell
+  runs on to line 4" may mean that ditto marks (`"`) have swallowed a row, though a real note of
+  several lines is warned of too. "line 5: this row repeats the header" means that "parent" is now a
+  parent of "child", as happens when two files are joined.
 - `rules FILE` refuses a file that's empty or only white space, as a failed pipe gives, and changes
   nothing. To clear the rules, give it a file with only a comment.
 - A query over a loop warns of it on standard error, answers from the records as they stand, and

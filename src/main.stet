@@ -9,7 +9,7 @@ import ./loops
 import ./people { People }
 import ./plan { Layout }
 import ./query { Answers }
-import ./records { Record, Records }
+import ./records { CsvFile, Record, Records }
 import ./renaming { Renamed }
 import ./rules { Rules }
 import ./runs { Positive, Workspace, Writer }
@@ -141,8 +141,11 @@ fn dispatch(folder: Path, command: Command, buffer_rows: Positive) {
   }
 
   match command {
-    :load(file, load) => add_records(folder, read_records(file), load.replace)
-    :add(parent, child) => add_records(folder, [typed_record(parent, child)], false)
+    :load(file, load) => {
+      CsvFile { records: more, warnings } = read_records(file)
+      add_records(folder, more, load.replace, warnings)
+    }
+    :add(parent, child) => add_records(folder, [typed_record(parent, child)], false, [])
     :remove(parent, child) => remove_record(folder, typed_record(parent, child))
     :rename(old_name, new_name) => rename(folder, typed_name(old_name), typed_name(new_name))
     :records => print(Store.open(folder).records().to_csv())
@@ -168,7 +171,7 @@ fn typed_record(parent: Str, child: Str) -> Record {
   records.parse_record(as_typed(parent), as_typed(child))
 }
 
-fn read_records(file: cli.File) -> List<Record> {
+fn read_records(file: cli.File) -> CsvFile {
   text = io.read_text(file.path())
   records.parse_csv(text) catch e { fail Mistake { message: "{file.text()}: {e.message}" } }
 }
@@ -196,7 +199,7 @@ fn set_rules(folder: Path, rules: Rules) {
   print("the store has {rules.all.size.with_noun("rule", "rules")}\n")
 }
 
-fn add_records(folder: Path, take more: List<Record>, replaces: Bool) {
+fn add_records(folder: Path, take more: List<Record>, replaces: Bool, warnings: [Text]) {
   claim before Turn.save_records(_, saved) {
     every record: Record {
       saved.all.has(record)
@@ -208,7 +211,7 @@ fn add_records(folder: Path, take more: List<Record>, replaces: Bool) {
   turn = Store.create(folder).wait_for_turn()
   var kept = if replaces { Records.new() } else { turn.store.records() }
   kept.add(more)
-  save_records(turn, kept)
+  save_records(turn, kept, warnings)
 }
 
 fn remove_record(folder: Path, record: Record) {
@@ -224,11 +227,12 @@ fn remove_record(folder: Path, record: Record) {
     fail Mistake { message: "no record says that {record.parent} is a parent of {record.child}" }
   }
 
-  save_records(turn, kept)
+  save_records(turn, kept, [])
 }
 
-fn save_records(turn: Turn, kept: Records) {
+fn save_records(turn: Turn, kept: Records, warnings: [Text]) {
   turn.save_records(kept)
+  for warning in warnings { warn("warning: {warning}") }
   warn_of_loops(kept)
   print("the store has {kept.all.size.with_noun("record", "records")}\n")
 }

@@ -81,8 +81,9 @@ const ditto_csv = "parent,child,note\nNan,Gil,exiled\nNan,Hal,\"\nNan,Ivo,\"\n"
 
 // Runs a test's commands on a machine whose store, db, has the records from those two files.
 fn with_slips(scene: fn()) {
-  files = [("joined.csv", joined_csv), ("ditto.csv", ditto_csv)]
-  scenarios.run(main, autostart: false, files: files.map(x => (x.0, x.1.bytes)), () => {
+  scenarios.run(main, autostart: false, () => {
+    write_file("joined.csv", joined_csv)
+    write_file("ditto.csv", ditto_csv)
     expect run_command("db load joined.csv") == CommandResult {
       stdout: "the store has 8 records\n",
       stderr: warnings(["line 5: this row repeats the header"]),

@@ -6,11 +6,11 @@ fn mistake_in(text: Str) -> Text {
 }
 
 test "columns are found by name, and blank rows are skipped" {
-  expect parse_csv("\u{feff}Child,note, PARENT\r\n Bo ,heir,Ann\r\n\r\n,,\r\n") == [ann_bo]
+  expect parse_csv("\u{feff}Child,note, PARENT\r\n Bo ,heir,Ann\r\n\r\n,,\r\n").records == [ann_bo]
 }
 
 test "a spreadsheet's empty row above the header is skipped" {
-  expect parse_csv(",\nparent,child\nAnn,Bo\n") == [ann_bo]
+  expect parse_csv(",\nparent,child\nAnn,Bo\n").records == [ann_bo]
 }
 
 table Blank | line: Str {
@@ -22,7 +22,7 @@ table Blank | line: Str {
 
 test "blank rows make no difference, wherever they are" (gaps: [List<Blank>; 3]) {
   blanks = gaps.map(gap => gap.map(blank => blank.line).join(""))
-  expect parse_csv("{blanks[0]}parent,child\n{blanks[1]}Ann,Bo\n{blanks[2]}") == [ann_bo]
+  expect parse_csv("{blanks[0]}parent,child\n{blanks[1]}Ann,Bo\n{blanks[2]}").records == [ann_bo]
 }
 
 test "both encodings of an accent name the same person" {
@@ -49,7 +49,7 @@ test "order and repeats make no difference" (some_records: List<Record>) {
 test "printed records load again" {
   var records = Records.new()
   records.add([ann_bo, Record { parent: `Cy, "the Bald"`, child: "=Di" }])
-  expect parse_csv(records.to_csv()) == records.all
+  expect parse_csv(records.to_csv()).records == records.all
 }
 
 test "a quote that is never closed is a mistake" {

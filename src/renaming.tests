@@ -9,7 +9,7 @@ const house = """
 
 fn records_in(text: Str) -> Records {
   var loaded = Records.new()
-  loaded.add(records.parse_csv(text))
+  loaded.add(records.parse_csv(text).records)
   loaded
 }
 
