@@ -239,11 +239,49 @@ test "rules are replaced whole, unless the new ones have a mistake" with scenari
   })
 }
 
+fn only_once(line: Int, variable: Str) -> Text {
+  "line {line}: {variable} appears only once; write _ for anyone"
+}
+
+test "a misspelt variable is warned of when the rules are set, and not by a query" with scenarios {
+  with_slips(() => {
+    write_file(
+      "saga.rules",
+      """
+        {ancestry}
+        hero("Di"). hero("Yul").
+        relative(y) if hero(x) and ancestor(a, x) and ancestor(a, y).
+        inner(a, d) if ancestor(a, d) and ancestor(d, _).
+        grand(g, c) if parent(g, mid)
+          and parent(mdi, c).
+        """,
+    )
+    expect run_command("db rules saga.rules") == CommandResult {
+      stdout: "the store has 7 rules\n",
+      stderr: warnings([only_once(6, "mid"), only_once(6, "mdi")]),
+    }
+
+    write_file("blank.rules", " \n")
+    expect run_command("db rules blank.rules") == refusal(1, blank_refused)
+    for (query, answers) in [
+      ("'relative(y)'", "Bo\nCy\nDi\nEd\nFay\nYul\n"),
+      ("'inner(a, d)'", "Al,Bo\nAl,Cy\nAl,Di\nBo,Di\n"),
+      ("--count 'grand(g, c)'", "63\n"),
+    ] {
+      expect run_command("db query {query}") == CommandResult { stdout: answers }
+    }
+
+    write_file("none.rules", "# No rules for now.\n")
+    expect output_of("db rules none.rules") == "the store has 0 rules\n"
+  })
+}
+
+const blank_refused = "blank.rules is empty; to clear the rules, give a file with only a comment"
+
 test "an empty file doesn't erase the rules" with scenarios {
   with_family(() => {
     write_file("blank.rules", "")
-    expect run_command("db rules blank.rules")
-      == refusal(1, "blank.rules is empty; to clear the rules, give a file with only a comment")
+    expect run_command("db rules blank.rules") == refusal(1, blank_refused)
     expect output_of("db rules") == ancestry
   })
 }
