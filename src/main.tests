@@ -1246,6 +1246,29 @@ test "the order of the rules and of their conditions never changes the answers" 
   })
 }
 
+test "just the variables that appear once in a rule are warned of, in order" (seed: u64)
+    with scenarios {
+  var rng = random.new(seed), text = "", expected = List<Text>()
+  for clause in model.random_clauses_with_not(edit rng) {
+    rule = clause.shuffled(edit rng).replace(" and ", "\n  and ")
+    for variable in model.written_once(rule) {
+      expected.push(only_once(text.count("\n") + 1, variable))
+    }
+
+    text.add(rule + "\n".repeat(rng.below(3)))
+  }
+
+  with_family(() => {
+    write_file("good.rules", text)
+    outcome = run_command("db rules good.rules")
+    expect outcome.exit_code == 0 and outcome.stderr == warnings(expected)
+
+    write_file("bad.rules", "{text} solo(x) if unknown(x).")
+    expect run_command("db rules bad.rules")
+      == refusal(1, "bad.rules: line {text.count("\n") + 1}: no rule defines unknown")
+  })
+}
+
 test "a run that's resumed after every round does just what an unbroken one does" (seed: u64)
     with scenarios {
   set_time_limit(120s)

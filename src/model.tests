@@ -153,6 +153,12 @@ pub fn count_naming(name: Text, records: [(Text, Text)], clauses: [Clause]) -> (
   (in_records, in_rules)
 }
 
+// The variables that are written just once in a rule's text, in the order that they're written.
+pub fn written_once(rule: Str) -> List<Text> {
+  words = rule.split_in(ascii_set(" \n(),.")).map(word => copy word)
+  words.filter(word => variables.has(word) and words.count(other => other == word) == 1)
+}
+
 fn written(term: Text) -> Text {
   if names.has(term) { "\"{term}\"" } else { term }
 }
