@@ -118,6 +118,10 @@ relation takes one or more people. Every variable in a conclusion or beside `!=`
 one of the rule's plain conditions, which are those without `not` or `!=`. A query is written like
 one plain condition.
 
+`rules FILE` warns "line 1: mdi appears only once; write _ for anyone" of each variable that appears
+just once in its rule, counting the conclusion, since it may be misspelt. The line is where the rule
+begins. The rules are accepted, and such a variable means anyone. A query gets no such warning.
+
 `run` and `query` warn "nobody is named Aldrik" on standard error, once for each name in a rule's
 conditions or in the query that's in no record and no rule's conclusion. They answer as usual.
 

@@ -196,6 +196,7 @@ fn set_rules(folder: Path, rules: Rules) {
   proved require rules.text.chars.any(c => not c.is_space())
 
   Store.create(folder).wait_for_turn().save_rules(rules)
+  warn_of_lone_variables(rules)
   print("the store has {rules.all.size.with_noun("rule", "rules")}\n")
 }
 
@@ -380,6 +381,14 @@ fn warn_of_loops(kept: Records) {
 
 fn warn_of_names(inputs: Inputs, query: [syntax.Term]) {
   for name in inputs.unknown_names(query) { warn("warning: nobody is named {name}") }
+}
+
+fn warn_of_lone_variables(rules: Rules) {
+  for rule in rules.all {
+    for variable in rule.lone_variables() {
+      warn("warning: line {rule.line}: {variable} appears only once; write _ for anyone")
+    }
+  }
 }
 
 // Unlike Console.print, this shows the text at once even in a pipe.
