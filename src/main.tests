@@ -528,6 +528,16 @@ test "a store that another build paused or finished gives the right answers" wit
   })
 }
 
+const upgraded = "kin: the program has changed, so evaluation starts over\n"
+
+test "progress that doesn't say which build made it is from another program" with scenarios {
+  store = each("paused", "finished", "other_plan")
+  scenarios.run(main, autostart: false, files: earlier_stores, () => {
+    expect output_of("{store} status") == "out of date: the program has changed\n"
+    expect run_command("{store} {each("run", "query 'heir(p, c)'")}").stderr == upgraded
+  })
+}
+
 test "an older store is protected whole by its next change" with scenarios {
   (change, lost) =
     (each("add Di Ed", "remove Al Bo", "rename Al Zo", "rules new.rules"), each("records", "rules"))
