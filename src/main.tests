@@ -538,6 +538,39 @@ test "progress that doesn't say which build made it is from another program" wit
   })
 }
 
+type Event = upgrade | new_record | new_rules | pause | query
+
+test "the reason that's given for starting over is the true one" (events: [Event; 8])
+    with scenarios {
+  with_family(() => {
+    _ = output_of("db run --rounds 1")
+    var build = 0, evaluated_by = 0, has_changed = false
+    for at, event in events {
+      match event {
+        :upgrade => {
+          build = 1 - build
+          scenarios.start_build(build, ["db", "records"])
+        }
+        :new_record => _ = output_of("db add Di Ed{at}")
+        :new_rules => set_rules_to("{ancestry} # Draft {at}.")
+        :pause | :query => {
+          outcome = run_command(if event is :pause { "db run --rounds 1" } else { all_ancestors })
+          expect outcome.stderr
+            == if build != evaluated_by { upgraded } else if has_changed { starts_over } else { "" }
+          evaluated_by = build
+          has_changed = false
+        }
+      }
+
+      if event is :new_record | :new_rules { has_changed = true }
+      status = output_of("db status")
+      expect (status == "out of date: the program has changed\n") == (build != evaluated_by)
+      expect (status == "out of date: the records or rules have changed\n")
+        == (build == evaluated_by and has_changed)
+    }
+  })
+}
+
 test "an older store is protected whole by its next change" with scenarios {
   (change, lost) =
     (each("add Di Ed", "remove Al Bo", "rename Al Zo", "rules new.rules"), each("records", "rules"))

@@ -45,7 +45,7 @@ for edit in EDITS:
         kin(unedited, "run", "--restart", *pause)
         answer = kin(edited, "query", "heir(p, c)")
         assert sorted(answer.stdout.split()) == ["Al,Bo", "Bo,Cy", "Cy,Di"], answer
-        assert "starts over" in answer.stderr, answer
+        assert answer.stderr == "kin: the program has changed, so evaluation starts over\n", answer
 
 # The same code, built again, loses no progress.
 kin(unedited, "run", "--rounds", "1")
