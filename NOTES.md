@@ -53,8 +53,8 @@
   and only once the rules have no other mistake. A rule that makes no sense in itself is reported at
   the line where it begins.
 - Any change to the rules' text, even to a comment, starts evaluation over. A change that is undone
-  before the next `run` or `query` doesn't. A build whose code differs at all starts over once, and
-  it too says that the records or rules have changed, as does its `status`.
+  before the next `run` or `query` doesn't. A build whose code differs at all starts over once. It and
+  its `status` say that the program has changed, even if the records or rules have too.
 - A lost file is reported in the same words as a damaged one. If both are lost, a command names the
   first that it needs. A command that doesn't need the lost file works as usual.
 - If the disk fills, the unfinished round's files are removed at once. After a kill or any other

@@ -204,7 +204,9 @@ known, and writes the rest as new files. It's complete once a small progress fil
 has replaced the last one. That file also has a SHA-256 of the records, the rules and the build of
 kin that wrote it, and if they no longer match it, everything derived is thrown away. A build is
 known by the linker's hash of its code, so there is no version to raise. After any upgrade a store
-keeps its records and rules, and starts its evaluation over once.
+keeps its records and rules, and starts its evaluation over once, saying "the program has changed".
+Going back to a build from before that message takes `run --restart`, since it can't read the newer
+progress file and reports it as damaged.
 
 A rename that changes both the records and the rules takes effect by saving both in rules.bin. It then
 writes records.bin, and rules.bin again with only the rules. If it's stopped in between, the records

@@ -4,13 +4,13 @@
 // made durable before that, and the runs that it no longer needs are only removed afterward.
 import io
 import ./inputs { Build, Inputs }
-import ./progress { Progress }
+import ./progress { Change, Progress }
 import ./rounds { Round }
 import ./runs { Positive, Workspace }
 import ./store { Store, Turn }
 
 // What an evaluation found in the store when it began.
-pub type Start = nothing_saved | resumed | inputs_changed
+pub type Start = nothing_saved | resumed | started_over(Change)
 
 // This holds the turn, so no other command can change the inputs or remove the runs while it lasts.
 pub type Evaluation {
@@ -82,7 +82,12 @@ pub fn Evaluation.begin(
   var space = turn.workspace(inputs.fingerprint, buffer_rows, [])
   progress = rounds.first(edit space, inputs).progress catch io.Error(e) { fail give_up(turn, e) }
   commit(turn, progress) catch io.Error(e) { fail give_up(turn, e) }
-  start: Start = if saved is none { :nothing_saved } else { :inputs_changed }
+  start: Start = if saved is some(stale) {
+    :started_over(stale.what_changed(inputs))
+  } else {
+    :nothing_saved
+  }
+
   Evaluation { turn, inputs, space, progress, start }
 }
 

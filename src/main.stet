@@ -348,8 +348,8 @@ fn print_answers(take answers: Answers, people: People) {
 
 fn begin_evaluation(take turn: Turn, buffer_rows: Positive, restarts: Bool) -> Evaluation {
   evaluation = Evaluation.begin(turn, this_build(), buffer_rows, restarts)
-  if evaluation.start is :inputs_changed {
-    warn("the records or rules have changed, so evaluation starts over")
+  if evaluation.start is :started_over(change) {
+    warn("{change.message}, so evaluation starts over")
   }
 
   warn_of_loops(evaluation.inputs.records)
@@ -362,7 +362,7 @@ fn print_status(dynasty: Store) {
   inputs = Inputs.new(this_build(), kept, rules)
   progress = dynasty.progress() else return print("not started\n")
   if progress.fingerprint != inputs.fingerprint {
-    return print("out of date: the records or rules have changed\n")
+    return print("out of date: {progress.what_changed(inputs).message}\n")
   }
 
   print("{progress.summary(inputs.plan)}\n")

@@ -1,6 +1,6 @@
 // The state of an evaluation between two rounds, which is all that it needs to go on.
 import bytes { Bytes }
-import ./inputs { Fingerprint, Inputs }
+import ./inputs { Build, Fingerprint, Inputs }
 import ./plan { Age, Layout, Plan }
 import ./runs { Run, total_rows }
 
@@ -27,10 +27,23 @@ pub data Progress {
   fingerprint: Fingerprint,  // Of the inputs that these facts were derived from.
   round: Size,               // Round 0 only takes in the given facts.
   indexes: Map<Layout, Index>,
-  stage: Size = 0,  // That of the latest round. Rules that start later are waiting.
+  stage: Size = 0,       // That of the latest round. Rules that start later are waiting.
+  build: Build? = none,  // The one that made it. Earlier builds didn't say.
 }
 
 pub Progress is Bytes { is_saved = true }
+
+pub table Change   | message: Str {
+  program          | "the program has changed"
+  records_or_rules | "the records or rules have changed"
+}
+
+// Says why the progress is out of date. Whether it is, only the fingerprint decides.
+pub fn Progress.what_changed(self, inputs: Inputs) -> Change {
+  require @fingerprint != inputs.fingerprint
+
+  if @build == inputs.build { :records_or_rules } else { :program }
+}
 
 pub fn Progress.runs(self, layout: Layout, age: Age) -> List<Run> {
   index = @indexes.get(layout) else panic("the same inputs always need the same indexes")

@@ -76,7 +76,10 @@ pub fn first(edit space: Workspace, inputs: Inputs) -> Round {
   claim if succeeds { has_only_given_facts(result.progress, inputs) }
 
   indexes = Map.of(inputs.plan.layouts, layout => (layout, Index {}))
-  var round = Round { progress: Progress { fingerprint: inputs.fingerprint, round: 0, indexes } }
+  var round = Round {
+    progress: Progress { fingerprint: inputs.fingerprint, round: 0, indexes, build: inputs.build },
+  }
+
   for relation, width in inputs.rules.widths {
     invariant has_only_given_facts(round.progress, inputs)
 
