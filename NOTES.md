@@ -63,5 +63,5 @@
 - Commands that change the store or evaluate wait their turn. `status`, `records`, `loops` and
   printing the rules never wait, and a query lets others go on once it begins to print.
 - A round's line counts as "derived" every fact that it came up with, including repeats and known
-  ones. A condition that only asks whether someone has a fact matches once, however many they have.
+  ones. It leaves out the matches that a join skips, such as those that differ only in who `_` is.
   The last round is the one that finds nothing new while no rule is waiting.

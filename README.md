@@ -131,10 +131,29 @@ then `parent`, and then any other. Those that share none go last. A `not` waits 
 are known, and then ranks with the first kind. A tie goes to the one with the most people known, then
 to a plain one, and then to the one written first.
 
-The rule's limit is that it counts no facts. It takes a family to be small, so it can be slow if one
-person has thousands of children. And it can't tell which of your own relations matches few people.
-So write one such as `spouse(p, c)` before a pair such as `house(p, h) and house(c, h)`, or everyone
-in a house is paired with everyone else.
+A join also leaves out what could add nothing. A condition that only asks whether someone has a fact
+stops at the first. And one that has few facts rules people out before its turn comes. So these take
+about as long, in any order, as they would if a helper rule did part of the work:
+
+```
+inner(a, d) if ancestor(a, d) and ancestor(d, _).
+relative(y) if hero(x) and ancestor(a, x) and ancestor(a, y).
+```
+Among 30 generations of 100 people, with one hero, they took 3 s and 2 s, ancestors included. With
+400 people to a generation, they took 24 s and 20 s.
+
+These limits remain:
+- A family is taken to be small, so a rule can be slow if one person has thousands of children.
+- A condition only rules people out early if its whole relation has few facts: at most four for each
+  partial match that the join has so far. With `ancestor("Maud", x)` in place of `hero(x)`, the rule
+  above can still take minutes. Give such a condition a helper: `hero(x) if ancestor("Maud", x).`
+- It rules out single people, and not pairs. So write one such as `spouse(p, c)` before a pair such as
+  `house(p, h) and house(c, h)`, or all the married people in a house are paired with each other.
+- A variable that's also in another condition isn't like `_`, so `ancestor(d, z) and z != a` may try
+  every z.
+- A helper remembers whom it has found, and a single rule may find them again in each round. With
+  nearly everyone a hero, `relative` took three times as long as with a helper, and on a single line
+  of 1,500 generations, over twice as long.
 
 ## Saying "not"
 Any of a rule's conditions may begin with `not`. It holds if no fact matches, among all that will ever
@@ -213,15 +232,15 @@ writes records.bin, and rules.bin again with only the rules. If it's stopped in 
 are read from rules.bin, and the next command that takes the lock finishes the job. Among two million
 records and 20,000 rules, a rename took 2 s and 410 MB, which is about what an `add` takes.
 
-Memory holds the records, and a few sort buffers of `--buffer` rows each. On one machine, 89 million
-cousins among 16,000 people took 17 s, 28 MB of memory and 690 MB of disk, and the ancestors of a
-million people took 3 s and 320 MB of memory. Each round waits for the disk, so a single line of
-2,000 generations took 12 s.
+Memory holds the records, a few buffers of `--buffer` rows each, and a bit for each person and each
+variable of the rule that's being joined. On one machine, 89 million cousins among 16,000 people
+took 17 s, 28 MB of memory and 690 MB of disk, and the ancestors of a million people took 3 s and
+320 MB of memory. Each round waits for the disk, so a single line of 2,000 generations took 12 s.
 
 ## What's proved and what's tested
 The proofs cover which steps a command takes, and in what order. **That the answers are right is only
 tested**, against a brute-force model on random records and rules. No proof below covers:
-- reading the command line, a CSV file or the text of the rules
+- reading the command line, a CSV file or the text of the rules, or warning of slips in them
 - sorting, merging, searching and joining facts, or picking out and printing those that a query asks for
 - that the records, the rules and the progress each go to the right file, and come back from it. Where
   a proof says "saved", it means that those bytes were written to disk so as to survive a power loss.
@@ -249,6 +268,8 @@ tested**, against a brute-force model on random records and rules. No proof belo
 - **Only tested:** that the joins keep to that split, and so do no work twice, and that all they derive
   reaches the search. For rules without `not`, each round's count of new facts is compared with the
   model's.
+- **Only tested:** that no answer is lost when a join leaves out a fact that's like another, or someone
+  whom a later condition would turn down.
 
 ### Not
 - **Proved:** rules are refused as a circle exactly if one of them denies its own relation, or one that
@@ -272,8 +293,9 @@ tested**, against a brute-force model on random records and rules. No proof belo
   and their folder is synced before the progress is saved. Old files are only cleared away once the
   progress is safely on disk or removed for good, and never a file that the progress lists.
 - **Only tested:** that a change makes evaluation start over with none of the old facts, that `status`
-  notices it, and that an edit to the code changes the build's id. So is that a file of facts from
-  other records or rules is refused, by 32 bits of the fingerprint that go into its checksums.
+  notices it, that the reason given is the true one, and that an edit to the code changes the build's
+  id. So is that a file of facts from other records or rules is refused, by 32 bits of the fingerprint
+  that go into its checksums.
 - **Only tested:** that a resumed run does the same rounds and gives the same answers as an unbroken
   one. That's tried after every round on random rules, after simulated kills, power losses and disk
   failures at each file operation, after a kill followed by a power loss, and after real kills.
