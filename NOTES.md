@@ -1,10 +1,5 @@
 # Notes
 
-## Open questions
-- Should a row whose parent is "child" and whose child is "parent" be warned of too? It comes from
-  joining two files whose columns are in opposite orders, and the rows after it load upside down. It
-  doesn't repeat the header, so for now it gets no warning.
-
 ## Rules that must always hold
 1. I get every answer that follows from my records and rules, each once, and no others.
 2. A mistaken loop never makes a query run forever, and I'm told exactly who is in it.
@@ -31,6 +26,7 @@
   the command line too.
 - A repeated record counts once, and a person may have any number of parents. A CSV file's other
   columns and blank rows are ignored. A file that has a mistake isn't loaded at all.
+- A row "child,parent" under the header "parent,child" gets no warning.
 - A file's warnings come once it's saved, and before those of loops. A cell that spans lines is warned
   of even in the header or a blank row. A lone CR in a cell doesn't end a line.
 - Removing a record that isn't there is a mistake.
