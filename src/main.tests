@@ -105,6 +105,23 @@ test "a repeated header and ditto marks are loaded, with a warning" with scenari
   })
 }
 
+test "a header whose columns are the other way around is loaded as a record, with no warning"
+    with scenarios {
+  with_family(() => {
+    write_file("turned.csv", "parent,child\nAl,Bo\nchild,parent\nBo,Cy\n")
+    expect run_command("db load turned.csv --replace")
+      == CommandResult { stdout: "the store has 3 records\n" }
+    expect output_of("db records") == "parent,child\nAl,Bo\nBo,Cy\nchild,parent\n"
+    expect output_of("db run --restart") == """
+      round 1: 3 derived, 3 new
+      round 2: 1 derived, 1 new
+      round 3: 0 derived, 0 new
+      finished in round 3
+
+      """
+  })
+}
+
 table Row    | parent: Str       | child: Str      | is_header: Bool {
   record     | "Ann"             | "Bo"            | false
   blank      | ""                | " "             | false
@@ -208,6 +225,35 @@ test "a name with a comma isn't reported as two people" with scenarios {
     _ = output_of("db add Di 'Ann, Queen'")
     expect run_command("db add 'Ann, Queen' Di").stderr
       == `kin: warning: "Ann, Queen", Di are their own ancestors` + "\n"
+  })
+}
+
+test "each of two loops is listed and warned of, until it's mended" with scenarios {
+  (three, one) = (`Al, Bo, "Cy, Jr" are their own ancestors`, "Ed is their own ancestor")
+  scenarios.run(main, autostart: false, () => {
+    write_file("f.csv", "parent,child\nAl,Bo\nBo,\"Cy, Jr\"\n\"Cy, Jr\",Al\nBo,Di\nEd,Ed\n")
+    expect run_command("db load f.csv")
+      == CommandResult { stdout: "the store has 5 records\n", stderr: warnings([three, one]) }
+    expect output_of("db loops") == """
+      {three}:
+        Al is a parent of Bo
+        Bo is a parent of "Cy, Jr"
+        "Cy, Jr" is a parent of Al
+      {one}:
+        Ed is a parent of Ed
+
+      """
+
+    write_file("up.rules", ancestry)
+    expect output_of("db rules up.rules") == "the store has 2 rules\n"
+    expect run_command("db query 'ancestor(x, x)'") == CommandResult {
+      stdout: "Al,Al\nBo,Bo\n\"Cy, Jr\",\"Cy, Jr\"\nEd,Ed\n",
+      stderr: warnings([three, one]),
+    }
+
+    expect run_command("db remove 'Cy, Jr' Al")
+      == CommandResult { stdout: "the store has 4 records\n", stderr: warnings([one]) }
+    expect output_of("db status") == "out of date: the records or rules have changed\n"
   })
 }
 
