@@ -8,16 +8,14 @@ import ./rules { Rules }
 import ./stages { Stages }
 import ./syntax { Atom, Rule, Term }
 
+part plan_spec
+
 // An index has all of a relation's facts, with their columns in this order.
 pub data Layout { relation: Text, columns: List<Size> }
 
 // Every relation has a main index, which has the columns in the order that they're written.
 pub fn Layout.main(relation: Str, width: Size) -> Layout {
   Layout { relation, columns: List.filled_by(width, column => column) }
-}
-
-pub spec fn Layout.is_main(self) -> Bool {
-  every at, column in @columns { column == at }
 }
 
 // A fact is new if the previous round found it.
@@ -30,20 +28,6 @@ pub table Age | takes_old: Bool | takes_new: Bool {
 // Which facts an atom reads, in the join that begins with the atom at `new_at`.
 fn age_of(at: Size, new_at: Size) -> Age {
   if at < new_at { :older } else if at == new_at { :newest } else { :either }
-}
-
-// Whether the join that begins at `new_at` reads a combination of facts, one for each atom.
-spec fn tries(is_new: [Bool], new_at: Size) -> Bool {
-  every at in 0..is_new.size {
-    if is_new[at] { age_of(at, new_at).takes_new } else { age_of(at, new_at).takes_old }
-  }
-}
-
-// Of a rule's joins, only the one that begins at a combination's first new fact tries it. So a
-// combination is tried once if it has a new fact, and otherwise not at all.
-pub proof fn each_new_combination_is_tried_once(is_new: [Bool], new_at: Size) {
-  require new_at < is_new.size
-  claim tries(is_new, new_at) == (is_new.find(true) == new_at)
 }
 
 // Where a step finds a person: in the plan itself, in the row that it took, or in the fact.
@@ -92,59 +76,6 @@ pub data Join { relation: Text, start: Size, seed: List<Person>, steps: List<Ste
 
 pub data Plan { layouts: List<Layout>, joins: List<Join>, stages: Stages }
 
-// Whether this is the rule's join that begins at `new_at`, with one step for each of its atoms.
-spec fn is_join_of(join: Join, stages: Stages, rule: Rule, new_at: Size) -> Bool {
-  join.relation == rule.head.relation
-    and join.start == stages.start_of(rule)
-    and denies_only(join.steps, rule)
-    and join.steps.size == rule.body.size + rule.denials.size
-    and every at in 0..join.steps.size { has_step_for(join.steps, rule, new_at, at) }
-}
-
-// Whether each denied step looks at all the facts of a relation that the rule denies.
-spec fn denies_only(steps: [Step], rule: Rule) -> Bool {
-  every step in steps {
-    if step.is_denied {
-      step.age is :either
-        and any denial in rule.denials { denial.atom.relation == step.layout.relation }
-    }
-  }
-}
-
-spec fn has_step_for(steps: [Step], rule: Rule, new_at: Size, at: Size) -> Bool {
-  any step in steps {
-    is_step_for(step, rule, at) and step.age == age_of(at, new_at)
-  }
-}
-
-spec fn is_step_for(step: Step, rule: Rule, at: Size) -> Bool {
-  at < rule.body.size + rule.denials.size
-    and step.atom == at
-    and step.is_denied == (at >= rule.body.size)
-    and step.layout.relation == rule.atom(at).relation
-}
-
-// Whether a round could meet such a combination of facts. Round 1 has only the given facts, which
-// are all new. After that, a fact is only new if a rule derived it. rounds.stet claims both.
-spec fn can_occur(rules: Rules, rule: Rule, is_new: [Bool]) -> Bool {
-  is_new.size == rule.body.size
-    and ((every at, atom in rule.body { is_new[at] and rules.gives(atom.relation) })
-      or every at, atom in rule.body {
-        if is_new[at] { rules.derives(atom.relation) }
-      })
-}
-
-// No join that could match is left out: some join tries each combination that has a new fact.
-pub spec fn Plan.is_for(self, rules: Rules) -> Bool {
-  are_from_rules(@joins, @stages, rules) and every rule in rules.all {
-    @stages.suit(rule) and every is_new: List<Bool> {
-      if can_occur(rules, rule, is_new) and is_new.find(true) is some(first) {
-        tries(is_new, first) and any join in @joins { is_join_of(join, @stages, rule, first) }
-      }
-    }
-  }
-}
-
 pub fn Plan.of(rules: Rules, people: People) -> Plan {
   claim result.is_for(rules)
 
@@ -177,44 +108,10 @@ pub fn Plan.of(rules: Rules, people: People) -> Plan {
   Plan { layouts, joins, stages }
 }
 
-// Whether the join only denies relations that were complete before this stage, and doesn't add to
-// one of those.
-pub spec fn Join.may_run_in(self, stage: Size, stages: Stages, rules: Rules) -> Bool {
-  rules.derives(@relation) and stages.end_of(@relation) >= stage and every step in @steps {
-    if step.is_denied {
-      stages.end_of(step.layout.relation) < stage and step.age is :either
-    }
-  }
-}
-
-// Whether some join tries each combination that has a new fact, for each rule that has begun. A
-// complete relation has no new facts, as rounds.stet claims.
-pub spec fn follow_up(joins: [Join], stage: Size, stages: Stages, rules: Rules) -> Bool {
-  every rule in rules.all {
-    every is_new: List<Bool> {
-      if stages.start_of(rule) <= stage
-          and can_occur(rules, rule, is_new)
-          and is_new.find(true) is some(first)
-          and stages.end_of(rule.body[first].relation) >= stage {
-        any join in joins { is_join_of(join, stages, rule, first) }
-      }
-    }
-  }
-}
-
 // The joins that follow up new facts in this stage. The rest are waiting, or have found all that
 // they can.
 pub fn Plan.joins_in(self, stage: Size) -> List<Join> {
   @joins.filter(join => join.start <= stage <= @stages.end_of(join.relation))
-}
-
-// Whether the join has one step for each of the rule's atoms, which reads all of its facts.
-pub spec fn Join.opens(self, rule: Rule) -> Bool {
-  @relation == rule.head.relation
-    and @steps.size == rule.body.size + rule.denials.size
-    and every at in 0..@steps.size {
-      any step in @steps { is_step_for(step, rule, at) and step.age is :either }
-    }
 }
 
 // The join for the first round of a rule that has waited, which tries all the facts. Any of the
@@ -235,23 +132,6 @@ pub fn opening_join(
     else panic("a rule that has conditions has a join")
   join = plan_join(rules, rule, first, stages, people)
   Join { ..join, steps: join.steps.map(step => Step { ..step, age: :either }) }
-}
-
-spec fn has_joins(joins: [Join], stages: Stages, rules: Rules, rule: Rule, count: Size) -> Bool {
-  count <= rule.body.size and every new_at in 0..count {
-    if rules.derives(rule.body[new_at].relation)
-        or (new_at == 0 and every atom in rule.body { rules.gives(atom.relation) }) {
-      any join in joins { is_join_of(join, stages, rule, new_at) }
-    }
-  }
-}
-
-spec fn are_from_rules(joins: [Join], stages: Stages, rules: Rules) -> Bool {
-  every join in joins {
-    any rule in rules.all {
-      any new_at in 0..rule.body.size { is_join_of(join, stages, rule, new_at) }
-    }
-  }
 }
 
 // A relation that nothing derives is only new in round 1, when no fact is old and only the given
