@@ -3,6 +3,7 @@
 // A rule gets one join for each atom of its body, which begins with that atom's new facts. Each
 // step of a join takes rows of the people found so far, looks each row up in one index, and passes
 // on just the people who are still needed. A denied atom gets a step, but begins no join.
+import ./join_order
 import ./people { People, Person }
 import ./rules { Rules }
 import ./stages { Stages }
@@ -41,7 +42,7 @@ pub data Check { left: Source, right: Source, are_same: Bool }
 // A fact matches an input row if their first `key_size` people are the same, and the checks pass.
 // A denied step passes on just the rows whose key no fact has, and has no checks.
 pub data Step {
-  atom: ProofOnly<Size>,  // Its place among the rule's atoms.
+  place: ProofOnly<Size>,  // Its atom's place in the rule's body, or else among its denials.
   is_denied: Bool,
   layout: Layout,
   age: Age,
@@ -145,48 +146,36 @@ fn plan_join(rules: Rules, rule: Rule, new_at: Size, stages: Stages, people: Peo
   proved require new_at < rule.body.size
   claim is_join_of(result, stages, rule, new_at)
 
-  atoms = rule.atoms()
+  order = join_order.beginning_at(rule, new_at)
   lone = rule.lone_variables()
 
-  // These are the conditions that no step has dealt with yet.
-  var atoms_left = List.filled_by(atoms.size, at => at), differences = copy rule.differences
-  var at = new_at, steps = List<Step>()
-  var input = input_terms(rule.body[at], [], [])
+  // These are the differences that no step has checked yet.
+  var differences = copy rule.differences
+  var steps = List<Step>(), input = input_terms(order[0].atom, [], [])
   seed = input.map(term => if term is :name(name) { people.number(name) } else { placeholder })
-  loop {
-    invariant denies_only(steps, rule)
-    invariant steps.size + atoms_left.size == atoms.size
-    invariant every other in 0..atoms.size {
-      atoms_left.has(other) or has_step_for(steps, rule, new_at, other)
-    }
-
-    atoms_left.remove(atoms_left.find(at) else panic("the next atom is one of those left"))
-    (atom, is_denied) = (atoms[at], at >= rule.body.size)
+  for at, literal in order {
+    (atom, later) = (literal.atom, order[at + 1..])
     key = key_columns(atom, input)
-    columns = column_order(atom, key, if at == new_at { asked_by(rules, rule, at) } else { [] })
+    columns = column_order(atom, key, if at == 0 { asked_by(rules, rule, new_at) } else { [] })
     scope = Scope { input, fact: columns.map(column => atom.terms[column]), people }
     checks = scope.repeated_variables(key.size) + scope.take_differences(edit differences)
 
-    known = scope.input + scope.fact
-    next = atoms_left.min_by(other => likely_cost(atoms[other], other >= rule.body.size, known))
     wanted = copy rule.head.terms + differences.flat_map(((left, right)) => [left, right])
-    output = if next is some(next_at) {
-      needed = wanted + atoms_left.flat_map(other => atoms[other].terms)
-      input_terms(atoms[next_at], known, needed)
+    output = if later.first() is some(next) {
+      needed = wanted + later.flat_map(other => other.atom.terms)
+      input_terms(next.atom, scope.input + scope.fact, needed)
     } else {
       rule.head.terms
     }
 
     // A sieve can answer for a plain atom about one person, but for no other.
-    unsieved = atoms_left.filter(
-      other => other >= rule.body.size or used_variables(atoms[other], lone).size > 1
-    )
-    told_apart = wanted + unsieved.flat_map(other => atoms[other].terms)
+    unsieved = later.filter(other => other.is_denied or used_variables(other.atom, lone).size > 1)
+    told_apart = wanted + unsieved.flat_map(other => other.atom.terms)
     steps.push(Step {
-      atom: proof_only(at),
-      is_denied,
+      place: proof_only(literal.place),
+      is_denied: literal.is_denied,
       layout: Layout { relation: atom.relation, columns },
-      age: age_of(at, new_at),
+      age: if literal.is_denied { :either } else { age_of(literal.place, new_at) },
       input: scope.input.map(term => scope.slot(term)),
       fact: scope.fact.map(term => scope.slot(term)),
       key_size: key.size,
@@ -197,31 +186,10 @@ fn plan_join(rules: Rules, rule: Rule, new_at: Size, stages: Stages, people: Peo
       ),
     })
 
-    at = next
-      else return Join { relation: rule.head.relation, start: stages.start_of(rule), seed, steps }
     input = output
   }
-}
 
-// How many rows an atom is likely to make of each one, from the fewest to the most. A denial can't
-// be judged until all its variables are known, which they are once the body has been joined.
-type Fanout = at_most_one | a_family | any_group | the_same_for_every_row | not_ready
-
-fn likely_matches(atom: Atom, is_denied: Bool, known: [Term]) -> Fanout {
-  if is_denied {
-    is_ready = atom.terms.all(term => term is :anyone or is_known(term, known))
-    return if is_ready { :at_most_one } else { :not_ready }
-  }
-
-  is_linked = atom.terms.any(term => term is :variable(_) and known.has(term))
-  if not is_linked { return :the_same_for_every_row }
-  if atom.terms.all(term => is_known(term, known)) { return :at_most_one }
-  if atom.relation == rules.parent { :a_family } else { :any_group }
-}
-
-// Among atoms of one kind, the one with the most people known is likely to match the fewest facts.
-fn likely_cost(atom: Atom, is_denied: Bool, known: [Term]) -> (Int, Int) {
-  (Int(likely_matches(atom, is_denied, known)), -key_columns(atom, known).size)
+  Join { relation: rule.head.relation, start: stages.start_of(rule), seed, steps }
 }
 
 fn is_known(term: Term, known: [Term]) -> Bool {

@@ -43,7 +43,8 @@ spec fn is_join_of(join: Join, stages: Stages, rule: Rule, new_at: Size) -> Bool
     and join.start == stages.start_of(rule)
     and denies_only(join.steps, rule)
     and join.steps.size == rule.body.size + rule.denials.size
-    and every at in 0..join.steps.size { has_step_for(join.steps, rule, new_at, at) }
+    and (every at in 0..rule.body.size { joins_atom(join.steps, rule, at, age_of(at, new_at)) })
+    and every at in 0..rule.denials.size { judges_denial(join.steps, rule, at) }
 }
 
 // Whether each denied step looks at all the facts of a relation that the rule denies.
@@ -56,17 +57,24 @@ spec fn denies_only(steps: [Step], rule: Rule) -> Bool {
   }
 }
 
-spec fn has_step_for(steps: [Step], rule: Rule, new_at: Size, at: Size) -> Bool {
-  any step in steps {
-    is_step_for(step, rule, at) and step.age == age_of(at, new_at)
+// Whether some step joins this atom of the rule's body, and reads its facts of this age.
+spec fn joins_atom(steps: [Step], rule: Rule, at: Size, age: Age) -> Bool {
+  at < rule.body.size and any step in steps {
+    not step.is_denied
+      and step.place == at
+      and step.layout.relation == rule.body[at].relation
+      and step.age == age
   }
 }
 
-spec fn is_step_for(step: Step, rule: Rule, at: Size) -> Bool {
-  at < rule.body.size + rule.denials.size
-    and step.atom == at
-    and step.is_denied == (at >= rule.body.size)
-    and step.layout.relation == rule.atom(at).relation
+// Whether some step judges this one of the rule's denials, on all the facts.
+spec fn judges_denial(steps: [Step], rule: Rule, at: Size) -> Bool {
+  at < rule.denials.size and any step in steps {
+    step.is_denied
+      and step.place == at
+      and step.layout.relation == rule.denials[at].atom.relation
+      and step.age is :either
+  }
 }
 
 // Whether the rule has each join that could match, of those that begin at its first `count` atoms.
@@ -116,9 +124,8 @@ pub spec fn follow_up(joins: [Join], stage: Size, stages: Stages, rules: Rules) 
 pub spec fn Join.opens(self, rule: Rule) -> Bool {
   @relation == rule.head.relation
     and @steps.size == rule.body.size + rule.denials.size
-    and every at in 0..@steps.size {
-      any step in @steps { is_step_for(step, rule, at) and step.age is :either }
-    }
+    and (every at in 0..rule.body.size { joins_atom(@steps, rule, at, :either) })
+    and every at in 0..rule.denials.size { judges_denial(@steps, rule, at) }
 }
 
 pub spec fn Layout.is_main(self) -> Bool {

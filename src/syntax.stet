@@ -12,6 +12,8 @@ pub type Term = variable(Text) | name(Text) | anyone
 
 pub data Atom { relation: Text, terms: List<Term> }
 
+pub fn Atom.variables(self) -> List<Term> { @terms.filter(term => term is :variable(_)) }
+
 // A condition that begins with `not`, and the line of that word.
 pub data Denial { line: Int, atom: Atom }
 
@@ -28,13 +30,10 @@ pub data Rule {
 // The atoms of the body, and then the denied ones.
 pub fn Rule.atoms(self) -> List<Atom> {
   claim result.size == @body.size + @denials.size
-  claim every at, atom in result { atom == @atom(at) }
+  claim every at, atom in @body { result[at] == atom }
+  claim every at, denial in @denials { result[@body.size + at] == denial.atom }
 
   @body + @denials.map(denial => denial.atom)
-}
-
-pub spec fn Rule.atom(self, at: Size) -> Atom {
-  if at < @body.size { @body[at] } else { @denials[at - @body.size].atom }
 }
 
 pub fn Rule.compared_terms(self) -> List<Term> {

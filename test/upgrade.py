@@ -8,7 +8,7 @@ import subprocess
 
 PROJECT = pathlib.Path(__file__).resolve().parent.parent
 EDITS = [
-    ("plan", "atoms_left.min_by(", "atoms_left.reversed().min_by("),
+    ("join_order", "order.push(literal)", "order.push(literal)\n    left.reverse()"),
     ("syntax", "rule.body.push(", "rule.body.insert(0, "),
     ("people", "names.sort()", "names.sort()\n  names.reverse()"),
     ("runs", "crc.crc32c(place, ", "crc.crc32c(~place, "),
