@@ -25,18 +25,17 @@ pub fn run(edit space: Workspace, progress: Progress, join: Join, edit found: So
     .filled_by(join.steps.size, at => at)
     .filter(at => not join.steps[at].is_denied)
     .sorted_by(at => sizes[at])
-  var sieve = Sieve.new(), input = SortedRows.in_memory(join.seed, join.seed.size), rows = 1
+  var sieve = Sieve.new(join.steps)
+  var input = SortedRows.in_memory(join.seed, join.seed.size), rows = 1
   for at, step in join.steps {
     // A step that only asks multiplies nothing, so it's not worth reading more for.
     affordable = if step.only_asks() { 0 } else { rows * facts_per_row }
     unread.retain(later => later > at)
     while not unread.is_empty() and sizes[unread[0]] <= affordable {
-      sieve.narrow(space, progress, join.steps[unread.remove(0)])
+      sieve.narrow(space, progress, unread.remove(0))
     }
 
-    matches_once =
-      step.any_match_will_do and not unread.any(later => step.finds_someone_for(join.steps[later]))
-    lookup = Lookup { step, sieve, rows, matches_once }
+    lookup = Lookup { step, sieve, rows, is_one_match_enough: sieve.is_one_match_enough(at) }
     if at == join.steps.size - 1 { return lookup.run(edit space, progress, input, edit found) }
 
     var output = Sorter.new(step.output.size)
@@ -48,7 +47,7 @@ pub fn run(edit space: Workspace, progress: Progress, join: Join, edit found: So
 }
 
 // A step as it's taken in this round, with at most this many input rows.
-type Lookup { step: read Step, sieve: read Sieve, rows: Int, matches_once: Bool }
+type Lookup { step: read Step, sieve: read Sieve, rows: Int, is_one_match_enough: Bool }
 
 fn Lookup.run(
   self,
@@ -80,7 +79,7 @@ fn Lookup.run(
       for column, source in step.output { joined[column] = look_up(source, row, fact) }
       output.push(edit space, joined)
       count += 1
-      not @matches_once
+      not @is_one_match_enough
     })
   })
 

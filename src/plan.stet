@@ -34,7 +34,8 @@ fn age_of(at: Size, new_at: Size) -> Age {
 // Where a step finds a person: in the plan itself, in the row that it took, or in the fact.
 pub type Source = person(Person) | input(Size) | fact(Size)
 
-// What a column of a step's input rows or facts stands for.
+// What a column of a step's input rows or facts stands for. A variable that appears only once in
+// its rule is `anyone`.
 pub type Slot = person(Person) | variable(Text) | anyone
 
 pub data Check { left: Source, right: Source, are_same: Bool }
@@ -51,9 +52,7 @@ pub data Step {
   key_size: Size,
   checks: List<Check>,
   output: List<Source>,
-
-  // Whether one match is enough for a row, provided that the later steps are sure to accept it.
-  any_match_will_do: Bool,
+  wanted: List<Slot>,  // Whom the conclusion and the later steps' checks need.
 }
 
 // Facts that have the same first `used_size` people are alike, since the step looks no further.
@@ -66,10 +65,8 @@ pub fn Step.used_size(self) -> Size {
 // Whether the step needs nobody from a fact, and so only asks whether there is one.
 pub fn Step.only_asks(self) -> Bool { @used_size() == @key_size }
 
-// Whether the later step asks about a variable that this one is the first to find.
-pub fn Step.finds_someone_for(self, later: Step) -> Bool {
-  @fact[@key_size..].any(slot => slot is :variable(_) and later.fact.has(slot))
-}
+// The variables that this step is the first to find.
+pub fn Step.found(self) -> List<Slot> { @fact[@key_size..].filter(slot => slot is :variable(_)) }
 
 // `seed` is the first step's only input row. The last step's output rows are facts of `relation`.
 // Its rule waits until the stage `start`.
@@ -157,7 +154,7 @@ fn plan_join(rules: Rules, rule: Rule, new_at: Size, stages: Stages, people: Peo
     (atom, later) = (literal.atom, order[at + 1..])
     key = key_columns(atom, input)
     columns = column_order(atom, key, if at == 0 { asked_by(rules, rule, new_at) } else { [] })
-    scope = Scope { input, fact: columns.map(column => atom.terms[column]), people }
+    scope = Scope { input, fact: columns.map(column => atom.terms[column]), people, lone }
     checks = scope.repeated_variables(key.size) + scope.take_differences(edit differences)
 
     wanted = copy rule.head.terms + differences.flat_map(((left, right)) => [left, right])
@@ -168,9 +165,6 @@ fn plan_join(rules: Rules, rule: Rule, new_at: Size, stages: Stages, people: Peo
       rule.head.terms
     }
 
-    // A sieve can answer for a plain atom about one person, but for no other.
-    unsieved = later.filter(other => other.is_denied or used_variables(other.atom, lone).size > 1)
-    told_apart = wanted + unsieved.flat_map(other => other.atom.terms)
     steps.push(Step {
       place: proof_only(literal.place),
       is_denied: literal.is_denied,
@@ -181,9 +175,7 @@ fn plan_join(rules: Rules, rule: Rule, new_at: Size, stages: Stages, people: Peo
       key_size: key.size,
       checks,
       output: output.map(term => scope.source(term)),
-      any_match_will_do: scope.fact[key.size..].all(
-        term => term is :anyone or not told_apart.has(term)
-      ),
+      wanted: wanted.map(term => scope.slot(term)),
     })
 
     input = output
@@ -243,12 +235,12 @@ fn input_terms(atom: Atom, known: [Term], needed: [Term]) -> List<Term> {
 }
 
 // What each column of a step's input rows and facts stands for.
-type Scope { input: List<Term>, fact: List<Term>, people: read People }
+type Scope { input: List<Term>, fact: List<Term>, people: read People, lone: [Text] }
 
 fn Scope.slot(self, term: Term) -> Slot {
   match term {
     :name(name) => :person(@people.number(name))
-    :variable(variable) => :variable(variable)
+    :variable(variable) => if @lone.has(variable) { :anyone } else { :variable(variable) }
     :anyone => :anyone
   }
 }

@@ -7,15 +7,21 @@ import ./plan { Slot, Step }
 import ./progress { Progress }
 import ./runs { Workspace }
 
-// Who each variable could still be. One that isn't listed could be anyone.
-pub type Sieve { candidates: Map<Text, BitSet> = Map() }
+pub type Sieve {
+  steps: [Step],  // Those of the join.
 
-pub fn Sieve.new() -> Sieve { Sieve {} }
+  // Who each variable could still be. One that isn't listed could be anyone.
+  candidates: Map<Text, BitSet> = Map(),
+  has_read: List<Bool>,  // For each step, whether its facts have narrowed the candidates.
+}
 
-// Keeps just the candidates who are in a fact that this step could match.
-pub fn Sieve.narrow(edit self, space: Workspace, progress: Progress, step: Step) {
-  require not step.is_denied
+pub fn Sieve.new(steps: [Step]) -> Sieve { Sieve { steps, has_read: steps.map(_ => false) } }
 
+// Keeps just the candidates who are in a fact that the step at `at` could match.
+pub fn Sieve.narrow(edit self, space: Workspace, progress: Progress, at: Size) {
+  require not @steps[at].is_denied
+
+  step = @steps[at]
   filter = @filter(step.fact)
   var seen = step.fact.map(_ => BitSet.new())
   var facts = Merge.of(space, progress.runs(step.layout, step.age))
@@ -26,6 +32,26 @@ pub fn Sieve.narrow(edit self, space: Workspace, progress: Progress, step: Step)
   for column, slot in step.fact {
     if slot is :variable(variable) { @candidates[variable] = seen[column] }
   }
+
+  @has_read[at] = true
+}
+
+// Whether the step at `at` can stop at each row's first match. It can if it makes no difference
+// whom that match finds: neither the conclusion nor a later check needs them, and each later step
+// that asks about them is sure to accept whoever gets through the sieve.
+pub fn Sieve.is_one_match_enough(self, at: Size) -> Bool {
+  step = @steps[at]
+  step.found().all(variable => {
+    not step.wanted.has(variable) and every later in at + 1..@steps.size {
+      not @steps[later].fact.has(variable) or @vouches_for(later)
+    }
+  })
+}
+
+// Whether the step is sure to have a fact for every candidate. The sieve keeps people and not
+// pairs, so it can only know that of a step about one person. It never reads a denied step.
+fn Sieve.vouches_for(self, at: Size) -> Bool {
+  @has_read[at] and @steps[at].fact.count(slot => slot is :variable(_)) == 1
 }
 
 // Who may be in some of a row's columns.
