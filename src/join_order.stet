@@ -25,8 +25,14 @@ pub fn beginning_at(rule: Rule, first: Size) -> List<Literal> {
   proved require first < rule.body.size
   claim are_all_of(rule, result)
 
-  var left = literals_of(rule), order = List<Literal>(), found = Set<Term>(), next = first
+  all = literals_of(rule)
+  var left = copy all, order = List<Literal>(), found = Set<Term>(), next = first
   loop {
+    invariant order.size + left.size == all.size
+    invariant every literal in all { order.has(literal) or left.has(literal) }
+    invariant (every literal in order { all.has(literal) })
+      and every literal in left { all.has(literal) }
+
     literal = left.remove(next)
     found.extend(literal.atom.variables())
     order.push(literal)
@@ -36,6 +42,8 @@ pub fn beginning_at(rule: Rule, first: Size) -> List<Literal> {
 
 // The plain atoms come first, so they win a tie.
 fn literals_of(rule: Rule) -> List<Literal> {
+  claim are_all_of(rule, result)
+
   plain = List.filled_by(rule.body.size, place => {
     Literal { atom: rule.body[place], is_denied: false, place }
   })

@@ -3,11 +3,12 @@
 import ./matches { Matches }
 import ./merge { Merge }
 import ./people { Person }
-import ./plan { Join, Source, Step }
+import ./plan { Join }
 import ./progress { Progress }
 import ./runs { Workspace }
 import ./sieve { Sieve }
 import ./sorter { SortedRows, Sorter }
+import ./steps { Source, Step }
 
 // The sieve reads this many facts in less time than a row takes to be sorted and looked up. Keeping
 // within that means that a sieve which drops nobody never costs much.

@@ -1,10 +1,10 @@
 // Finds the facts that a step has to join with a row, leaving out those that could add nothing.
 import ./merge { Merge }
 import ./people { Person }
-import ./plan { Step }
 import ./progress { Progress }
 import ./runs { Workspace }
 import ./sieve { Filter }
+import ./steps { Step }
 
 pub type Matches {
   facts: Merge,

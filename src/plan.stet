@@ -1,13 +1,15 @@
 // Turns rules into the joins that each round runs, and lists the indexes that those read.
 //
-// A rule gets one join for each atom of its body, which begins with that atom's new facts. Each
-// step of a join takes rows of the people found so far, looks each row up in one index, and passes
-// on just the people who are still needed. A denied atom gets a step, but begins no join.
+// A rule gets one join for each atom of its body, which begins with that atom's new facts. A denied
+// atom gets a step, but begins no join. join_order.stet orders a join's atoms, indexing.stet picks
+// the index that each is looked up in, and steps.stet works out the rest of each step.
+import ./indexing
 import ./join_order
 import ./people { People, Person }
 import ./rules { Rules }
 import ./stages { Stages }
-import ./syntax { Atom, Rule, Term }
+import ./steps { Step, StepPlanner }
+import ./syntax { Rule }
 
 part plan_spec
 
@@ -30,43 +32,6 @@ pub table Age | takes_old: Bool | takes_new: Bool {
 fn age_of(at: Size, new_at: Size) -> Age {
   if at < new_at { :older } else if at == new_at { :newest } else { :either }
 }
-
-// Where a step finds a person: in the plan itself, in the row that it took, or in the fact.
-pub type Source = person(Person) | input(Size) | fact(Size)
-
-// What a column of a step's input rows or facts stands for. A variable that appears only once in
-// its rule is `anyone`.
-pub type Slot = person(Person) | variable(Text) | anyone
-
-pub data Check { left: Source, right: Source, are_same: Bool }
-
-// A fact matches an input row if their first `key_size` people are the same, and the checks pass.
-// A denied step passes on just the rows whose key no fact has, and has no checks.
-pub data Step {
-  place: ProofOnly<Size>,  // Its atom's place in the rule's body, or else among its denials.
-  is_denied: Bool,
-  layout: Layout,
-  age: Age,
-  input: List<Slot>,
-  fact: List<Slot>,
-  key_size: Size,
-  checks: List<Check>,
-  output: List<Source>,
-  wanted: List<Slot>,  // Whom the conclusion and the later steps' checks need.
-}
-
-// Facts that have the same first `used_size` people are alike, since the step looks no further.
-pub fn Step.used_size(self) -> Size {
-  sources = @checks.flat_map(check => [check.left, check.right]) + @output
-  sources.filter_map(source => if source is :fact(column) { column + 1 } else { none }).max()
-    else @key_size
-}
-
-// Whether the step needs nobody from a fact, and so only asks whether there is one.
-pub fn Step.only_asks(self) -> Bool { @used_size() == @key_size }
-
-// The variables that this step is the first to find.
-pub fn Step.found(self) -> List<Slot> { @fact[@key_size..].filter(slot => slot is :variable(_)) }
 
 // `seed` is the first step's only input row. The last step's output rows are facts of `relation`.
 // Its rule waits until the stage `start`.
@@ -144,141 +109,18 @@ fn plan_join(rules: Rules, rule: Rule, new_at: Size, stages: Stages, people: Peo
   claim is_join_of(result, stages, rule, new_at)
 
   order = join_order.beginning_at(rule, new_at)
-  lone = rule.lone_variables()
-
-  // These are the differences that no step has checked yet.
-  var differences = copy rule.differences
-  var steps = List<Step>(), input = input_terms(order[0].atom, [], [])
-  seed = input.map(term => if term is :name(name) { people.number(name) } else { placeholder })
+  var planner = StepPlanner.new(rule, order[0].atom, people), steps = List<Step>()
+  seed = planner.seed()
   for at, literal in order {
-    (atom, later) = (literal.atom, order[at + 1..])
-    key = key_columns(atom, input)
-    columns = column_order(atom, key, if at == 0 { asked_by(rules, rule, new_at) } else { [] })
-    scope = Scope { input, fact: columns.map(column => atom.terms[column]), people, lone }
-    checks = scope.repeated_variables(key.size) + scope.take_differences(edit differences)
-
-    wanted = copy rule.head.terms + differences.flat_map(((left, right)) => [left, right])
-    output = if later.first() is some(next) {
-      needed = wanted + later.flat_map(other => other.atom.terms)
-      input_terms(next.atom, scope.input + scope.fact, needed)
+    columns = if at == 0 {
+      indexing.first_columns(rules, rule, new_at)
     } else {
-      rule.head.terms
+      indexing.lookup_columns(literal.atom, planner.input)
     }
 
-    steps.push(Step {
-      place: proof_only(literal.place),
-      is_denied: literal.is_denied,
-      layout: Layout { relation: atom.relation, columns },
-      age: if literal.is_denied { :either } else { age_of(literal.place, new_at) },
-      input: scope.input.map(term => scope.slot(term)),
-      fact: scope.fact.map(term => scope.slot(term)),
-      key_size: key.size,
-      checks,
-      output: output.map(term => scope.source(term)),
-      wanted: wanted.map(term => scope.slot(term)),
-    })
-
-    input = output
+    age: Age = if literal.is_denied { :either } else { age_of(literal.place, new_at) }
+    steps.push(planner.next_step(literal, columns, age, order[at + 1..]))
   }
 
   Join { relation: rule.head.relation, start: stages.start_of(rule), seed, steps }
-}
-
-fn is_known(term: Term, known: [Term]) -> Bool {
-  match term {
-    :name(_) => true
-    :variable(_) => known.has(term)
-    :anyone => false
-  }
-}
-
-// The columns that an atom can be looked up by.
-fn key_columns(atom: Atom, known: [Term]) -> List<Size> {
-  List.filled_by(atom.terms.size, c => Size(c)).filter(c => is_known(atom.terms[c], known))
-}
-
-fn used_variables(atom: Atom, lone: [Text]) -> List<Term> {
-  atom.terms.filter(term => term is :variable(variable) and not lone.has(variable))
-}
-
-// The key comes first, and then the preferred columns.
-fn column_order(atom: Atom, key: [Size], preferred: [Size]) -> List<Size> {
-  List
-    .filled_by(atom.terms.size, c => Size(c))
-    .sorted_by(c => (not key.has(c), not preferred.has(c)))
-}
-
-// If another of the rule's joins only asks whether this atom has a fact, these are the columns that
-// it asks by. Its index has to be kept anyway, and has the facts that are alike side by side.
-fn asked_by(rules: Rules, rule: Rule, at: Size) -> List<Size> {
-  used = used_variables(rule.body[at], rule.lone_variables())
-  for other, atom in rule.body {
-    if other != at and used.all(term => atom.terms.has(term)) and rules.is_derived(atom.relation) {
-      return key_columns(rule.body[at], used)
-    }
-  }
-
-  []
-}
-
-// A row can't be empty, so one that has nobody to pass on holds this, which nothing reads.
-const placeholder: Person = 0
-
-// What a step's input rows hold: the atom's key, and then the other variables that are needed.
-fn input_terms(atom: Atom, known: [Term], needed: [Term]) -> List<Term> {
-  var terms = key_columns(atom, known).map(column => atom.terms[column])
-  for term in known {
-    if term is :variable(_) and needed.has(term) { terms.push_unique(term) }
-  }
-
-  if terms.is_empty() { [:anyone] } else { terms }
-}
-
-// What each column of a step's input rows and facts stands for.
-type Scope { input: List<Term>, fact: List<Term>, people: read People, lone: [Text] }
-
-fn Scope.slot(self, term: Term) -> Slot {
-  match term {
-    :name(name) => :person(@people.number(name))
-    :variable(variable) => if @lone.has(variable) { :anyone } else { :variable(variable) }
-    :anyone => :anyone
-  }
-}
-
-fn Scope.source(self, term: Term) -> Source {
-  match term {
-    :name(name) => :person(@people.number(name))
-    :anyone => :person(placeholder)
-    :variable(_) => {
-      if @input.find(term) is some(column) { return :input(column) }
-      :fact(@fact.find(term) else panic("a rule's variables are all found by its atoms"))
-    }
-  }
-}
-
-// A variable that first appears twice in one atom has to be the same person both times.
-fn Scope.repeated_variables(self, key_size: Size) -> List<Check> {
-  var checks = List<Check>()
-  for column in key_size..@fact.size {
-    if @fact[column] is :variable(_) and @fact[..column].find(@fact[column]) is some(first) {
-      checks.push(Check { left: :fact(first), right: :fact(column), are_same: true })
-    }
-  }
-
-  checks
-}
-
-// Takes the differences whose two sides are both known by this step.
-fn Scope.take_differences(self, edit differences: List<(Term, Term)>) -> List<Check> {
-  known = @input + @fact
-  var checks = List<Check>()
-  for (left, right) in replace(edit differences, []) {
-    if is_known(left, known) and is_known(right, known) {
-      checks.push(Check { left: @source(left), right: @source(right), are_same: false })
-    } else {
-      differences.push((left, right))
-    }
-  }
-
-  checks
 }

@@ -1,5 +1,6 @@
 import random
 import ./records { Records }
+import ./steps { Check, placeholder }
 
 fn plan_of(text: Str) -> Plan {
   parsed = Rules.parse(text)

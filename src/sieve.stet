@@ -3,9 +3,9 @@
 import bitset { BitSet }
 import ./merge { Merge }
 import ./people { Person }
-import ./plan { Slot, Step }
 import ./progress { Progress }
 import ./runs { Workspace }
+import ./steps { Slot, Step }
 
 pub type Sieve {
   steps: [Step],  // Those of the join.
