@@ -37,14 +37,20 @@ pub proof fn each_new_combination_is_tried_once(is_new: [Bool], new_at: Size) {
   claim tries(is_new, new_at) == (is_new.find(true) == new_at)
 }
 
-// Whether this is the rule's join that begins at `new_at`, with one step for each of its atoms.
+// Whether this is the rule's join that begins at `new_at`.
 spec fn is_join_of(join: Join, stages: Stages, rule: Rule, new_at: Size) -> Bool {
   join.relation == rule.head.relation
     and join.start == stages.start_of(rule)
     and denies_only(join.steps, rule)
-    and join.steps.size == rule.body.size + rule.denials.size
-    and (every at in 0..rule.body.size { joins_atom(join.steps, rule, at, age_of(at, new_at)) })
-    and every at in 0..rule.denials.size { judges_denial(join.steps, rule, at) }
+    and has_step_for_each_atom(join.steps, rule, new_at)
+}
+
+spec fn has_step_for_each_atom(steps: [Step], rule: Rule, new_at: Size) -> Bool {
+  opaque
+
+  steps.size == rule.body.size + rule.denials.size
+    and (every at in 0..rule.body.size { joins_atom(steps, rule, at, age_of(at, new_at)) })
+    and every at in 0..rule.denials.size { judges_denial(steps, rule, at) }
 }
 
 // Whether each denied step looks at all the facts of a relation that the rule denies.
