@@ -50,6 +50,7 @@ pub fn run(edit space: Workspace, progress: Progress, join: Join, edit found: So
 // A step as it's taken in this round, with at most this many input rows.
 type Lookup { step: read Step, sieve: read Sieve, rows: Int, is_one_match_enough: Bool }
 
+// Returns how many rows it added to the output.
 fn Lookup.run(
   self,
   edit space: Workspace,
@@ -57,34 +58,74 @@ fn Lookup.run(
   take input: SortedRows,
   edit output: Sorter,
 ) -> Int {
-  (step, row_filter) = (@step, @sieve.filter(@step.input))
-  var joined = List.filled(step.output.size, Person(0)), count = 0
-  if step.only_asks() {
-    var facts = Merge.of(space, progress.runs(step.layout, step.age))
-    input.each(row => {
-      if not row_filter.passes(row) or not passes_checks(step, row, []) { return }
-      if facts.has(row[..step.key_size]) == step.is_denied { return }
-      for column, source in step.output { joined[column] = look_up(source, row, []) }
-      output.push(edit space, joined)
-      count += 1
-    })
-
-    return count
+  if @step.only_asks() {
+    @filter_rows(edit space, progress, input, edit output)
+  } else {
+    @extend_rows(edit space, progress, input, edit output)
   }
+}
 
+// Passes on each row whose key some fact has or, if the step is denied, whose key none has.
+fn Lookup.filter_rows(
+  self,
+  edit space: Workspace,
+  progress: Progress,
+  take input: SortedRows,
+  edit output: Sorter,
+) -> Int {
+  (step, row_filter) = (@step, @sieve.filter(@step.input))
+  var facts = Merge.of(space, progress.runs(step.layout, step.age)), emitter = Emitter.of(step)
+  input.each(row => {
+    if not row_filter.passes(row) or not passes_checks(step, row, []) { return }
+    if facts.has(row[..step.key_size]) == step.is_denied { return }
+    emitter.emit(row, [], edit space, edit output)
+  })
+
+  emitter.count
+}
+
+// Passes on each row once for each fact that matches it, with the people whom that fact adds.
+fn Lookup.extend_rows(
+  self,
+  edit space: Workspace,
+  progress: Progress,
+  take input: SortedRows,
+  edit output: Sorter,
+) -> Int {
+  // A key's matches are only kept for the next row with that key. A single row, such as the seed,
+  // has no next one, so copying its matches would waste time and a buffer.
   max_kept = if @rows > 1 { space.buffer_rows } else { 0 }
+  (step, row_filter) = (@step, @sieve.filter(@step.input))
   var facts = Matches.of(space, progress, step, @sieve.filter(step.fact), max_kept)
+  var emitter = Emitter.of(step)
   input.each(row => if row_filter.passes(row) {
     facts.each(row[..step.key_size], fact => {
       if not passes_checks(step, row, fact) { return true }
-      for column, source in step.output { joined[column] = look_up(source, row, fact) }
-      output.push(edit space, joined)
-      count += 1
+      emitter.emit(row, fact, edit space, edit output)
       not @is_one_match_enough
     })
   })
 
-  count
+  emitter.count
+}
+
+// Makes a step's output rows, and counts them. Each is built in `joined`, to save allocating it.
+type Emitter { sources: [Source], joined: List<Person>, count: Int = 0 }
+
+fn Emitter.of(step: Step) -> Emitter {
+  Emitter { sources: step.output, joined: List.filled(step.output.size, 0) }
+}
+
+fn Emitter.emit(
+  edit self,
+  row: [Person],
+  fact: [Person],
+  edit space: Workspace,
+  edit output: Sorter,
+) {
+  for column, source in @sources { @joined[column] = look_up(source, row, fact) }
+  output.push(edit space, @joined)
+  @count += 1
 }
 
 fn passes_checks(step: Step, row: [Person], fact: [Person]) -> Bool {
