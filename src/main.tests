@@ -15,9 +15,32 @@ const ancestry = """
   ancestor(a, d) if parent(a, c) and ancestor(c, d).
   """
 
+const all_ancestors = "db query 'ancestor(a, d)'"
+const family_ancestors = "Ann,Bo\nAnn,Cy\nAnn,Di\nBo,Cy\nBo,Di\nCy,Di\n"
+
+const family_rounds = [
+  "round 1: 3 derived, 3 new\n",
+  "round 2: 2 derived, 2 new\n",
+  "round 3: 1 derived, 1 new\n",
+  "round 4: 0 derived, 0 new\n",
+]
+
+const finished = "finished in round 4\n"
+const starts_over = "kin: the records or rules have changed, so evaluation starts over\n"
+
+const records_damaged =
+  "the store's file records.bin is damaged; load the records again, with --replace"
+
+const rules_damaged = "the store's file rules.bin is damaged; set the rules again"
+
+// Runs a test's commands on a machine that has these files.
+fn with_files(files: [(Str, [u8])], scene: fn()) {
+  scenarios.run(main, autostart: false, files: files, scene: scene)
+}
+
 // Runs a test's commands on a machine whose store, db, has the family's records and those rules.
 fn with_family(scene: fn()) {
-  scenarios.run(main, autostart: false, files: [("family.csv", family)], () => {
+  with_files([("family.csv", family)], () => {
     expect output_of("db load family.csv") == "the store has 3 records\n"
     set_rules_to(ancestry)
     scene()
@@ -36,9 +59,19 @@ fn output_of(arguments: Str) -> Text {
   outcome.stdout
 }
 
+fn round_lines(output: Str) -> List<Text> {
+  output.lines().filter(line => line.starts_with("round")).map(line => copy line)
+}
+
 fn refusal(exit_code: Int, message: Str) -> CommandResult {
   CommandResult { exit_code, stderr: "kin: {message}\n" }
 }
+
+fn warnings(messages: [Text]) -> Text {
+  messages.map(message => "kin: warning: {message}\n").join("")
+}
+
+fn all_files() -> Map<Text, List<u8>> { main_host().edit_disk(disk => copy disk.files) }
 
 fn flip_a_bit(path: Str, position: Int) {
   var contents = read_file_bytes(path) else panic("{path} is missing")
@@ -70,10 +103,6 @@ test "a mistake in the records changes nothing" with scenarios {
   })
 }
 
-fn warnings(messages: [Text]) -> Text {
-  messages.map(message => "kin: warning: {message}\n").join("")
-}
-
 const joined_csv =
   "parent,child\nAl,Bo\nAl,Cy\nBo,Di\nParent,Child\nCy,Ed\nNan,Ed\nDi,Fay\nXan,Yul\n"
 
@@ -81,7 +110,7 @@ const ditto_csv = "parent,child,note\nNan,Gil,exiled\nNan,Hal,\"\nNan,Ivo,\"\n"
 
 // Runs a test's commands on a machine whose store, db, has the records from those two files.
 fn with_slips(scene: fn()) {
-  scenarios.run(main, autostart: false, () => {
+  with_files([], () => {
     write_file("joined.csv", joined_csv)
     write_file("ditto.csv", ditto_csv)
     expect run_command("db load joined.csv") == CommandResult {
@@ -230,7 +259,7 @@ test "a name with a comma isn't reported as two people" with scenarios {
 
 test "each of two loops is listed and warned of, until it's mended" with scenarios {
   (three, one) = (`Al, Bo, "Cy, Jr" are their own ancestors`, "Ed is their own ancestor")
-  scenarios.run(main, autostart: false, () => {
+  with_files([], () => {
     write_file("f.csv", "parent,child\nAl,Bo\nBo,\"Cy, Jr\"\n\"Cy, Jr\",Al\nBo,Di\nEd,Ed\n")
     expect run_command("db load f.csv")
       == CommandResult { stdout: "the store has 5 records\n", stderr: warnings([three, one]) }
@@ -386,11 +415,6 @@ test "damaged rules are reported" (position: u8) with scenarios {
   })
 }
 
-const records_damaged =
-  "the store's file records.bin is damaged; load the records again, with --replace"
-
-const rules_damaged = "the store's file rules.bin is damaged; set the rules again"
-
 test "lost records aren't taken for an empty dynasty" with scenarios {
   with_family(() => {
     _ = output_of(all_ancestors)
@@ -514,16 +538,6 @@ test "a command that looks during a first save sees no damage" with scenarios {
   })
 }
 
-const family_rounds = [
-  "round 1: 3 derived, 3 new\n",
-  "round 2: 2 derived, 2 new\n",
-  "round 3: 1 derived, 1 new\n",
-  "round 4: 0 derived, 0 new\n",
-]
-
-const finished = "finished in round 4\n"
-const starts_over = "kin: the records or rules have changed, so evaluation starts over\n"
-
 test "a run goes on from the last completed round" with scenarios {
   with_family(() => {
     done = each(0..4)
@@ -567,7 +581,7 @@ const earlier_stores = embed "stores/"
 
 test "a store that another build paused or finished gives the right answers" with scenarios {
   store = each("paused", "finished", "other_plan")
-  scenarios.run(main, autostart: false, files: earlier_stores, () => {
+  with_files(earlier_stores, () => {
     expect output_of("{store} query 'heir(p, c)'") == "Al,Bo\nBo,Cy\nCy,Di\n"
     expect run_command("{store} query 'parent(p, \"Cy\")'")
       == CommandResult { stdout: "Bo,Cy\nXan,Cy\n" }
@@ -578,7 +592,7 @@ const upgraded = "kin: the program has changed, so evaluation starts over\n"
 
 test "progress that doesn't say which build made it is from another program" with scenarios {
   store = each("paused", "finished", "other_plan")
-  scenarios.run(main, autostart: false, files: earlier_stores, () => {
+  with_files(earlier_stores, () => {
     expect output_of("{store} status") == "out of date: the program has changed\n"
     expect run_command("{store} {each("run", "query 'heir(p, c)'")}").stderr == upgraded
   })
@@ -620,7 +634,7 @@ test "the reason that's given for starting over is the true one" (events: [Event
 test "an older store is protected whole by its next change" with scenarios {
   (change, lost) =
     (each("add Di Ed", "remove Al Bo", "rename Al Zo", "rules new.rules"), each("records", "rules"))
-  scenarios.run(main, autostart: false, files: earlier_stores, () => {
+  with_files(earlier_stores, () => {
     write_file("new.rules", ancestry)
     _ = output_of("finished {change}")
     remove_file("finished/{lost}.bin")
@@ -632,7 +646,7 @@ test "an older store is protected whole by its next change" with scenarios {
 test "a store that never had records works, even an older one" with scenarios {
   // The last four bytes are the checksum.
   older = "royal(\"Al\").  # Draft 294.\nLL6k"
-  scenarios.run(main, autostart: false, files: [("older/rules.bin", older)], () => {
+  with_files([("older/rules.bin", older)], () => {
     expect output_of("older query 'royal(x)'") == "Al\n"
     write_file("royal.rules", `royal("Al").`)
     expect output_of("saga rules royal.rules") == "the store has 1 rule\n"
@@ -641,7 +655,7 @@ test "a store that never had records works, even an older one" with scenarios {
 }
 
 test "heirs are found by a query that follows a paused run" with scenarios {
-  scenarios.run(main, autostart: false, () => {
+  with_files([], () => {
     write_file("f.csv", "parent,child\nAl,Bo\nBo,Cy\nCy,Di\nXan,Cy\n")
     expect output_of("db load f.csv") == "the store has 4 records\n"
     expect output_of(`db query 'parent(p, "Cy")'`) == "Bo,Cy\nXan,Cy\n"
@@ -673,14 +687,15 @@ test "a change that is undone costs no progress" with scenarios {
   })
 }
 
+fn advice_to_restart(file: Str) -> CommandResult {
+  refusal(3, "the store's file {file} is damaged; derive the facts again, with run --restart")
+}
+
 test "damaged progress is reported, and a restart mends it" (position: u8) with scenarios {
   with_family(() => {
     _ = output_of("db run --rounds 2")
     flip_a_bit("db/progress.bin", position)
-    expect run_command("db run") == refusal(
-      3,
-      "the store's file progress.bin is damaged; derive the facts again, with run --restart",
-    )
+    expect run_command("db run") == advice_to_restart("progress.bin")
     expect output_of("db run --restart").ends_with(finished)
   })
 }
@@ -705,9 +720,6 @@ test "status says how far evaluation has got" with scenarios {
     expect output_of("db status") == "out of date: the records or rules have changed\n"
   })
 }
-
-const all_ancestors = "db query 'ancestor(a, d)'"
-const family_ancestors = "Ann,Bo\nAnn,Cy\nAnn,Di\nBo,Cy\nBo,Di\nCy,Di\n"
 
 test "a query prints the facts that match, in order" with scenarios {
   with_family(() => {
@@ -786,7 +798,7 @@ test "a rule can deny a record or a stated fact" with scenarios {
 }
 
 test "founders, half-siblings and the childless are found, until a record is added" with scenarios {
-  scenarios.run(main, autostart: false, () => {
+  with_files([], () => {
     write_file(
       "f.csv",
       "parent,child\nAl,Bo\nMa,Bo\nAl,Cy\nMa,Cy\nAl,Di\nNan,Di\nBo,Ed\nEd,Fay\nXan,Yul\nYul,Zed\n",
@@ -809,7 +821,7 @@ test "founders, half-siblings and the childless are found, until a record is add
     )
     expect output_of("db rules not.rules") == "the store has 10 rules\n"
     expect run_command("db query 'full(x, y)'")
-      == CommandResult { stdout: "Bo,Cy\nCy,Bo\n", stderr: nobody_named(["Mab"]) }
+      == CommandResult { stdout: "Bo,Cy\nCy,Bo\n", stderr: warnings(["nobody is named Mab"]) }
 
     write_file(
       "circle.rules",
@@ -860,10 +872,6 @@ test "a query can't begin with not" with scenarios {
   })
 }
 
-fn nobody_named(names: [Str]) -> Text {
-  names.map(name => "kin: warning: nobody is named {name}\n").join("")
-}
-
 test "each name that's in no record and no conclusion is warned of once" with scenarios {
   with_family(() => {
     set_rules_to("""
@@ -871,7 +879,7 @@ test "each name that's in no record and no conclusion is warned of once" with sc
       heir(x) if house(x, "Tudor") and parent("Ann", x).
       heir(x) if parent("Anne", x) and parent(x, "Anne").
       """)
-    in_rules = nobody_named(["Kit", "Anne"])
+    in_rules = warnings(["nobody is named Kit", "nobody is named Anne"])
     for command in ["run --rounds 0", "run", "run"] {
       expect run_command("db {command}").stderr == in_rules
     }
@@ -880,7 +888,7 @@ test "each name that's in no record and no conclusion is warned of once" with sc
       == CommandResult { stdout: "Bo,Tudor\n", stderr: in_rules }
     expect run_command(`db query 'heir("Anne")'`) == CommandResult { stderr: in_rules }
     expect run_command(`db query 'parent("Zed", "Zed")'`)
-      == CommandResult { stderr: in_rules + nobody_named(["Zed"]) }
+      == CommandResult { stderr: in_rules + warnings(["nobody is named Zed"]) }
 
     expect run_command("db add Anne Kit").stderr == ""
     expect run_command("db run").stderr == starts_over
@@ -901,10 +909,7 @@ test "a damaged run is never taken for an answer" (position: u8) with scenarios 
   with_family(() => {
     _ = output_of("db run")
     flip_a_bit("db/facts/0.run", position)
-    expect run_command("db query 'parent(a, b)'") == refusal(
-      3,
-      "the store's file facts/0.run is damaged; derive the facts again, with run --restart",
-    )
+    expect run_command("db query 'parent(a, b)'") == advice_to_restart("facts/0.run")
   })
 }
 
@@ -922,10 +927,7 @@ test "a run that was made from other records or rules is refused" with scenarios
     }
 
     write_file("db/facts/0.run", read_file_bytes("other/facts/0.run") else panic("no run"))
-    expect run_command("db query 'parent(a, b)'") == refusal(
-      3,
-      "the store's file facts/0.run is damaged; derive the facts again, with run --restart",
-    )
+    expect run_command("db query 'parent(a, b)'") == advice_to_restart("facts/0.run")
   })
 }
 
@@ -943,10 +945,6 @@ const waiting_ancestry = """
   ancestor(a, d) if parent(a, d).
   ancestor(a, d) if parent(a, m) and ancestor(m, d) and not young(a).
   """
-
-fn round_lines(output: Str) -> List<Text> {
-  output.lines().filter(line => line.starts_with("round")).map(line => copy line)
-}
 
 fn run_files() -> List<Text> {
   main_host().edit_disk(disk => disk.files.keys().filter(path => path.contains("facts/")).sorted())
@@ -1038,8 +1036,6 @@ fn while_locked<R>(scene: fn() -> R) -> R {
   })
 }
 
-fn all_files() -> Map<Text, List<u8>> { main_host().edit_disk(disk => copy disk.files) }
-
 test "a command that changes the store or evaluates waits its turn" with scenarios {
   command = each(
     "db load other.csv",
@@ -1130,30 +1126,24 @@ test "a character is renamed in the records and the rules" with scenarios {
 
     """
   zoric = `"Zoric ""the Red"""`
-  scenarios.run(
-    main,
-    autostart: false,
-    files: [("people.csv", people), ("line.rules", line)],
-    () => {
-      expect output_of("saga load people.csv") == "the store has 5 records\n"
-      expect output_of("saga rules line.rules") == "the store has 4 rules\n"
-      expect output_of(`saga rename Aldric 'Zoric "the Red"'`) == "changed 2 records and 2 rules\n"
-      expect output_of("saga rules") == """
-        # "Aldric" takes the throne.
-        royal({zoric}).   royal("Aldric II").
-        royal(c) if royal(p) and parent(p, c).
-        rival(x) if parent(p, {zoric}) and parent(p, x)
-          and not parent({zoric}, x) and x != {zoric}.  # Aldric's brothers
+  with_files([("people.csv", people), ("line.rules", line)], () => {
+    expect output_of("saga load people.csv") == "the store has 5 records\n"
+    expect output_of("saga rules line.rules") == "the store has 4 rules\n"
+    expect output_of(`saga rename Aldric 'Zoric "the Red"'`) == "changed 2 records and 2 rules\n"
+    expect output_of("saga rules") == """
+      # "Aldric" takes the throne.
+      royal({zoric}).   royal("Aldric II").
+      royal(c) if royal(p) and parent(p, c).
+      rival(x) if parent(p, {zoric}) and parent(p, x)
+        and not parent({zoric}, x) and x != {zoric}.  # Aldric's brothers
 
-        """
-      expect run_command("saga rename Maud Wystan")
-        == refusal(1, "somebody is already named Wystan")
-      expect run_command("saga rename Aldric Edric") == refusal(1, "nobody is named Aldric")
-      expect output_of("saga rename ' Aldric II ' Cedric") == "changed 1 record and 1 rule\n"
-      expect output_of("saga query 'royal(x)'") == "Berengar\nCedric\n{zoric}\n"
-      expect read_file("people.csv") == people and read_file("line.rules") == line
-    },
-  )
+      """
+    expect run_command("saga rename Maud Wystan") == refusal(1, "somebody is already named Wystan")
+    expect run_command("saga rename Aldric Edric") == refusal(1, "nobody is named Aldric")
+    expect output_of("saga rename ' Aldric II ' Cedric") == "changed 1 record and 1 rule\n"
+    expect output_of("saga query 'royal(x)'") == "Berengar\nCedric\n{zoric}\n"
+    expect read_file("people.csv") == people and read_file("line.rules") == line
+  })
 }
 
 // Ann is in both the records and these rules, Di only in the records, and York only in the rules.
