@@ -97,8 +97,6 @@ test "a mistake in the records changes nothing" with scenarios {
     expect run_command("db load lost.csv") == refusal(2, "lost.csv: no such file or folder")
     expect run_command("db remove Bo Ann")
       == refusal(1, "no record says that Bo is a parent of Ann")
-    expect run_command("typo records")
-      == refusal(1, "there is no store at typo; load some records to make one")
     expect output_of("db records") == family
   })
 }
@@ -204,10 +202,14 @@ test "each cell that spans lines and each repeated header is warned of, in the f
   })
 }
 
-test "a folder that isn't a store is left alone" with scenarios {
+test "a folder that's missing or isn't a store is refused" with scenarios {
   with_family(() => {
-    expect run_command("db/.. run")
-      == refusal(1, "there is no store at db/..; load some records to make one")
+    for (folder, command) in [("typo", "records"), ("db/..", "run")] {
+      expect run_command("{folder} {command}")
+        == refusal(1, "there is no store at {folder}; load some records to make one")
+    }
+
+    expect output_of("db records") == family
   })
 }
 
@@ -282,7 +284,6 @@ test "each of two loops is listed and warned of, until it's mended" with scenari
 
     expect run_command("db remove 'Cy, Jr' Al")
       == CommandResult { stdout: "the store has 4 records\n", stderr: warnings([one]) }
-    expect output_of("db status") == "out of date: the records or rules have changed\n"
   })
 }
 
@@ -336,28 +337,44 @@ test "a misspelt variable is warned of when the rules are set, and not by a quer
       stderr: warnings([only_once(6, "mid"), only_once(6, "mdi")]),
     }
 
-    write_file("blank.rules", " \n")
-    expect run_command("db rules blank.rules") == refusal(1, blank_refused)
-    for (query, answers) in [
-      ("'relative(y)'", "Bo\nCy\nDi\nEd\nFay\nYul\n"),
-      ("'inner(a, d)'", "Al,Bo\nAl,Cy\nAl,Di\nBo,Di\n"),
-      ("--count 'grand(g, c)'", "63\n"),
-    ] {
-      expect run_command("db query {query}") == CommandResult { stdout: answers }
-    }
+    expect run_command("db query --count 'grand(g, c)'") == CommandResult { stdout: "63\n" }
+  })
+}
 
+test "heroes' blood relatives are found, and so are descendants who have their own" with scenarios {
+  with_files([], () => {
+    write_file(
+      "f.csv",
+      "parent,child\nAl,Bo\nAl,Cy\nBo,Di\nCy,Ed\nNan,Ed\nDi,Fay\nXan,Yul\nNan,Gil\nNan,Hal\nPa,Kit\n",
+    )
+    _ = output_of("db load f.csv")
+    set_rules_to("""
+      {ancestry}
+      hero("Di"). hero("Yul").
+      relative(y) if hero(x) and ancestor(a, x) and ancestor(a, y).
+      inner(a, d) if ancestor(a, d) and ancestor(d, _).
+      """)
+    expect run_command("db query 'relative(y)'")
+      == CommandResult { stdout: "Bo\nCy\nDi\nEd\nFay\nYul\n" }
+    expect run_command("db query 'inner(a, d)'")
+      == CommandResult { stdout: "Al,Bo\nAl,Cy\nAl,Di\nBo,Di\n" }
+  })
+}
+
+test "a file that has only a comment clears the rules" with scenarios {
+  with_family(() => {
+    _ = output_of(all_ancestors)
     write_file("none.rules", "# No rules for now.\n")
     expect output_of("db rules none.rules") == "the store has 0 rules\n"
   })
 }
 
-const blank_refused = "blank.rules is empty; to clear the rules, give a file with only a comment"
-
-test "an empty file doesn't erase the rules" with scenarios {
+test "a file that's empty or only white space doesn't erase the rules" with scenarios {
   with_family(() => {
-    write_file("blank.rules", "")
-    expect run_command("db rules blank.rules") == refusal(1, blank_refused)
-    expect output_of("db rules") == ancestry
+    write_file("blank.rules", each("", " \n"))
+    expect run_command("db rules blank.rules")
+      == refusal(1, "blank.rules is empty; to clear the rules, give a file with only a comment")
+    expect output_of("db rules") == ancestry and output_of(all_ancestors) == family_ancestors
   })
 }
 
@@ -721,6 +738,14 @@ test "status says how far evaluation has got" with scenarios {
   })
 }
 
+test "status is out of date once a record that a query used is removed" with scenarios {
+  with_family(() => {
+    _ = output_of(all_ancestors)
+    _ = output_of("db remove Bo Cy")
+    expect output_of("db status") == "out of date: the records or rules have changed\n"
+  })
+}
+
 test "a query prints the facts that match, in order" with scenarios {
   with_family(() => {
     expect run_command(all_ancestors) == CommandResult { stdout: family_ancestors }
@@ -771,6 +796,11 @@ test "a mistake in a query is pointed out" with scenarios {
       == refusal(1, "ancestor takes 2 people, but has 1 here")
     expect run_command("db query ancestor")
       == refusal(1, "the query: line 1, column 9: expected `(`")
+  })
+}
+
+test "a query about somebody unknown is warned of, and has no answers" with scenarios {
+  with_family(() => {
     expect run_command(`db query 'ancestor("Zed", x)'`)
       == CommandResult { stderr: "kin: warning: nobody is named Zed\n" }
   })
@@ -823,6 +853,19 @@ test "founders, half-siblings and the childless are found, until a record is add
     expect run_command("db query 'full(x, y)'")
       == CommandResult { stdout: "Bo,Cy\nCy,Bo\n", stderr: warnings(["nobody is named Mab"]) }
 
+    childless = "Cy,childless royal\nDi,childless royal\n"
+    expect output_of("db query 'is(x, what)'")
+      == "Al,founder\n{childless}Fay,childless royal\nMa,founder\nXan,founder\nYul,commoner\nZed,commoner\n"
+    expect output_of("db add Fay Xan") == "the store has 11 records\n"
+    expect output_of("db query 'is(x, what)'")
+      == "Al,founder\n{childless}Ma,founder\nZed,childless royal\n"
+  })
+}
+
+test "rules with a circle through `not`, or a variable that only a `not` has, change nothing"
+    with scenarios {
+  with_family(() => {
+    _ = output_of("db run")
     write_file(
       "circle.rules",
       """
@@ -838,13 +881,6 @@ test "founders, half-siblings and the childless are found, until a record is add
       expect outcome.exit_code == 1 and outcome.stdout == "" and all_files() == files
       expect outcome.stderr.starts_with("kin: {file}: line 1: ") and outcome.stderr.contains(word)
     }
-
-    childless = "Cy,childless royal\nDi,childless royal\n"
-    expect output_of("db query 'is(x, what)'")
-      == "Al,founder\n{childless}Fay,childless royal\nMa,founder\nXan,founder\nYul,commoner\nZed,commoner\n"
-    expect output_of("db add Fay Xan") == "the store has 11 records\n"
-    expect output_of("db query 'is(x, what)'")
-      == "Al,founder\n{childless}Ma,founder\nZed,childless royal\n"
   })
 }
 
@@ -1114,22 +1150,32 @@ test "wherever the disk fills, only the last completed round's files are left" w
   })
 }
 
-test "a character is renamed in the records and the rules" with scenarios {
-  people =
-    "parent,child\nAldric,Berengar\nMaud,Berengar\nBerengar,Aldric II\nOsric,Aldric\nOsric,Wystan\n"
-  line = """
-    # "Aldric" takes the throne.
-    royal("Aldric").   royal("Aldric II").
-    royal(c) if royal(p) and parent(p, c).
-    rival(x) if parent(p, " Aldric ") and parent(p, x)
-      and not parent("Aldric", x) and x != "Aldric".  # Aldric's brothers
+const royal_records =
+  "parent,child\nAldric,Berengar\nMaud,Berengar\nBerengar,Aldric II\nOsric,Aldric\nOsric,Wystan\n"
 
-    """
-  zoric = `"Zoric ""the Red"""`
-  with_files([("people.csv", people), ("line.rules", line)], () => {
+const royal_rules = """
+  # "Aldric" takes the throne.
+  royal("Aldric").   royal("Aldric II").
+  royal(c) if royal(p) and parent(p, c).
+  rival(x) if parent(p, " Aldric ") and parent(p, x)
+    and not parent("Aldric", x) and x != "Aldric".  # Aldric's brothers
+
+  """
+
+const zoric = `"Zoric ""the Red"""`
+
+// Runs a test's commands on a store, saga, that has those records and rules with Aldric renamed.
+fn with_aldric_renamed(scene: fn()) {
+  with_files([("people.csv", royal_records), ("line.rules", royal_rules)], () => {
     expect output_of("saga load people.csv") == "the store has 5 records\n"
     expect output_of("saga rules line.rules") == "the store has 4 rules\n"
     expect output_of(`saga rename Aldric 'Zoric "the Red"'`) == "changed 2 records and 2 rules\n"
+    scene()
+  })
+}
+
+test "a rename changes a name wherever a rule has it, but not in a comment" with scenarios {
+  with_aldric_renamed(() => {
     expect output_of("saga rules") == """
       # "Aldric" takes the throne.
       royal({zoric}).   royal("Aldric II").
@@ -1138,11 +1184,21 @@ test "a character is renamed in the records and the rules" with scenarios {
         and not parent({zoric}, x) and x != {zoric}.  # Aldric's brothers
 
       """
+  })
+}
+
+test "after a rename the old name is nobody's, and the other names are still taken" with scenarios {
+  with_aldric_renamed(() => {
     expect run_command("saga rename Maud Wystan") == refusal(1, "somebody is already named Wystan")
     expect run_command("saga rename Aldric Edric") == refusal(1, "nobody is named Aldric")
+  })
+}
+
+test "two renames both show in the answers, and not in the files that were loaded" with scenarios {
+  with_aldric_renamed(() => {
     expect output_of("saga rename ' Aldric II ' Cedric") == "changed 1 record and 1 rule\n"
     expect output_of("saga query 'royal(x)'") == "Berengar\nCedric\n{zoric}\n"
-    expect read_file("people.csv") == people and read_file("line.rules") == line
+    expect read_file("people.csv") == royal_records and read_file("line.rules") == royal_rules
   })
 }
 
