@@ -1,45 +1,46 @@
-// These tests run the real main on a simulated machine.
+// What the tests in end_to_end/ share. They run the real main on a simulated machine.
 import io
 import random
+import system
 import server/scenarios {
   CommandResult, check_all_or_nothing, check_concurrent, main_host, power_loss, read_file,
   read_file_bytes, remove_file, run_command, start_command, write_file,
 }
-import system
-import ./model { Clause, Pattern, Relation }
+import ./model { Pattern, Relation }
+import ./end_to_end/world { World, random_clauses, random_options }
 
-const family = "parent,child\nAnn,Bo\nBo,Cy\nCy,Di\n"
+pub const family = "parent,child\nAnn,Bo\nBo,Cy\nCy,Di\n"
 
-const ancestry = """
+pub const ancestry = """
   ancestor(a, d) if parent(a, d).
   ancestor(a, d) if parent(a, c) and ancestor(c, d).
   """
 
-const all_ancestors = "db query 'ancestor(a, d)'"
-const family_ancestors = "Ann,Bo\nAnn,Cy\nAnn,Di\nBo,Cy\nBo,Di\nCy,Di\n"
+pub const all_ancestors = "db query 'ancestor(a, d)'"
+pub const family_ancestors = "Ann,Bo\nAnn,Cy\nAnn,Di\nBo,Cy\nBo,Di\nCy,Di\n"
 
-const family_rounds = [
+pub const family_rounds = [
   "round 1: 3 derived, 3 new\n",
   "round 2: 2 derived, 2 new\n",
   "round 3: 1 derived, 1 new\n",
   "round 4: 0 derived, 0 new\n",
 ]
 
-const finished = "finished in round 4\n"
-const starts_over = "kin: the records or rules have changed, so evaluation starts over\n"
+pub const finished = "finished in round 4\n"
+pub const starts_over = "kin: the records or rules have changed, so evaluation starts over\n"
 
-const records_damaged =
+pub const records_damaged =
   "the store's file records.bin is damaged; load the records again, with --replace"
 
-const rules_damaged = "the store's file rules.bin is damaged; set the rules again"
+pub const rules_damaged = "the store's file rules.bin is damaged; set the rules again"
 
 // Runs a test's commands on a machine that has these files.
-fn with_files(files: [(Str, [u8])], scene: fn()) {
+pub fn with_files(files: [(Str, [u8])], scene: fn()) {
   scenarios.run(main, autostart: false, files: files, scene: scene)
 }
 
 // Runs a test's commands on a machine whose store, db, has the family's records and those rules.
-fn with_family(scene: fn()) {
+pub fn with_family(scene: fn()) {
   with_files([("family.csv", family)], () => {
     expect output_of("db load family.csv") == "the store has 3 records\n"
     set_rules_to(ancestry)
@@ -47,33 +48,33 @@ fn with_family(scene: fn()) {
   })
 }
 
-fn set_rules_to(text: Str) {
+pub fn set_rules_to(text: Str) {
   write_file("new.rules", text)
   _ = output_of("db rules new.rules")
 }
 
 // Runs a command that has to succeed.
-fn output_of(arguments: Str) -> Text {
+pub fn output_of(arguments: Str) -> Text {
   outcome = run_command(arguments)
   expect outcome.exit_code == 0
   outcome.stdout
 }
 
-fn round_lines(output: Str) -> List<Text> {
+pub fn round_lines(output: Str) -> List<Text> {
   output.lines().filter(line => line.starts_with("round")).map(line => copy line)
 }
 
-fn refusal(exit_code: Int, message: Str) -> CommandResult {
+pub fn refusal(exit_code: Int, message: Str) -> CommandResult {
   CommandResult { exit_code, stderr: "kin: {message}\n" }
 }
 
-fn warnings(messages: [Text]) -> Text {
+pub fn warnings(messages: [Text]) -> Text {
   messages.map(message => "kin: warning: {message}\n").join("")
 }
 
-fn all_files() -> Map<Text, List<u8>> { main_host().edit_disk(disk => copy disk.files) }
+pub fn all_files() -> Map<Text, List<u8>> { main_host().edit_disk(disk => copy disk.files) }
 
-fn flip_a_bit(path: Str, position: Int) {
+pub fn flip_a_bit(path: Str, position: Int) {
   var contents = read_file_bytes(path) else panic("{path} is missing")
   contents[position % contents.size] ^= 1
   write_file(path, contents)
@@ -213,13 +214,6 @@ test "a folder that's missing or isn't a store is refused" with scenarios {
   })
 }
 
-test "records can be queried before there are any rules" with scenarios {
-  with_family(() => {
-    _ = output_of("bare load family.csv")
-    expect output_of(`bare query 'parent("Bo", c)'`) == "Bo,Cy\n"
-  })
-}
-
 test "damaged records are reported, and can be replaced" (position: u8) with scenarios {
   with_family(() => {
     flip_a_bit("db/records.bin", position)
@@ -338,26 +332,6 @@ test "a misspelt variable is warned of when the rules are set, and not by a quer
     }
 
     expect run_command("db query --count 'grand(g, c)'") == CommandResult { stdout: "63\n" }
-  })
-}
-
-test "heroes' blood relatives are found, and so are descendants who have their own" with scenarios {
-  with_files([], () => {
-    write_file(
-      "f.csv",
-      "parent,child\nAl,Bo\nAl,Cy\nBo,Di\nCy,Ed\nNan,Ed\nDi,Fay\nXan,Yul\nNan,Gil\nNan,Hal\nPa,Kit\n",
-    )
-    _ = output_of("db load f.csv")
-    set_rules_to("""
-      {ancestry}
-      hero("Di"). hero("Yul").
-      relative(y) if hero(x) and ancestor(a, x) and ancestor(a, y).
-      inner(a, d) if ancestor(a, d) and ancestor(d, _).
-      """)
-    expect run_command("db query 'relative(y)'")
-      == CommandResult { stdout: "Bo\nCy\nDi\nEd\nFay\nYul\n" }
-    expect run_command("db query 'inner(a, d)'")
-      == CommandResult { stdout: "Al,Bo\nAl,Cy\nAl,Di\nBo,Di\n" }
   })
 }
 
@@ -671,21 +645,6 @@ test "a store that never had records works, even an older one" with scenarios {
   })
 }
 
-test "heirs are found by a query that follows a paused run" with scenarios {
-  with_files([], () => {
-    write_file("f.csv", "parent,child\nAl,Bo\nBo,Cy\nCy,Di\nXan,Cy\n")
-    expect output_of("db load f.csv") == "the store has 4 records\n"
-    expect output_of(`db query 'parent(p, "Cy")'`) == "Bo,Cy\nXan,Cy\n"
-    set_rules_to("""
-      house("Al", "Tudor").
-      house(c, h) if house(p, h) and parent(p, c).
-      heir(p, c) if house(p, h) and house(c, h) and parent(p, c).
-      """)
-    expect output_of("db run --rounds 1") == "round 1: 1 derived, 1 new\nunfinished after round 1\n"
-    expect output_of("db query 'heir(p, c)'") == "Al,Bo\nBo,Cy\nCy,Di\n"
-  })
-}
-
 test "lost progress only starts evaluation over" with scenarios {
   with_family(() => {
     _ = output_of("db run --rounds 2")
@@ -746,19 +705,6 @@ test "status is out of date once a record that a query used is removed" with sce
   })
 }
 
-test "a query prints the facts that match, in order" with scenarios {
-  with_family(() => {
-    expect run_command(all_ancestors) == CommandResult { stdout: family_ancestors }
-    expect output_of(`db query 'ancestor("Bo", _)'`) == "Bo,Cy\nBo,Di\n"
-    expect output_of(`db query 'ancestor(x, "Cy").'`) == "Ann,Cy\nBo,Cy\n"
-    expect output_of(`db query 'ancestor("Di", "Ann")'`) == ""
-    expect output_of(`db query --count 'ancestor(_, _)'`) == "6\n"
-
-    _ = output_of(`db add Di 'Ed, "the Red"'`)
-    expect output_of(`db query 'parent(x, "Ed, ""the Red""")'`) == `Di,"Ed, ""the Red"""` + "\n"
-  })
-}
-
 test "names keep their case, are trimmed and normalized, and sort by code point" with scenarios {
   with_family(() => {
     for child in ["ann", "E\u{301}o", "\u{c9}o", "'\u{a0}Zed '", "Zed", "\u{10400}", "\u{ff21}"] {
@@ -789,122 +735,10 @@ test "a name on the command line has to be UTF-8, as one in a file does" with sc
   })
 }
 
-test "a mistake in a query is pointed out" with scenarios {
-  with_family(() => {
-    expect run_command("db query 'uncle(a, b)'") == refusal(1, "no rule defines uncle")
-    expect run_command("db query 'ancestor(a)'")
-      == refusal(1, "ancestor takes 2 people, but has 1 here")
-    expect run_command("db query ancestor")
-      == refusal(1, "the query: line 1, column 9: expected `(`")
-  })
-}
-
 test "a query about somebody unknown is warned of, and has no answers" with scenarios {
   with_family(() => {
     expect run_command(`db query 'ancestor("Zed", x)'`)
       == CommandResult { stderr: "kin: warning: nobody is named Zed\n" }
-  })
-}
-
-test "a rule can deny a record or a stated fact" with scenarios {
-  with_family(() => {
-    _ = output_of("db add Di Di")
-    set_rules_to("""
-      royal("Bo").
-      founder(p) if parent(p, _) and not parent(_, p).
-      plain(p) if not royal(p) and parent(_, p) and not parent(p, p).
-      orphan(p) if parent(p, _) and not parent(_, _).
-      heir(p) if parent("Bo", p) and not royal("Ann") and not parent("Ann", p).
-      """)
-    for (relation, answers) in [
-      ("founder", "Ann\n"),
-      ("plain", "Cy\n"),
-      ("orphan", ""),
-      ("heir", "Cy\n"),
-    ] {
-      expect output_of("db query '{relation}(x)'") == answers
-    }
-  })
-}
-
-test "founders, half-siblings and the childless are found, until a record is added" with scenarios {
-  with_files([], () => {
-    write_file(
-      "f.csv",
-      "parent,child\nAl,Bo\nMa,Bo\nAl,Cy\nMa,Cy\nAl,Di\nNan,Di\nBo,Ed\nEd,Fay\nXan,Yul\nYul,Zed\n",
-    )
-    expect output_of("db load f.csv") == "the store has 10 records\n"
-    write_file(
-      "not.rules",
-      """
-        full(x, y) if not half(x, y) and sibling(x, y).
-        sibling(x, y) if parent(p, x) and parent(p, y) and x != y.
-        half(x, y) if sibling(x, y) and parent(p, x) and not parent(p, y).
-        half(x, y) if half(y, x).
-        royal("Al").
-        royal(c) if royal(p) and parent(p, c).
-        not("Nan").
-        is(x, "founder") if parent(x, _) and not parent(_, x) and not not(x).
-        is(x, "commoner") if parent(_, x) and not royal(x).
-        is(x, "childless royal") if royal(x) and not parent(x, _) and not parent("Mab", x).
-        """,
-    )
-    expect output_of("db rules not.rules") == "the store has 10 rules\n"
-    expect run_command("db query 'full(x, y)'")
-      == CommandResult { stdout: "Bo,Cy\nCy,Bo\n", stderr: warnings(["nobody is named Mab"]) }
-
-    childless = "Cy,childless royal\nDi,childless royal\n"
-    expect output_of("db query 'is(x, what)'")
-      == "Al,founder\n{childless}Fay,childless royal\nMa,founder\nXan,founder\nYul,commoner\nZed,commoner\n"
-    expect output_of("db add Fay Xan") == "the store has 11 records\n"
-    expect output_of("db query 'is(x, what)'")
-      == "Al,founder\n{childless}Ma,founder\nZed,childless royal\n"
-  })
-}
-
-test "rules with a circle through `not`, or a variable that only a `not` has, change nothing"
-    with scenarios {
-  with_family(() => {
-    _ = output_of("db run")
-    write_file(
-      "circle.rules",
-      """
-        heir(x) if parent(_, x) and not spare(x).
-        spare(x) if rival(x).
-        rival(x) if heir(x).
-        """,
-    )
-    write_file("loose.rules", "childless(p) if parent(_, p) and not parent(p, kid).")
-    files = all_files()
-    for (file, word) in [("circle.rules", "rival"), ("loose.rules", "kid")] {
-      outcome = run_command("db rules {file}")
-      expect outcome.exit_code == 1 and outcome.stdout == "" and all_files() == files
-      expect outcome.stderr.starts_with("kin: {file}: line 1: ") and outcome.stderr.contains(word)
-    }
-  })
-}
-
-test "a round that finds nothing doesn't finish a run while a rule is waiting" with scenarios {
-  with_family(() => {
-    set_rules_to("""
-      looped(p) if parent(p, p) and not parent(p, "Ann").
-      sound(p) if parent(p, _) and not looped(p).
-      """)
-    expect output_of("db run --rounds 2")
-      == "round 1: 0 derived, 0 new\nround 2: 0 derived, 0 new\nunfinished after round 2\n"
-    expect output_of("db status") == "unfinished after round 2\nparent: 3\nlooped: 0\nsound: 0\n"
-    expect output_of("db run")
-      == "resuming after round 2\nround 3: 3 derived, 3 new\nround 4: 0 derived, 0 new\n{finished}"
-    expect output_of("db status") == "{finished}parent: 3\nlooped: 0\nsound: 3\n"
-  })
-}
-
-test "a query can't begin with not" with scenarios {
-  with_family(() => {
-    expect run_command("db query 'not parent(_, x)'") == refusal(
-      1,
-      "the query: line 1, column 1: a query can't begin with `not`; put it in a rule, and ask about that",
-    )
   })
 }
 
@@ -1318,66 +1152,6 @@ test "status never takes the records from before a rename and the rules from aft
     set_rules_to(heirs)
     (first, second) = each(("db rename Ann Zoe", "db status"), ("db status", "db rename Ann Zoe"))
     check_concurrent(first, second, reads: ["db status"])
-  })
-}
-
-// What the model believes that the store holds.
-type World { records: List<(Text, Text)>, clauses: List<Clause> }
-
-fn World.random(edit rng: random.Rng, has_not: Bool) -> World {
-  records = List.filled_by(rng.below(7), _ => model.random_record(edit rng))
-  World { records, clauses: random_clauses(edit rng, has_not) }
-}
-
-fn random_clauses(edit rng: random.Rng, has_not: Bool) -> List<Clause> {
-  if has_not { model.random_clauses_with_not(edit rng) } else { model.random_clauses(edit rng) }
-}
-
-fn World.save(self) {
-  write_file("world.csv", "parent,child\n" + @records.map(((p, c)) => "{p},{c}\n").join(""))
-  _ = output_of("db load --replace world.csv")
-  set_rules_to(@clauses.map(clause => clause.written()).join("\n"))
-}
-
-// Expects the model's answers for every relation, and for one query that picks among them.
-fn World.check_answers(self, edit rng: random.Rng, db: Str) {
-  expected = model.solve(@records, @clauses)
-  for relation in Relation.all {
-    everything = Pattern { relation, terms: List.filled(relation.width, "_") }
-    for query in [everything, model.random_pattern(edit rng, relation)] {
-      expect output_of("{db} query '{query.written()}'") == expected.answers(query)
-    }
-  }
-}
-
-// With a small buffer, even these few facts spill to disk and take several blocks.
-fn random_options(edit rng: random.Rng) -> Text { "db --buffer {[1, 2, 5, 1000][rng.below(4)]}" }
-
-test "each round and each answer is the model's" (seed: u64) with scenarios {
-  set_time_limit(120s)
-  var rng = random.new(seed)
-  with_family(() => {
-    world = World.random(edit rng, has_not: false)
-    world.save()
-    rounds = round_lines(output_of("{random_options(edit rng)} run"))
-    expect rounds.map(line => copy line.cut_text(", ").1 else "")
-      == model.solve(world.records, world.clauses).new_facts.map(count => "{count} new")
-    world.check_answers(edit rng, "db")
-  })
-}
-
-test "the order of the rules and of their conditions never changes the answers" (seed: u64)
-    with scenarios {
-  set_time_limit(120s)
-  has_not = each(false, true)
-  var rng = random.new(seed)
-  with_family(() => {
-    world = World.random(edit rng, has_not)
-    world.save()
-    var shuffled = world.clauses.map(clause => clause.shuffled(edit rng))
-    rng.shuffle(edit shuffled)
-    set_rules_to(shuffled.join("\n"))
-    world.check_answers(edit rng, "db")
   })
 }
 
