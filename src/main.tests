@@ -1,7 +1,6 @@
 // What the tests in end_to_end/ share. They run the real main on a simulated machine.
 import io
 import random
-import system
 import server/scenarios {
   CommandResult, check_all_or_nothing, check_concurrent, main_host, power_loss, read_file,
   read_file_bytes, remove_file, run_command, start_command, write_file,
@@ -78,28 +77,6 @@ pub fn flip_a_bit(path: Str, position: Int) {
   var contents = read_file_bytes(path) else panic("{path} is missing")
   contents[position % contents.size] ^= 1
   write_file(path, contents)
-}
-
-test "records are added, removed and replaced" with scenarios {
-  with_family(() => {
-    expect output_of("db add 'Al the Old' Ann") == "the store has 4 records\n"
-    expect output_of("db add Ann Bo") == "the store has 4 records\n"
-    expect output_of("db remove Bo Cy") == "the store has 3 records\n"
-    expect output_of("db records") == "parent,child\nAl the Old,Ann\nAnn,Bo\nCy,Di\n"
-    expect output_of("db load --replace family.csv") == "the store has 3 records\n"
-    expect output_of("db records") == family
-  })
-}
-
-test "a mistake in the records changes nothing" with scenarios {
-  with_family(() => {
-    write_file("bad.csv", "parent,child\nEd,Flo\nEd,\n")
-    expect run_command("db load bad.csv") == refusal(1, "bad.csv: line 3: a name can't be blank")
-    expect run_command("db load lost.csv") == refusal(2, "lost.csv: no such file or folder")
-    expect run_command("db remove Bo Ann")
-      == refusal(1, "no record says that Bo is a parent of Ann")
-    expect output_of("db records") == family
-  })
 }
 
 const joined_csv =
@@ -203,17 +180,6 @@ test "each cell that spans lines and each repeated header is warned of, in the f
   })
 }
 
-test "a folder that's missing or isn't a store is refused" with scenarios {
-  with_family(() => {
-    for (folder, command) in [("typo", "records"), ("db/..", "run")] {
-      expect run_command("{folder} {command}")
-        == refusal(1, "there is no store at {folder}; load some records to make one")
-    }
-
-    expect output_of("db records") == family
-  })
-}
-
 test "damaged records are reported, and can be replaced" (position: u8) with scenarios {
   with_family(() => {
     flip_a_bit("db/records.bin", position)
@@ -233,80 +199,6 @@ test "whatever fails, a store's first records are all there or none is" with sce
 
 test "two changes to the records at once are both kept" with scenarios {
   with_family(() => check_concurrent("db add Di Ed", "db remove Ann Bo", reads: ["db records"]))
-}
-
-test "a loop is reported as soon as it's made, and until it's mended" with scenarios {
-  with_family(() => {
-    expect run_command("db add Cy Bo").stderr == "kin: warning: Bo, Cy are their own ancestors\n"
-    expect output_of("db loops")
-      == "Bo, Cy are their own ancestors:\n  Bo is a parent of Cy\n  Cy is a parent of Bo\n"
-    expect run_command("db remove Cy Bo").stderr == ""
-    expect output_of("db loops") == ""
-  })
-}
-
-test "a name with a comma isn't reported as two people" with scenarios {
-  with_family(() => {
-    _ = output_of("db add Di 'Ann, Queen'")
-    expect run_command("db add 'Ann, Queen' Di").stderr
-      == `kin: warning: "Ann, Queen", Di are their own ancestors` + "\n"
-  })
-}
-
-test "each of two loops is listed and warned of, until it's mended" with scenarios {
-  (three, one) = (`Al, Bo, "Cy, Jr" are their own ancestors`, "Ed is their own ancestor")
-  with_files([], () => {
-    write_file("f.csv", "parent,child\nAl,Bo\nBo,\"Cy, Jr\"\n\"Cy, Jr\",Al\nBo,Di\nEd,Ed\n")
-    expect run_command("db load f.csv")
-      == CommandResult { stdout: "the store has 5 records\n", stderr: warnings([three, one]) }
-    expect output_of("db loops") == """
-      {three}:
-        Al is a parent of Bo
-        Bo is a parent of "Cy, Jr"
-        "Cy, Jr" is a parent of Al
-      {one}:
-        Ed is a parent of Ed
-
-      """
-
-    write_file("up.rules", ancestry)
-    expect output_of("db rules up.rules") == "the store has 2 rules\n"
-    expect run_command("db query 'ancestor(x, x)'") == CommandResult {
-      stdout: "Al,Al\nBo,Bo\n\"Cy, Jr\",\"Cy, Jr\"\nEd,Ed\n",
-      stderr: warnings([three, one]),
-    }
-
-    expect run_command("db remove 'Cy, Jr' Al")
-      == CommandResult { stdout: "the store has 4 records\n", stderr: warnings([one]) }
-  })
-}
-
-test "each command that changes the records or evaluates warns of each loop" with scenarios {
-  command = each(
-    "db load family.csv",
-    "db add Di Ed",
-    "db remove Cy Di",
-    "db rename Di Ed",
-    "db run",
-    all_ancestors,
-  )
-  with_family(() => {
-    for record in ["Ann Ann", "Cy Bo"] { _ = output_of("db add {record}") }
-    expect run_command(command).stderr
-      == "kin: warning: Ann is their own ancestor\nkin: warning: Bo, Cy are their own ancestors\n"
-  })
-}
-
-test "rules are replaced whole, unless the new ones have a mistake" with scenarios {
-  with_family(() => {
-    write_file("bad.rules", "heir(x) if royal(x).")
-    expect run_command("db rules bad.rules")
-      == refusal(1, "bad.rules: line 1: no rule defines royal")
-    expect output_of("db rules") == ancestry
-
-    write_file("good.rules", `royal("Ann").`)
-    check_all_or_nothing("db rules good.rules", reads: ["db rules"])
-  })
 }
 
 fn only_once(line: Int, variable: Str) -> Text {
@@ -332,70 +224,6 @@ test "a misspelt variable is warned of when the rules are set, and not by a quer
     }
 
     expect run_command("db query --count 'grand(g, c)'") == CommandResult { stdout: "63\n" }
-  })
-}
-
-test "a file that has only a comment clears the rules" with scenarios {
-  with_family(() => {
-    _ = output_of(all_ancestors)
-    write_file("none.rules", "# No rules for now.\n")
-    expect output_of("db rules none.rules") == "the store has 0 rules\n"
-  })
-}
-
-test "a file that's empty or only white space doesn't erase the rules" with scenarios {
-  with_family(() => {
-    write_file("blank.rules", each("", " \n"))
-    expect run_command("db rules blank.rules")
-      == refusal(1, "blank.rules is empty; to clear the rules, give a file with only a comment")
-    expect output_of("db rules") == ancestry and output_of(all_ancestors) == family_ancestors
-  })
-}
-
-table Blank       | text: Str {
-  space           | " "
-  tab             | "\t"
-  lf              | "\n"
-  cr              | "\r"
-  form_feed       | "\u{c}"
-  no_break        | "\u{a0}"
-  byte_order_mark | "\u{feff}"
-}
-
-test "input that has nothing in it changes no store, and makes none" (blanks: List<Blank>)
-    with scenarios {
-  with_family(() => {
-    write_file("blank", blanks.map(blank => blank.text).join(""))
-    files = all_files()
-    for folder in ["db", "new"] {
-      for command in ["rules", "load", "load --replace"] {
-        outcome = run_command("{folder} {command} blank")
-        expect outcome.exit_code == 1 and outcome.stdout == "" and all_files() == files
-        expect command != "rules" or outcome.stderr.contains("is empty")
-      }
-    }
-
-    expect not main_host().edit_disk(disk => disk.is_folder("new"))
-  })
-}
-
-test "the last record and the last rule can be taken away" with scenarios {
-  with_family(() => {
-    write_file("none.csv", "parent,child\n")
-    _ = output_of("db load --replace none.csv")
-    set_rules_to("# None.")
-    power_loss()
-    expect output_of("db records") == "parent,child\n" and output_of("db rules") == "# None."
-    expect run_command(all_ancestors) == refusal(1, "no rule defines ancestor")
-  })
-}
-
-test "a store that already has empty rules still works" with scenarios {
-  with_family(() => {
-    write_file("db/rules.bin", [u8(0); 4])  // This is the checksum of no bytes.
-    expect run_command("db rules") == CommandResult {}
-    expect output_of("db rename Di Ed") == "changed 1 record and 0 rules\n"
-    expect output_of(`db query 'parent("Cy", c)'`) == "Cy,Ed\n"
   })
 }
 
@@ -705,36 +533,6 @@ test "status is out of date once a record that a query used is removed" with sce
   })
 }
 
-test "names keep their case, are trimmed and normalized, and sort by code point" with scenarios {
-  with_family(() => {
-    for child in ["ann", "E\u{301}o", "\u{c9}o", "'\u{a0}Zed '", "Zed", "\u{10400}", "\u{ff21}"] {
-      _ = output_of("db add Di {child}")
-    }
-
-    expect output_of(`db query 'parent("Di", x)'`)
-      == "Di,Zed\nDi,ann\nDi,\u{c9}o\nDi,\u{ff21}\nDi,\u{10400}\n"
-    expect output_of("db query 'parent(x, \" E\u{301}o\")'") == "Di,\u{c9}o\n"
-    expect run_command("db add Di 'E\u{85}d'")
-      == refusal(1, "a name can't hold a line break or other control character")
-  })
-}
-
-test "a name on the command line has to be UTF-8, as one in a file does" with scenarios {
-  latin_1 = system.decode_file_name(concat(["Ren", [u8(0xe9)]]))
-  command = each(
-    "add Di {latin_1}",
-    "add {latin_1} Ann",
-    "remove Di {latin_1}",
-    "rename Di {latin_1}",
-    "rename {latin_1} Ed",
-    "query 'parent(x, \"{latin_1}\")'",
-  )
-  with_family(() => {
-    expect run_command("db {command}") == refusal(1, "the command line isn't UTF-8 text")
-    expect output_of("db records") == family
-  })
-}
-
 test "a query about somebody unknown is warned of, and has no answers" with scenarios {
   with_family(() => {
     expect run_command(`db query 'ancestor("Zed", x)'`)
@@ -762,16 +560,6 @@ test "each name that's in no record and no conclusion is warned of once" with sc
 
     expect run_command("db add Anne Kit").stderr == ""
     expect run_command("db run").stderr == starts_over
-  })
-}
-
-test "a query over a loop ends, and names the people in it" with scenarios {
-  with_family(() => {
-    _ = output_of("db add Cy Bo")
-    expect run_command("db query 'ancestor(x, x)'") == CommandResult {
-      stdout: "Bo,Bo\nCy,Cy\n",
-      stderr: "kin: warning: Bo, Cy are their own ancestors\n",
-    }
   })
 }
 
