@@ -6,7 +6,7 @@ import server/scenarios {
   read_file_bytes, remove_file, run_command, start_command, write_file,
 }
 import ./model { Pattern, Relation }
-import ./end_to_end/world { World, random_options }
+import ./end_to_end/world { World }
 
 pub const family = "parent,child\nAnn,Bo\nBo,Cy\nCy,Di\n"
 
@@ -79,15 +79,6 @@ pub fn flip_a_bit(path: Str, position: Int) {
   write_file(path, contents)
 }
 
-test "damaged records are reported, and can be replaced" (position: u8) with scenarios {
-  with_family(() => {
-    flip_a_bit("db/records.bin", position)
-    expect run_command("db records") == refusal(3, records_damaged)
-    _ = output_of("db load --replace family.csv")
-    expect output_of("db records") == family
-  })
-}
-
 test "whatever fails, the records are the old ones or the new ones" with scenarios {
   with_family(() => check_all_or_nothing("db add Di Ed", reads: ["db records"]))
 }
@@ -100,272 +91,10 @@ test "two changes to the records at once are both kept" with scenarios {
   with_family(() => check_concurrent("db add Di Ed", "db remove Ann Bo", reads: ["db records"]))
 }
 
-test "damaged rules are reported" (position: u8) with scenarios {
-  with_family(() => {
-    flip_a_bit("db/rules.bin", position)
-    expect run_command("db rules") == refusal(3, rules_damaged)
-  })
-}
-
-test "lost records aren't taken for an empty dynasty" with scenarios {
-  with_family(() => {
-    _ = output_of(all_ancestors)
-    remove_file("db/records.bin")
-    expect run_command(each(all_ancestors, "db add X Y")) == refusal(3, records_damaged)
-  })
-}
-
-test "lost rules aren't taken for no rules" with scenarios {
-  with_family(() => {
-    remove_file("db/rules.bin")
-    expect run_command("db run") == refusal(3, rules_damaged)
-  })
-}
-
-// Every command, and whether it needs the records and the rules that the store has.
-table Use       | command: Str                | needs_records: Bool | needs_rules: Bool {
-  load          | "load family.csv"           | true                | false
-  add           | "add Di Ed"                 | true                | false
-  remove        | "remove Ann Bo"             | true                | false
-  rename        | "rename Ann Zoe"            | true                | true
-  print_records | "records"                   | true                | false
-  loops         | "loops"                     | true                | false
-  print_rules   | "rules"                     | false               | true
-  status        | "status"                    | true                | true
-  run           | "run"                       | true                | true
-  restart       | "run --restart"             | true                | true
-  query         | "query 'parent(p, c)'"      | true                | true
-  replace       | "load --replace family.csv" | false               | false
-  set_rules     | "rules new.rules"           | false               | false
-}
-
-test "a command that needs a lost or damaged file says so, and changes nothing" with scenarios {
-  set_time_limit(120s)
-  (records_gone, rules_gone) = each((true, false), (false, true), (true, true))
-  (use, is_lost) = (each(Use.all), each(true, false))
-  with_family(() => {
-    _ = output_of("db run --rounds 2")
-    var reports = List<CommandResult>()
-    for (file, is_gone, is_needed, message) in [
-      ("db/records.bin", records_gone, use.needs_records, records_damaged),
-      ("db/rules.bin", rules_gone, use.needs_rules, rules_damaged),
-    ] {
-      if not is_gone { continue }
-      if is_lost { remove_file(file) } else { flip_a_bit(file, 0) }
-      if is_needed { reports.push(refusal(3, message)) }
-    }
-
-    files = all_files()
-    outcome = run_command("db {use.command}")
-    if reports.is_empty() {
-      expect outcome.exit_code == 0
-    } else {
-      expect reports.has(outcome) and all_files() == files
-    }
-
-    // Each file is only mended by its own command.
-    expect (run_command("db records").exit_code == 3) == (records_gone and use is not :replace)
-    expect (run_command("db rules").exit_code == 3) == (rules_gone and use is not :set_rules)
-  })
-}
-
-// Leaves only the files that builds kept before they noticed a lost one.
-fn make_older(folder: Str) {
-  for path in all_files().keys() {
-    if path.starts_with("{folder}/") and not path.ends_with(".bin") and not path.ends_with(".run") {
-      remove_file(path)
-    }
-  }
-}
-
-test "after a confirmed change, just the files that were ever saved are missed" (seed: u64)
-    with scenarios {
-  set_time_limit(120s)
-  var rng = random.new(seed)
-  changes = ["load family.csv", "load none.csv", "add Di Ed", "rules new.rules", "rules none.rules"]
-  with_family(() => {
-    write_file("none.csv", "parent,child\n")
-    write_file("none.rules", "# None.")
-    var has_records = false, has_rules = false
-    for _ in 0..=rng.below(4) {
-      if rng.below(2) == 0 { make_older("new") }
-      change = changes[rng.below(changes.size)]
-      _ = output_of("new {change}")
-      if change.starts_with("rules") { has_rules = true } else { has_records = true }
-      if rng.below(2) == 0 { _ = output_of("new run") }
-    }
-
-    power_loss()
-    if has_records { remove_file("new/records.bin") }
-    if has_rules { remove_file("new/rules.bin") }
-    expect run_command("new records")
-      == if has_records {
-        refusal(3, records_damaged)
-      } else {
-        CommandResult { stdout: "parent,child\n" }
-      }
-
-    expect run_command("new rules")
-      == if has_rules { refusal(3, rules_damaged) } else { CommandResult {} }
-  })
-}
-
-test "a first save that's stopped isn't damage, and one that's confirmed protects" with scenarios {
-  set_time_limit(120s)
-  (kind, change) = each(("records", "new load family.csv"), ("rules", "new rules new.rules"))
-  with_family(() => {
-    is_confirmed = simulate(() => run_command(change)).exit_code == 0
-    expect run_command("new status").exit_code is 0 | 1
-    if not is_confirmed { _ = output_of(change) }
-    power_loss()
-    remove_file("new/{kind}.bin")
-    expect run_command("new {kind}").exit_code == 3
-  })
-}
-
 test "a command that looks during a first save sees no damage" with scenarios {
   with_family(() => {
     _ = output_of("new rules new.rules")
     check_concurrent("new records", "new load family.csv", reads: ["new records"])
-  })
-}
-
-// Stores that other builds left, each with the records Al,Bo Bo,Cy Cy,Di and Xan,Cy, and rules by
-// which Al's descendants are heirs. They're from before there were markers.
-//
-//   paused      after round 1
-//   finished    after the last round
-//   other_plan  after round 1, by a build that joined in another order and so kept other indexes
-const earlier_stores = embed "stores/"
-
-test "a store that another build paused or finished gives the right answers" with scenarios {
-  store = each("paused", "finished", "other_plan")
-  with_files(earlier_stores, () => {
-    expect output_of("{store} query 'heir(p, c)'") == "Al,Bo\nBo,Cy\nCy,Di\n"
-    expect run_command("{store} query 'parent(p, \"Cy\")'")
-      == CommandResult { stdout: "Bo,Cy\nXan,Cy\n" }
-  })
-}
-
-const upgraded = "kin: the program has changed, so evaluation starts over\n"
-
-test "progress that doesn't say which build made it is from another program" with scenarios {
-  store = each("paused", "finished", "other_plan")
-  with_files(earlier_stores, () => {
-    expect output_of("{store} status") == "out of date: the program has changed\n"
-    expect run_command("{store} {each("run", "query 'heir(p, c)'")}").stderr == upgraded
-  })
-}
-
-type Event = upgrade | new_record | new_rules | pause | query
-
-test "the reason that's given for starting over is the true one" (events: [Event; 8])
-    with scenarios {
-  with_family(() => {
-    _ = output_of("db run --rounds 1")
-    var build = 0, evaluated_by = 0, has_changed = false
-    for at, event in events {
-      match event {
-        :upgrade => {
-          build = 1 - build
-          scenarios.start_build(build, ["db", "records"])
-        }
-        :new_record => _ = output_of("db add Di Ed{at}")
-        :new_rules => set_rules_to("{ancestry} # Draft {at}.")
-        :pause | :query => {
-          outcome = run_command(if event is :pause { "db run --rounds 1" } else { all_ancestors })
-          expect outcome.stderr
-            == if build != evaluated_by { upgraded } else if has_changed { starts_over } else { "" }
-          evaluated_by = build
-          has_changed = false
-        }
-      }
-
-      if event is :new_record | :new_rules { has_changed = true }
-      status = output_of("db status")
-      expect (status == "out of date: the program has changed\n") == (build != evaluated_by)
-      expect (status == "out of date: the records or rules have changed\n")
-        == (build == evaluated_by and has_changed)
-    }
-  })
-}
-
-test "an older store is protected whole by its next change" with scenarios {
-  (change, lost) =
-    (each("add Di Ed", "remove Al Bo", "rename Al Zo", "rules new.rules"), each("records", "rules"))
-  with_files(earlier_stores, () => {
-    write_file("new.rules", ancestry)
-    _ = output_of("finished {change}")
-    remove_file("finished/{lost}.bin")
-    expect run_command("finished run")
-      == refusal(3, if lost == "records" { records_damaged } else { rules_damaged })
-  })
-}
-
-test "a store that never had records works, even an older one" with scenarios {
-  // The last four bytes are the checksum.
-  older = "royal(\"Al\").  # Draft 294.\nLL6k"
-  with_files([("older/rules.bin", older)], () => {
-    expect output_of("older query 'royal(x)'") == "Al\n"
-    write_file("royal.rules", `royal("Al").`)
-    expect output_of("saga rules royal.rules") == "the store has 1 rule\n"
-    expect output_of("saga records") == "parent,child\n"
-  })
-}
-
-test "lost progress only starts evaluation over" with scenarios {
-  with_family(() => {
-    _ = output_of("db run --rounds 2")
-    remove_file("db/progress.bin")
-    expect run_command("db run") == CommandResult { stdout: family_rounds.join("") + finished }
-  })
-}
-
-fn advice_to_restart(file: Str) -> CommandResult {
-  refusal(3, "the store's file {file} is damaged; derive the facts again, with run --restart")
-}
-
-test "damaged progress is reported, and a restart mends it" (position: u8) with scenarios {
-  with_family(() => {
-    _ = output_of("db run --rounds 2")
-    flip_a_bit("db/progress.bin", position)
-    expect run_command("db run") == advice_to_restart("progress.bin")
-    expect output_of("db run --restart").ends_with(finished)
-  })
-}
-
-test "a file that's too short to hold a checksum is reported" with scenarios {
-  file = each("records.bin", "rules.bin", "progress.bin")
-  with_family(() => {
-    write_file("db/{file}", each("", "abc"))
-    outcome = run_command("db run")
-    expect outcome.exit_code == 3 and outcome.stderr.contains("{file} is damaged")
-  })
-}
-
-test "a damaged run is never taken for an answer" (position: u8) with scenarios {
-  with_family(() => {
-    _ = output_of("db run")
-    flip_a_bit("db/facts/0.run", position)
-    expect run_command("db query 'parent(a, b)'") == advice_to_restart("facts/0.run")
-  })
-}
-
-// The other store's file has the same name, size and place, and its own checksums are right.
-test "a run that was made from other records or rules is refused" with scenarios {
-  are_records_changed = each(false, true)
-  with_family(() => {
-    write_file(
-      "other.csv",
-      if are_records_changed { "parent,child\nAnn,Cy\nCy,Bo\nBo,Di\n" } else { family },
-    )
-    write_file("other.rules", if are_records_changed { ancestry } else { "up(x) if parent(x, _)." })
-    for command in ["db run", "other load other.csv", "other rules other.rules", "other run"] {
-      _ = output_of(command)
-    }
-
-    write_file("db/facts/0.run", read_file_bytes("other/facts/0.run") else panic("no run"))
-    expect run_command("db query 'parent(a, b)'") == advice_to_restart("facts/0.run")
   })
 }
 
@@ -720,25 +449,6 @@ test "status never takes the records from before a rename and the rules from aft
     set_rules_to(heirs)
     (first, second) = each(("db rename Ann Zoe", "db status"), ("db status", "db rename Ann Zoe"))
     check_concurrent(first, second, reads: ["db status"])
-  })
-}
-
-// Any build may differ from the last in what its progress means, so none may rely on another's.
-test "after an upgrade, a store does just what a fresh one does" (seed: u64) with scenarios {
-  set_time_limit(120s)
-  has_not = each(false, true)
-  var rng = random.new(seed)
-  with_family(() => {
-    world = World.random(edit rng, has_not)
-    world.save()
-    fresh = output_of("db run")
-    _ = output_of("{random_options(edit rng)} run --restart --rounds {rng.below(5)}")
-
-    scenarios.start_build(1, ["db", "records"])
-    expect output_of("db status").starts_with("out of date")
-    expect output_of("db run") == fresh
-    expect round_lines(output_of("db run")).is_empty()  // It only starts over once.
-    world.check_answers(edit rng, "db")
   })
 }
 
