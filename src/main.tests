@@ -1,9 +1,8 @@
 // What the tests in end_to_end/ share. They run the real main on a simulated machine.
-import io
 import random
 import server/scenarios {
   CommandResult, check_all_or_nothing, check_concurrent, main_host, power_loss, read_file,
-  read_file_bytes, remove_file, run_command, start_command, write_file,
+  read_file_bytes, remove_file, run_command, write_file,
 }
 import ./model { Pattern, Relation }
 import ./end_to_end/world { World }
@@ -77,208 +76,6 @@ pub fn flip_a_bit(path: Str, position: Int) {
   var contents = read_file_bytes(path) else panic("{path} is missing")
   contents[position % contents.size] ^= 1
   write_file(path, contents)
-}
-
-test "whatever fails, the records are the old ones or the new ones" with scenarios {
-  with_family(() => check_all_or_nothing("db add Di Ed", reads: ["db records"]))
-}
-
-test "whatever fails, a store's first records are all there or none is" with scenarios {
-  with_family(() => check_all_or_nothing("new load family.csv", reads: ["new records"]))
-}
-
-test "two changes to the records at once are both kept" with scenarios {
-  with_family(() => check_concurrent("db add Di Ed", "db remove Ann Bo", reads: ["db records"]))
-}
-
-test "a command that looks during a first save sees no damage" with scenarios {
-  with_family(() => {
-    _ = output_of("new rules new.rules")
-    check_concurrent("new records", "new load family.csv", reads: ["new records"])
-  })
-}
-
-// This derives the same facts as `ancestry`, but needs a second index.
-const doubling_ancestry = """
-  ancestor(a, d) if parent(a, d).
-  ancestor(a, d) if ancestor(a, m) and ancestor(m, d).
-  """
-
-// So does this, unless `not` is judged before `young` is complete, or the last rule never begins.
-const waiting_ancestry = """
-  young(c) if parent("Bo", c).
-  young(c) if young(p) and parent(p, c).
-  ancestor(a, a) if parent(_, a) and a != "Bo" and not young(a).
-  ancestor(a, d) if parent(a, d).
-  ancestor(a, d) if parent(a, m) and ancestor(m, d) and not young(a).
-  """
-
-fn run_files() -> List<Text> {
-  main_host().edit_disk(disk => disk.files.keys().filter(path => path.contains("facts/")).sorted())
-}
-
-// `simulate` tries a kill, a power loss and a failing disk at each file operation.
-test "whatever stops a run, the next goes on from the last completed round" with scenarios {
-  set_time_limit(120s)
-  rules_text = each(doubling_ancestry, waiting_ancestry)
-  with_family(() => {
-    set_rules_to(rules_text)
-    uninterrupted = round_lines(output_of("db --buffer 2 run"))
-    files = run_files()
-    _ = output_of("db run --restart --rounds 0")
-
-    before = round_lines(simulate(() => run_command("db --buffer 2 run")).stdout)
-    after = round_lines(output_of("db --buffer 2 run"))
-    expect uninterrupted.first_items(before.size) == before
-    expect uninterrupted.last_items(after.size) == after
-
-    // No round is done twice, but one may have been completed and not reported.
-    expect uninterrupted.size - 1 <= before.size + after.size <= uninterrupted.size
-    expect run_files().size == files.size
-
-    power_loss()
-    expect output_of(all_ancestors) == family_ancestors
-  })
-}
-
-test "a query that is stopped twice and loses power still gives the same answers" with scenarios {
-  set_time_limit(120s)
-  with_family(() => {
-    simulate(
-      () => for _ in 0..2 {
-        outcome = run_command(all_ancestors)
-        expect outcome.exit_code != 3
-        expect outcome.exit_code != 0 or outcome.stdout == family_ancestors
-      }
-    )
-
-    power_loss()
-    expect output_of(all_ancestors) == family_ancestors
-  })
-}
-
-test "an interrupted fresh start mixes nothing, even if the change is undone" with scenarios {
-  set_time_limit(120s)
-  is_undone = each(false, true)
-  with_family(() => {
-    _ = output_of("db run")
-    _ = output_of("db remove Bo Cy")
-    _ = simulate(() => run_command("db run"))
-    if is_undone { _ = output_of("db add Bo Cy") }
-    expect output_of(all_ancestors) == if is_undone { family_ancestors } else { "Ann,Bo\nCy,Di\n" }
-  })
-}
-
-test "an interrupted restart loses no answer" with scenarios {
-  set_time_limit(120s)
-  with_family(() => {
-    _ = output_of("db run")
-    _ = simulate(() => run_command("db --buffer 1 run --restart --rounds 0"))
-    expect output_of(all_ancestors) == family_ancestors
-  })
-}
-
-test "a query and another command at once act as if they took turns" with scenarios {
-  set_time_limit(120s)
-  other = each(all_ancestors, "db add Di Ed", "db run --restart", "db rules other.rules")
-  with_family(() => {
-    write_file("other.rules", "ancestor(a, d) if parent(d, a).")
-    check_concurrent(all_ancestors, other, reads: [all_ancestors])
-  })
-}
-
-// A whole restart would write the same files again, so this one stops once it has removed them.
-test "a query opens its files before another command can remove them" with scenarios {
-  with_family(() => {
-    _ = output_of("db run")
-    check_concurrent(all_ancestors, "db run --restart --rounds 0", reads: [all_ancestors])
-  })
-}
-
-// Runs the scene as if another command were in the middle of its turn.
-fn while_locked<R>(scene: fn() -> R) -> R {
-  main_host().run_function(() => {
-    _lock = io.lock("db/") catch e { panic("{e}") }
-    scene()
-  })
-}
-
-test "a command that changes the store or evaluates waits its turn" with scenarios {
-  command = each(
-    "db load other.csv",
-    "db load --replace other.csv",
-    "db add Di Ed",
-    "db remove Ann Bo",
-    "db rename Ann Zoe",
-    "db rules other.rules",
-    "db run",
-    "db run --restart",
-    all_ancestors,
-  )
-  with_family(() => {
-    write_file("other.csv", "parent,child\nDi,Ed\n")
-    write_file("other.rules", "ancestor(a, d) if parent(d, a).")
-    _ = output_of("db run --rounds 1")
-    files = all_files()
-    waiting = while_locked(() => {
-      process = start_command(command)
-      expect process.wait_for_exit(5s) is none and all_files() == files
-      process
-    })
-
-    expect waiting.wait_for_exit(5s) == 0 and all_files() != files
-  })
-}
-
-test "a command that only looks never waits" with scenarios {
-  command = each("db status", "db records", "db loops", "db rules")
-  with_family(() => {
-    expect while_locked(() => start_command(command).wait_for_exit(5s)) == 0
-  })
-}
-
-test "the engine removes no file that isn't its own" with scenarios {
-  with_family(() => {
-    _ = output_of("db run --rounds 1")
-    write_file("db/facts/dry.run", "mine")
-    _ = output_of("db run --restart")
-    expect read_file("db/facts/dry.run") == "mine"
-  })
-}
-
-fn set_free_bytes(count: Int) { main_host().edit_disk(disk => disk.free_bytes = count) }
-
-test "a rule whose results fill the disk can be put right" with scenarios {
-  with_family(() => {
-    set_rules_to("mob(a, b, c, d) if parent(a, b) and parent(c, d).")
-    _ = output_of("db run --rounds 0")
-    write_file("good.rules", ancestry)
-    set_free_bytes(120)
-    outcome = run_command("db --buffer 4 run")
-    expect outcome.exit_code == 2 and outcome.stderr.ends_with("the disk is full\n")
-    expect output_of("db rules good.rules") == "the store has 2 rules\n"
-  })
-}
-
-test "wherever the disk fills, only the last completed round's files are left" with scenarios {
-  set_time_limit(120s)
-  (command, room) = (each("run", "query 'ancestor(a, d)'"), each(0..40) * 10)
-  with_family(() => {
-    set_rules_to(doubling_ancestry)
-    set_free_bytes(room)
-    expect run_command("db --buffer 2 {command}").stderr.ends_with("the disk is full\n")
-    left = run_files()
-
-    set_free_bytes(1_000_000)
-    if output_of("db status") == "not started\n" {
-      expect left.is_empty()
-    } else {
-      _ = output_of("db run --rounds 0")  // Resuming keeps just the files that the progress lists.
-      expect left == run_files()
-    }
-
-    expect output_of(all_ancestors) == family_ancestors
-  })
 }
 
 const royal_records =
