@@ -1,6 +1,7 @@
 // Finds the people whom mistaken records make their own ancestors. This reads only the records, so
 // it doesn't depend on the rules, and takes time in proportion to the number of records.
 import ./cycles { leads }
+import ./names
 import ./people { People }
 import ./records { Record, Records }
 
@@ -101,5 +102,5 @@ pub fn Loop.details(self) -> Text {
 
 // A name that could be taken for several goes in quotes, as it does in a rule.
 fn written(name: Str) -> Text {
-  if name.has(',') or name.has('"') { `"` + name.replace(`"`, `""`) + `"` } else { name }
+  if name.has(',') or name.has('"') { names.quoted(name) } else { name }
 }

@@ -6,10 +6,12 @@ import ./evaluation { Evaluation }
 import ./failures { Damaged, Mistake }
 import ./inputs { Inputs, this_build }
 import ./loops
+import ./names
 import ./people { People }
 import ./plan { Layout }
 import ./query { Answers }
-import ./records { CsvFile, Record, Records }
+import ./records { Record, Records }
+import ./records_csv { CsvFile }
 import ./renaming { Renamed }
 import ./rules { Rules }
 import ./runs { Positive, Workspace, Writer }
@@ -148,7 +150,7 @@ fn dispatch(folder: Path, command: Command, buffer_rows: Positive) {
     :add(parent, child) => add_records(folder, [typed_record(parent, child)], false, [])
     :remove(parent, child) => remove_record(folder, typed_record(parent, child))
     :rename(old_name, new_name) => rename(folder, typed_name(old_name), typed_name(new_name))
-    :records => print(Store.open(folder).records().to_csv())
+    :records => print(records_csv.write(Store.open(folder).records()))
     :rules(some(file)) => set_rules(folder, read_rules(file))
     :rules(none) => print(Store.open(folder).rules().text)
     :run(run) => run_rounds(Store.open(folder), run, buffer_rows)
@@ -165,7 +167,7 @@ fn as_typed(argument: Str) -> Text {
     else fail Mistake { message: "the command line isn't UTF-8 text" }
 }
 
-fn typed_name(name: Str) -> Text { records.parse_name(as_typed(name)) }
+fn typed_name(name: Str) -> Text { names.parse_name(as_typed(name)) }
 
 fn typed_record(parent: Str, child: Str) -> Record {
   records.parse_record(as_typed(parent), as_typed(child))
@@ -173,7 +175,7 @@ fn typed_record(parent: Str, child: Str) -> Record {
 
 fn read_records(file: cli.File) -> CsvFile {
   text = io.read_text(file.path())
-  records.parse_csv(text) catch e { fail Mistake { message: "{file.text()}: {e.message}" } }
+  records_csv.parse(text) catch e { fail Mistake { message: "{file.text()}: {e.message}" } }
 }
 
 // An empty file is what a failed pipe leaves. It's refused here and not by `Rules.parse`, since a

@@ -1,6 +1,7 @@
 // Gives one person a new name, in both the records and the rules.
 import ./failures { Mistake }
-import ./records { Record, Records, name_after }
+import ./names { name_after }
+import ./records { Record, Records }
 import ./rules { Rules }
 
 pub type Renamed {
@@ -18,7 +19,7 @@ spec fn is_named(name: Text, records: Records, in_rules: [Text]) -> Bool {
   in_records(name, records) or in_rules.has(name)
 }
 
-// Both names have to come from `records.parse_name`.
+// Both names have to come from `names.parse_name`.
 pub fn rename(records: Records, rules: Rules, old_name: Text, new_name: Text) -> Renamed {
   claim if rules.names() returns in_rules {
     fails == (not is_named(old_name, records, in_rules) or is_named(new_name, records, in_rules))

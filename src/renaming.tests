@@ -1,3 +1,5 @@
+import ./records_csv
+
 const dynasty = "parent,child\nAl,Bo\nAl II,Al\nAl,Al\nBo,Cy\n"
 
 const house = """
@@ -9,7 +11,7 @@ const house = """
 
 fn records_in(text: Str) -> Records {
   var loaded = Records.new()
-  loaded.add(records.parse_csv(text).records)
+  loaded.add(records_csv.parse(text).records)
   loaded
 }
 
@@ -44,5 +46,5 @@ test outcome {
 
 test "renamed records are sorted again" {
   renamed = rename(records_in(dynasty), Rules.parse(house), "Al", "Zo")
-  expect renamed.records.to_csv() == "parent,child\nAl II,Zo\nBo,Cy\nZo,Bo\nZo,Zo\n"
+  expect records_csv.write(renamed.records) == "parent,child\nAl II,Zo\nBo,Cy\nZo,Bo\nZo,Zo\n"
 }

@@ -5,8 +5,8 @@
 // if the records have loops.
 import ./circles
 import ./failures { Mistake }
-import ./records
 import ./syntax { Atom, Rule }
+import ./names { name_after }
 
 // The relation that holds the records.
 pub const parent = "parent"
@@ -48,9 +48,9 @@ pub fn Rules.count_naming(self, name: Text) -> Size {
   @all.count(rule => rule.names().has(name))
 }
 
-// The new name has to come from `records.parse_name`.
+// The new name has to come from `names.parse_name`.
 pub fn Rules.renamed(self, old_name: Str, new_name: Str) -> Rules {
-  claim result.names() == @names().map(name => records.name_after(name, old_name, new_name))
+  claim result.names() == @names().map(name => name_after(name, old_name, new_name))
   claim if old_name != new_name { not result.names().has(old_name) }
 
   renamed = Rules.parse(syntax.replace_name(@text, old_name, new_name)) catch _ {
@@ -58,7 +58,7 @@ pub fn Rules.renamed(self, old_name: Str, new_name: Str) -> Rules {
   }
 
   // The text is edited without the parser, which has the last word on where its names are.
-  if renamed.names() != @names().map(name => records.name_after(name, old_name, new_name)) {
+  if renamed.names() != @names().map(name => name_after(name, old_name, new_name)) {
     panic("a rename changes the old name everywhere, and no other")
   }
 

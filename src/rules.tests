@@ -1,3 +1,5 @@
+import ./names
+
 test "every part of the language is read" {
   text = """
     # A comment.
@@ -152,6 +154,6 @@ test "a rename keeps all of the text but the old name" (facts: List<([Gap; 3], S
 }
 
 test "any name that can be added is read back from renamed rules" (written: Text) {
-  name = records.parse_name(written) catch _ { return }
+  name = names.parse_name(written) catch _ { return }
   expect Rules.parse(`a("Al", "Bo").`).renamed("Al", name).names() == [name, "Bo"]
 }

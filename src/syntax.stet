@@ -6,7 +6,7 @@
 //   term      = word | "_" | a name in double quotes
 import scan { Scanner }
 import ./failures { Mistake }
-import ./records
+import ./names
 
 pub type Term = variable(Text) | name(Text) | anyone
 
@@ -87,7 +87,7 @@ const line_ends = ascii_set("\r\n")
 // Writes `new_name` wherever rules that have been parsed name `old_name`, and keeps all other
 // bytes.
 pub fn replace_name(text: Str, old_name: Str, new_name: Str) -> Text {
-  quoted = "\"" + new_name.replace("\"", "\"\"") + "\""
+  quoted = names.quoted(new_name)
   var scanner = scan.new(text), replaced = ""
   loop {
     replaced.add(scanner.eat_until_one_of(comment_or_name))
@@ -203,5 +203,5 @@ fn read_name(edit scanner: Scanner) -> Text {
     }
   }
 
-  records.parse_name(parts.join("\"")) catch e { fail scanner.error_at(start, e.message) }
+  names.parse_name(parts.join("\"")) catch e { fail scanner.error_at(start, e.message) }
 }
