@@ -18,6 +18,7 @@ import ./runs { Positive, Workspace, Writer }
 import ./sorter { Sorter }
 import ./store { Store, Turn }
 import ./syntax
+import ./warning { Warning }
 
 // Keeps a dynasty's parentage records in the folder STORE, and answers questions about them.
 data Options {
@@ -143,11 +144,8 @@ fn dispatch(folder: Path, command: Command, buffer_rows: Positive) {
   }
 
   match command {
-    :load(file, load) => {
-      CsvFile { records: more, warnings } = read_records(file)
-      add_records(folder, more, load.replace, warnings)
-    }
-    :add(parent, child) => add_records(folder, [typed_record(parent, child)], false, [])
+    :load(file, options) => load(folder, read_records(file), options.replace)
+    :add(parent, child) => add_record(folder, typed_record(parent, child))
     :remove(parent, child) => remove_record(folder, typed_record(parent, child))
     :rename(old_name, new_name) => rename(folder, typed_name(old_name), typed_name(new_name))
     :records => print(records_csv.write(Store.open(folder).records()))
@@ -202,7 +200,23 @@ fn set_rules(folder: Path, rules: Rules) {
   print("the store has {rules.all.size.with_noun("rule", "rules")}\n")
 }
 
-fn add_records(folder: Path, take more: List<Record>, replaces: Bool, warnings: [Text]) {
+fn load(folder: Path, take file: CsvFile, replaces: Bool) {
+  turn = Store.create(folder).wait_for_turn()
+  kept = add_and_save(turn, take file.records, replaces)
+  for slip in file.warnings { warn(slip) }
+  warn_of_loops(kept)
+  confirm_records(kept)
+}
+
+fn add_record(folder: Path, take record: Record) {
+  turn = Store.create(folder).wait_for_turn()
+  kept = add_and_save(turn, [record], replaces: false)
+  warn_of_loops(kept)
+  confirm_records(kept)
+}
+
+// Returns all the records that the store then has.
+fn add_and_save(turn: Turn, take more: List<Record>, replaces: Bool) -> Records {
   claim before Turn.save_records(_, saved) {
     every record: Record {
       saved.all.has(record)
@@ -211,10 +225,10 @@ fn add_records(folder: Path, take more: List<Record>, replaces: Bool, warnings: 
     }
   }
 
-  turn = Store.create(folder).wait_for_turn()
   var kept = if replaces { Records.new() } else { turn.store.records() }
   kept.add(more)
-  save_records(turn, kept, warnings)
+  turn.save_records(kept)
+  kept
 }
 
 fn remove_record(folder: Path, record: Record) {
@@ -230,13 +244,12 @@ fn remove_record(folder: Path, record: Record) {
     fail Mistake { message: "no record says that {record.parent} is a parent of {record.child}" }
   }
 
-  save_records(turn, kept, [])
+  turn.save_records(kept)
+  warn_of_loops(kept)
+  confirm_records(kept)
 }
 
-fn save_records(turn: Turn, kept: Records, warnings: [Text]) {
-  turn.save_records(kept)
-  for warning in warnings { warn("warning: {warning}") }
-  warn_of_loops(kept)
+fn confirm_records(kept: Records) {
   print("the store has {kept.all.size.with_noun("record", "records")}\n")
 }
 
@@ -351,7 +364,7 @@ fn print_answers(take answers: Answers, people: People) {
 fn begin_evaluation(take turn: Turn, buffer_rows: Positive, restarts: Bool) -> Evaluation {
   evaluation = Evaluation.begin(turn, this_build(), buffer_rows, restarts)
   if evaluation.start is :started_over(change) {
-    warn("{change.message}, so evaluation starts over")
+    tell("{change.message}, so evaluation starts over")
   }
 
   warn_of_loops(evaluation.inputs.records)
@@ -378,27 +391,28 @@ fn print_loops(kept: Records) {
 }
 
 fn warn_of_loops(kept: Records) {
-  for found in loops.find(kept) { warn("warning: {found.summary()}") }
+  for found in take loops.find(kept) { warn(:own_ancestors(found)) }
 }
 
 fn warn_of_names(inputs: Inputs, query: [syntax.Term]) {
-  for name in inputs.unknown_names(query) { warn("warning: nobody is named {name}") }
+  for name in inputs.unknown_names(query) { warn(:unknown_name(name)) }
 }
 
 fn warn_of_lone_variables(rules: Rules) {
   for rule in rules.all {
-    for variable in rule.lone_variables() {
-      warn("warning: line {rule.line}: {variable} appears only once; write _ for anyone")
-    }
+    for variable in rule.lone_variables() { warn(:lone_variable(rule.line, variable)) }
   }
 }
 
 // Unlike Console.print, this shows the text at once even in a pipe.
 fn print(text: Str) { io.with_stdout(add => add(text)) }
 
-fn warn(message: Str) { io.print_error("kin: {message}") }
+fn warn(slip: Warning) { tell("warning: {slip.message()}") }
+
+// Writes a line to standard error.
+fn tell(message: Str) { io.print_error("kin: {message}") }
 
 fn report(exit_code: u8, message: Str) -> u8 {
-  warn(message)
+  tell(message)
   exit_code
 }

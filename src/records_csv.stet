@@ -3,6 +3,7 @@ import csv
 import unicode
 import ./failures { Mistake }
 import ./records { Record, Records, parse_record }
+import ./warning { Warning }
 
 pub fn write(records: Records) -> Text {
   var writer = csv.Writer.for_programs(',', line_ending: :lf)
@@ -11,8 +12,8 @@ pub fn write(records: Records) -> Text {
   writer.take_text()
 }
 
-// The warnings are of what's valid CSV but likely to be a slip, in the file's order.
-pub data CsvFile { records: List<Record>, warnings: List<Text> }
+// The warnings are in the file's order.
+pub data CsvFile { records: List<Record>, warnings: List<Warning> }
 
 // The header has to name both columns, since a guess at their order could turn the tree over.
 pub fn parse(text: Str) -> CsvFile {
@@ -20,14 +21,14 @@ pub fn parse(text: Str) -> CsvFile {
 }
 
 fn read_rows(text: Str) -> CsvFile {
-  var reader = csv.reader(text, ','), records = List<Record>(), warnings = List<Text>()
+  var reader = csv.reader(text, ','), records = List<Record>(), warnings = List<Warning>()
   header = if next_row(edit reader, edit warnings) {
     reader.row.map(cell => cell.trim().lower_ascii())
   } else {
     []
   }
 
-  warn_of_long_cells(reader, edit warnings)
+  collect_long_cells(reader, edit warnings)
   parent_column = find_column(header, "parent")
   child_column = find_column(header, "child")
   while next_row(edit reader, edit warnings) {
@@ -42,10 +43,10 @@ fn read_rows(text: Str) -> CsvFile {
     }
 
     if is_heading(record.parent, "parent") and is_heading(record.child, "child") {
-      warnings.push("line {line}: this row repeats the header")
+      warnings.push(:repeated_header(line))
     }
 
-    warn_of_long_cells(reader, edit warnings)
+    collect_long_cells(reader, edit warnings)
     records.push(record)
   }
 
@@ -53,24 +54,21 @@ fn read_rows(text: Str) -> CsvFile {
 }
 
 // Moves to the next row that isn't blank, and returns false if there is none.
-fn next_row(edit reader: csv.Reader, edit warnings: List<Text>) -> Bool {
+fn next_row(edit reader: csv.Reader, edit warnings: List<Warning>) -> Bool {
   while reader.next() {
     if not reader.row.all(cell => cell.is_blank()) { return true }
-    warn_of_long_cells(reader, edit warnings)
+    collect_long_cells(reader, edit warnings)
   }
 
   false
 }
 
 // A ditto mark opens a quoted cell, which swallows the rows up to the next one.
-fn warn_of_long_cells(reader: csv.Reader, edit warnings: List<Text>) {
+fn collect_long_cells(reader: csv.Reader, edit warnings: List<Warning>) {
   var first: Int = reader.line
   for cell in reader.row {
     last = first + cell.count("\n")
-    if last > first {
-      warnings.push("line {first}: a quoted cell runs on to line {last}")
-    }
-
+    if last > first { warnings.push(:long_cell(first, last)) }
     first = last
   }
 }
