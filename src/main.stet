@@ -58,6 +58,9 @@ claim before Store.wait_for_turn(_) {
   not (Store.records called or Store.rules called or Store.progress called)
 }
 
+// Records are only saved by the functions whose claims say what they save.
+claim never uses Turn.save_records except [add_and_save, remove_record, save_renamed]
+
 // Progress is always judged by the build that's running.
 claim before Inputs.new(build, _, _) { this_build returned build }
 
