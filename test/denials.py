@@ -1,25 +1,11 @@
 #!/usr/bin/env python3
 """Denies 31 million ancestor facts in a fraction of the memory that they'd take, and then goes
 through a long chain of rules that each deny the next."""
-import os
 import random
-import resource
-import subprocess
-import sys
 
-KIN = os.environ["PROGRAM"]
+from harness import check_peak_memory, kin, load, set_rules
+
 GENERATIONS, WIDTH, DEPTH = 30, 400, 300
-
-
-def kin(*arguments):
-    return subprocess.run([KIN, "db", *arguments], check=True, capture_output=True, text=True).stdout
-
-
-def set_rules(*rules):
-    with open("rules", "w") as file:
-        file.write("\n".join(rules))
-    kin("rules", "rules")
-
 
 rng = random.Random(1)
 records = [
@@ -28,10 +14,7 @@ records = [
     for place in range(WIDTH)
     for parent in rng.sample(range(WIDTH), 2)
 ]
-with open("records.csv", "w") as file:
-    file.write("parent,child\n")
-    file.writelines(f"{parent},{child}\n" for parent, child in records)
-kin("load", "records.csv")
+load(records)
 
 parents, children = {parent for parent, _ in records}, {child for _, child in records}
 royal = {"g0p0"}
@@ -51,9 +34,7 @@ assert kin("query", "commoner(x)").split() == sorted(children - royal)
 assert kin("query", "founder(x)").split() == sorted(parents - children)
 assert kin("query", "childless(x)").split() == sorted(children - parents)
 
-peak = resource.getrusage(resource.RUSAGE_CHILDREN).ru_maxrss
-peak_mb = peak >> (20 if sys.platform == "darwin" else 10)
-assert peak_mb < 60, f"it took {peak_mb} MB"
+peak_mb = check_peak_memory(60)
 print(f"31 million facts were denied in {peak_mb} MB")
 
 set_rules(

@@ -1,19 +1,15 @@
 #!/usr/bin/env python3
 """Kills the built program at random moments, and compares its answers with a plain search."""
-import os
 import random
 import subprocess
 
-KIN = os.environ["PROGRAM"]
+from harness import command, kin, load, run, set_rules
+
 GENERATIONS, WIDTH = 40, 25
 
 
-def kin(*arguments):
-    return subprocess.run([KIN, "db", *arguments], check=True, capture_output=True, text=True)
-
-
 def completed_round():
-    first_line = kin("status").stdout.splitlines()[0]
+    first_line = kin("status").splitlines()[0]
     return -1 if first_line == "not started" else int(first_line.split()[-1])
 
 
@@ -34,19 +30,14 @@ for generation in range(1, GENERATIONS):
             children.setdefault(f"g{generation - 1}p{parent}", set()).add(f"g{generation}p{place}")
 children[min(children["g20p0"])].add("g20p0")  # A mistake: a child is their parent's parent.
 
-with open("records.csv", "w") as file:
-    file.write("parent,child\n")
-    file.writelines(f"{parent},{child}\n" for parent in children for child in children[parent])
-with open("rules", "w") as file:
-    file.write("up(a, d) if parent(a, d). up(a, d) if up(a, m) and parent(m, d).")
-kin("load", "records.csv")
-kin("rules", "rules")
+load((parent, child) for parent in children for child in children[parent])
+set_rules("up(a, d) if parent(a, d). up(a, d) if up(a, m) and parent(m, d).")
 
 # Each try gets a little longer than the last, so that even a slow machine finishes.
 kills, patience, reached = 0, 0.002, -1
 while True:
     process = subprocess.Popen(
-        [KIN, "db", "--buffer", "2000", "run"], stdout=subprocess.DEVNULL, stderr=subprocess.DEVNULL
+        command("--buffer", "2000", "run"), stdout=subprocess.DEVNULL, stderr=subprocess.DEVNULL
     )
     try:
         assert process.wait(patience * rng.uniform(0.5, 1.5)) == 0
@@ -61,7 +52,7 @@ while True:
 assert kills > 0
 
 expected = sorted((a, d) for a in children for d in descendants(children, a))
-answer = kin("query", "up(a, d)")
+answer = run("query", "up(a, d)")
 assert answer.stdout == "".join(f"{a},{d}\n" for a, d in expected)
 looped = ", ".join(a for a, d in expected if a == d)
 assert answer.stderr == f"kin: warning: {looped} are their own ancestors\n", answer.stderr

@@ -3,7 +3,8 @@
 import os
 import subprocess
 
-KIN = os.environ["PROGRAM"]
+from harness import as_csv, command, write
+
 WARNING = "kin: warning: Ann is their own ancestor\n"
 WARNING_COMMANDS = [
     "load records.csv",
@@ -16,25 +17,22 @@ WARNING_COMMANDS = [
 OTHER_COMMANDS = ["rules rules", "rules", "records", "status", "loops"]
 
 
-def kin(command, stdout):
-    arguments = [KIN, "db", *command.split()]
-    return subprocess.run(arguments, stdout=stdout, stderr=subprocess.PIPE, text=True)
+def print_to(stdout, line):
+    return subprocess.run(command(*line.split()), stdout=stdout, stderr=subprocess.PIPE, text=True)
 
 
-with open("records.csv", "w") as file:
-    file.write("parent,child\nAnn,Ann\n")
-with open("rules", "w") as file:
-    file.write("up(a, d) if parent(a, d).")
+write("records.csv", as_csv([("Ann", "Ann")]))
+write("rules", "up(a, d) if parent(a, d).")
 
 with open("rules") as read_only:
-    for command in WARNING_COMMANDS + OTHER_COMMANDS:
-        outcome = kin(command, read_only)
+    for line in WARNING_COMMANDS + OTHER_COMMANDS:
+        outcome = print_to(read_only, line)
         assert outcome.returncode == 2 and "kin: standard output: " in outcome.stderr, outcome
-        assert (WARNING in outcome.stderr) == (command in WARNING_COMMANDS), outcome
+        assert (WARNING in outcome.stderr) == (line in WARNING_COMMANDS), outcome
 
 # A pipe that nobody reads ends the program at its first line, so the warning has to come before it.
 reader, writer = os.pipe()
 os.close(reader)
-for command in WARNING_COMMANDS:
-    outcome = kin(command, writer)
+for line in WARNING_COMMANDS:
+    outcome = print_to(writer, line)
     assert WARNING in outcome.stderr, outcome

@@ -5,19 +5,15 @@ import random
 import subprocess
 import time
 
-KIN = os.environ["PROGRAM"]
+from harness import as_csv, command, kin, load, set_rules
+
 PEOPLE, FACTS = 200_000, 2_000
-
-
-def kin(*arguments):
-    return subprocess.run([KIN, "db", *arguments], check=True, capture_output=True).stdout.decode()
 
 
 def records(king):
     # Person n has the children 2n and 2n + 1, and the king is person 2.
     name = lambda number: king if number == 2 else f"p{number}"
-    pairs = sorted((name(child // 2), name(child)) for child in range(2, PEOPLE + 2))
-    return "parent,child\n" + "".join(f"{parent},{child}\n" for parent, child in pairs)
+    return sorted((name(child // 2), name(child)) for child in range(2, PEOPLE + 2))
 
 
 def rules(king):
@@ -25,12 +21,9 @@ def rules(king):
     return f'\ufeff{facts}heir(c) if parent("{king}", c).'
 
 
-texts = {king: (records(king), rules(king)) for king in ["Al", "Zo"]}
-for file, text in zip(["records.csv", "rules"], texts["Al"]):
-    with open(file, "wb") as out:
-        out.write(text.encode())
-kin("load", "records.csv")
-kin("rules", "rules")
+texts = {king: (as_csv(records(king)), rules(king)) for king in ["Al", "Zo"]}
+load(records("Al"))
+set_rules(rules("Al"))
 assert kin("rename", "Al", "Zo") == "changed 3 records and 2,000 rules\n"
 assert (kin("records"), kin("rules")) == texts["Zo"]
 
@@ -39,7 +32,7 @@ rng, king, other = random.Random(1), "Zo", "Al"
 for _ in range(12):
     watched = rng.choice(["db/rules.bin", "db/records.bin"])
     inode = os.stat(watched).st_ino
-    with subprocess.Popen([KIN, "db", "rename", king, other], stdout=subprocess.DEVNULL) as process:
+    with subprocess.Popen(command("rename", king, other), stdout=subprocess.DEVNULL) as process:
         while process.poll() is None and os.stat(watched).st_ino == inode:
             time.sleep(0.0002)
         process.kill()

@@ -3,12 +3,11 @@
 dynasty has 30 generations, of 100 people each unless an argument gives another number."""
 import hashlib
 import itertools
-import os
-import resource
 import subprocess
 import sys
 
-KIN = os.environ["PROGRAM"]
+from harness import check_peak_memory, command, cpu_seconds, kin, load, set_rules
+
 WIDTH = int(sys.argv[1]) if len(sys.argv) > 1 else 100
 COMMON_RULES = """
 ancestor(a, d) if parent(a, d).
@@ -17,28 +16,21 @@ hero("P29_0").
 """
 
 
-def kin(*arguments):
-    """Returns a hash of the output, which may be large."""
+def hash_answers(query):
+    """The answers may be too large to keep."""
     digest = hashlib.sha256()
-    with subprocess.Popen([KIN, "db", *arguments], stdout=subprocess.PIPE) as process:
+    with subprocess.Popen(command("query", query), stdout=subprocess.PIPE) as process:
         while piece := process.stdout.read(1 << 20):
             digest.update(piece)
-    assert process.returncode == 0, arguments
+    assert process.returncode == 0, query
     return digest.hexdigest()
 
 
-def cpu_seconds():
-    usage = resource.getrusage(resource.RUSAGE_CHILDREN)
-    return usage.ru_utime + usage.ru_stime
-
-
 def evaluate(rules, query):
-    with open("rules", "w") as file:
-        file.write(COMMON_RULES + rules)
-    kin("rules", "rules")
+    set_rules(COMMON_RULES, rules)
     before = cpu_seconds()
     kin("run", "--restart")
-    return cpu_seconds() - before, kin("query", query)
+    return cpu_seconds() - before, hash_answers(query)
 
 
 def compare(conclusion, conditions, with_helper):
@@ -51,11 +43,11 @@ def compare(conclusion, conditions, with_helper):
         print(report)
 
 
-with open("records.csv", "w") as file:
-    file.write("parent,child\n")
-    for g, i in itertools.product(range(1, 30), range(WIDTH)):
-        file.write(f"P{g - 1}_{i},P{g}_{i}\nP{g - 1}_{(i * 7 + g) % WIDTH},P{g}_{i}\n")
-kin("load", "records.csv")
+load(
+    (f"P{g - 1}_{parent}", f"P{g}_{i}")
+    for g, i in itertools.product(range(1, 30), range(WIDTH))
+    for parent in [i, (i * 7 + g) % WIDTH]
+)
 
 for anyone in ["_", "unused"]:
     compare(
@@ -70,6 +62,4 @@ compare(
     "forebear(a) if hero(x) and ancestor(a, x). relative(y) if forebear(a) and ancestor(a, y).",
 )
 
-peak = resource.getrusage(resource.RUSAGE_CHILDREN).ru_maxrss
-peak_mb = peak >> (20 if sys.platform == "darwin" else 10)
-assert peak_mb < 90, f"it took {peak_mb} MB"
+check_peak_memory(90)

@@ -6,6 +6,8 @@ import pathlib
 import shutil
 import subprocess
 
+from harness import kin, load, run, set_rules
+
 PROJECT = pathlib.Path(__file__).resolve().parent.parent
 EDITS = [
     ("join_order", "order.push(literal)", "order.push(literal)\n    left.reverse()"),
@@ -26,27 +28,22 @@ def build(name, module="main", old="", new=""):
     return os.path.abspath(f"{name}/kin")
 
 
-def kin(program, *arguments):
-    return subprocess.run([program, "db", *arguments], check=True, capture_output=True, text=True)
-
-
-with open("records.csv", "w") as file:
-    file.write("parent,child\nAl,Bo\nBo,Cy\nCy,Di\nXan,Cy\n")
-with open("rules", "w") as file:
-    file.write('house("Al", "Tudor"). house(c, h) if house(p, h) and parent(p, c).\n')
-    file.write("heir(p, c) if house(p, h) and house(c, h) and parent(p, c).\n")
 unedited = build("unedited")
-kin(unedited, "load", "records.csv")
-kin(unedited, "rules", "rules")
+load([("Al", "Bo"), ("Bo", "Cy"), ("Cy", "Di"), ("Xan", "Cy")], program=unedited)
+set_rules(
+    'house("Al", "Tudor"). house(c, h) if house(p, h) and parent(p, c).',
+    "heir(p, c) if house(p, h) and house(c, h) and parent(p, c).",
+    program=unedited,
+)
 
 for edit in EDITS:
     edited = build(edit[0], *edit)
     for pause in [["--rounds", "1"], []]:
-        kin(unedited, "run", "--restart", *pause)
-        answer = kin(edited, "query", "heir(p, c)")
+        kin("run", "--restart", *pause, program=unedited)
+        answer = run("query", "heir(p, c)", program=edited)
         assert sorted(answer.stdout.split()) == ["Al,Bo", "Bo,Cy", "Cy,Di"], answer
         assert answer.stderr == "kin: the program has changed, so evaluation starts over\n", answer
 
 # The same code, built again, loses no progress.
-kin(unedited, "run", "--rounds", "1")
-assert kin(build("again"), "run").stdout.startswith("resuming after round 1\n")
+kin("run", "--rounds", "1", program=unedited)
+assert kin("run", program=build("again")).startswith("resuming after round 1\n")

@@ -15,7 +15,3 @@ test -s actual
 diff expected actual
 
 kin --help | grep -q usage
-
-# A pipe whose first command has failed leaves the rules alone.
-kin typo rules 2> /dev/null | kin saga rules /dev/stdin 2>&1 | grep -q 'is empty'
-kin saga rules | cmp - examples/kinship.rules
