@@ -7,12 +7,13 @@ import /src/main {
 }
 import ./world { World, random_options }
 
-// Stores that other builds left, each with the records Al,Bo Bo,Cy Cy,Di and Xan,Cy, and rules by
-// which Al's descendants are heirs. They're from before there were markers.
+// Stores that other builds left, each with the records Al,Bo Bo,Cy Cy,Di and Xan,Cy. The first
+// three are from before there were markers, and have rules by which Al's descendants are heirs.
 //
 //   paused      after round 1
 //   finished    after the last round
 //   other_plan  after round 1, by a build that joined in another order and so kept other indexes
+//   mid_rename  by a rename of Al, who heads a house, to Zo, which was killed before records.bin
 const earlier_stores = embed "stores/"
 
 test "a store that another build paused or finished gives the right answers" with scenarios {
@@ -21,6 +22,15 @@ test "a store that another build paused or finished gives the right answers" wit
     expect output_of("{store} query 'heir(p, c)'") == "Al,Bo\nBo,Cy\nCy,Di\n"
     expect run_command("{store} query 'parent(p, \"Cy\")'")
       == CommandResult { stdout: "Bo,Cy\nXan,Cy\n" }
+  })
+}
+
+test "a rename that another build left unfinished has taken effect" with scenarios {
+  with_files(earlier_stores, () => {
+    renamed = "parent,child\nBo,Cy\nCy,Di\nXan,Cy\nZo,Bo\n"
+    expect output_of("mid_rename records") == renamed
+    expect output_of("mid_rename query 'house(x, _)'") == "Bo,Tudor\nCy,Tudor\nDi,Tudor\nZo,Tudor\n"
+    expect output_of("mid_rename records") == renamed
   })
 }
 

@@ -1,0 +1,1 @@
+áX¤0ýÅBAlBBoBBoBCyBCyBDiCXanBCyÁ•
