@@ -49,7 +49,7 @@ claim never uses files except [
   Store.wait_for_turn,
   Turn.save_records,
   Turn.save_rules,
-  Turn.save_both,
+  Turn.rename_in_both,
   Evaluation.begin,
   Evaluation.advance,
 ]
@@ -285,7 +285,7 @@ fn save_renamed(turn: Turn, renamed: Renamed) {
 
   // All that has changed is saved.
   claim if succeeds {
-    Turn.save_both(records: renamed.records, rules: renamed.rules) returned _
+    Turn.rename_in_both(records: renamed.records, rules: renamed.rules) returned _
       or (renamed.changed_rules == 0 and Turn.save_records(records: renamed.records) returned _)
       or (renamed.changed_records == 0 and Turn.save_rules(rules: renamed.rules) returned _)
   }
@@ -295,7 +295,7 @@ fn save_renamed(turn: Turn, renamed: Renamed) {
   } else if renamed.changed_records == 0 {
     turn.save_rules(renamed.rules)
   } else {
-    turn.save_both(renamed.records, renamed.rules)
+    turn.rename_in_both(renamed.records, renamed.rules)
   }
 }
 

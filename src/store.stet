@@ -7,9 +7,7 @@
 //   had-records   an empty marker, which tells a lost records.bin from one that was never saved
 //   had-rules     the same, for rules.bin
 //
-// Two files can't be replaced at once. So a change to both the records and the rules takes effect
-// by saving both in rules.bin, and they are then separated. Until then, records.bin isn't read. A
-// file of its own wouldn't do, since nobody could tell if it was lost with half the change made.
+// A rename may have to change two of these at once, which unfinished_rename.stet deals with.
 import bytes { Bytes }
 import crc
 import io
@@ -19,6 +17,8 @@ import ./progress { Progress }
 import ./records { Records }
 import ./rules { Rules }
 import ./runs { Positive, Run, Workspace }
+
+part unfinished_rename
 
 // Anyone may read a store at any time. Only a Turn can change it.
 pub type Store { folder: Path }
@@ -33,15 +33,6 @@ table Original | file: Str     | marker: Str   | remedy: Remedy {
 }
 
 fn Original.damaged(self) -> Damaged { Damaged { file: @file, remedy: @remedy } }
-
-data Both { records: Records, rules_text: Text }
-
-Both is Bytes { is_saved = true }
-
-// This comes first in a rules.bin that holds both. No text begins with it.
-const both_tag: [u8; 1] = [0xff]
-
-fn decode_both(saved: [u8]) -> Both? { bytes.try_decode<Both>(try saved.strip_prefix(both_tag)) }
 
 pub fn Store.create(folder: Path) -> Store {
   io.make_folders(folder)
@@ -60,18 +51,21 @@ pub fn Store.open(folder: Path) -> Store {
 
 pub fn Store.wait_for_turn(take self) -> Turn {
   // Nothing is changed on top of a change that's half made.
-  claim if succeeds { Store.both returned none or Turn.separate returned _ }
-  claim before Store.both(_) { io.lock returned _ }
-  claim before Turn.separate(_, both) {
-    Turn.sync returned _ and last Store.both returned some(found) and found == both
+  claim if succeeds {
+    Store.unfinished_rename returned none or Turn.finish_rename returned _
+  }
+
+  claim before Store.unfinished_rename(_) { io.lock returned _ }
+  claim before Turn.finish_rename(_, rename) {
+    Turn.sync returned _ and last Store.unfinished_rename returned some(found) and found == rename
   }
 
   lock = io.lock("{@folder}/")
   turn = Turn { store: self, _lock: lock }
-  if turn.store.both() is some(both) {
-    // The command that saved them was stopped, perhaps before they were durable.
+  if turn.store.unfinished_rename() is some(rename) {
+    // The command that saved it was stopped, perhaps before it was durable.
     turn.sync()
-    turn.separate(both)
+    turn.finish_rename(rename)
   }
 
   turn
@@ -79,12 +73,12 @@ pub fn Store.wait_for_turn(take self) -> Turn {
 
 pub fn Store.records(self) -> Records {
   claim if succeeds {
-    Store.both returned some(_)
+    Store.unfinished_rename returned some(_)
       or Store.read(file: "records.bin") returned some(_)
       or Store.has(file: "had-records") returned false
   }
 
-  if @both() is some(both) { return both.records }
+  if @unfinished_rename() is some(rename) { return rename.records }
   saved = @read_original(:records) else return Records.new()
   bytes.try_decode<Records>(saved) else fail Original.records.damaged()
 }
@@ -102,9 +96,14 @@ pub fn Store.rules(self) -> Rules {
 
   saved = @read_original(:rules) else []
   damaged = Original.rules.damaged()
-  both = decode_both(saved)
-  text = both?.rules_text else saved.utf8() else fail damaged
+  text = decode_rules_text(saved) else fail damaged
   Rules.parse(text) catch _ { fail damaged }
+}
+
+// rules.bin holds either an unfinished rename or, as is usual, just the text.
+fn decode_rules_text(saved: [u8]) -> Text? {
+  if UnfinishedRename.decode(saved) is some(rename) { return rename.rules_text }
+  try saved.utf8()
 }
 
 pub fn Turn.save_rules(self, rules: Rules) {
@@ -113,59 +112,18 @@ pub fn Turn.save_rules(self, rules: Rules) {
   @save_original(:rules, copy rules.text.bytes)
 }
 
-// This is for a command that has no turn, since both could change between reading one and the
-// other.
+// Reads records and rules that the store had at the same moment, for a command that has no turn.
+//
+// Watching rules.bin alone is enough. The records are read from one file, which is replaced whole.
+// If rules.bin is the same before and after, then it held these rules when that file was read. Even
+// a rename, which changes both, begins and ends by replacing rules.bin. This only misses rules that
+// are changed and then changed back between the two looks.
 pub fn Store.records_and_rules(self) -> (Records, Rules) {
   loop {
-    earlier = @peek_at_rules()
+    earlier = @peek_for_rename()
     originals = (@records(), @rules())
-    if @peek_at_rules() == earlier { return originals }
+    if @peek_for_rename() == earlier { return originals }
   }
-}
-
-// Whatever fails, the store has both of these or neither.
-pub fn Turn.save_both(self, records: Records, rules: Rules) {
-  claim before Turn.separate(_, both) {
-    both.records == records
-      and both.rules_text == rules.text
-      and has_saved(both_tag[..] + bytes.written(both))
-  }
-
-  claim if succeeds { Turn.separate returned _ }
-
-  // The first thing to be saved holds both.
-  claim before Turn.save_original(_, original, contents) {
-    Turn.save_original returned _ or (original is :rules and contents.starts_with(both_tag))
-  }
-
-  both = Both { records, rules_text: rules.text }
-  @save_original(:rules, concat([both_tag, bytes.encode(both)]))
-  @separate(both)
-}
-
-fn Turn.separate(self, both: Both) {
-  // rules.bin holds the records until records.bin does.
-  claim before Turn.save_original(_, original, _) {
-    original is :records or has_saved(bytes.written(both.records))
-  }
-
-  claim if succeeds { has_saved(both.rules_text.bytes) }
-
-  @save_original(:records, bytes.encode(both.records))
-  @save_original(:rules, copy both.rules_text.bytes)
-}
-
-// Returns none unless rules.bin holds both.
-fn Store.both(self) -> Both? {
-  claim if succeeds and result is not none { Store.read(file: "rules.bin") returned some(_) }
-
-  decode_both(try @peek_at_rules())
-}
-
-// Returns none if rules.bin is missing or damaged. records.bin is whole even then, so that's left
-// for the commands that need the rules to report.
-fn Store.peek_at_rules(self) -> List<u8>? {
-  @read(Original.rules.file, Original.rules.remedy) catch Damaged(_) { none }
 }
 
 pub fn Store.progress(self) -> Progress? {
