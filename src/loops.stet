@@ -1,8 +1,8 @@
 // Finds the people whom mistaken records make their own ancestors. This reads only the records, so
 // it doesn't depend on the rules, and takes time in proportion to the number of records.
-import ./cycles { leads }
 import ./names
 import ./people { People }
+import ./reachability { leads }
 import ./records { Record, Records }
 
 part proofs/loops
@@ -73,10 +73,10 @@ fn loop_ids(records: Records) -> List<Size?> {
 
   everyone = People.of(records)
   links = records.all.map(r => (Int(everyone.number(r.parent)), Int(everyone.number(r.child))))
-  leader_of = cycles.leaders(everyone.count(), links)
+  leader_of = reachability.leaders(everyone.count(), links)
   proof numbers_stand_for_names(records, everyone, links)
   prove every link in links { leads(links, link.0, link.1) } by {
-    cycles.extends(links, link.0, link.0, link.1)
+    reachability.extends(links, link.0, link.0, link.1)
   }
 
   links.map(((parent, child)) => if leader_of[parent] == leader_of[child] {

@@ -3,10 +3,10 @@
 // A rule can only relate people who are named in the records or the rules, since every variable
 // has to be found by an atom. So there are finitely many facts to derive, and evaluation ends even
 // if the records have loops.
-import ./circles
 import ./failures { Mistake }
-import ./syntax { Atom, Rule }
 import ./names { name_after }
+import ./self_denial
+import ./syntax { Atom, Rule }
 
 // The relation that holds the records.
 pub const parent = "parent"
@@ -20,7 +20,7 @@ pub type Rules {
 
 pub fn Rules.parse(text: Str) -> Rules {
   claim if succeeds {
-    every rule in result.all { not circles.denies_itself(result.all, rule) }
+    every rule in result.all { not self_denial.denies_itself(result.all, rule) }
   }
 
   all = syntax.parse_rules(text)
@@ -35,7 +35,7 @@ pub fn Rules.parse(text: Str) -> Rules {
     rules.check_rule(rule) catch e { fail Mistake { message: "line {rule.line}: {e.message}" } }
   }
 
-  circles.refuse(rules.widths.keys(), rules.all)
+  self_denial.refuse(rules.widths.keys(), rules.all)
   rules
 }
 

@@ -35,8 +35,8 @@ proof fn numbers_stand_for_names(records: Records, everyone: People, links: [(In
     leads(links, link.1, link.0)
       == leads(links_of(records), records.all[i].child, records.all[i].parent)
   } by {
-    cycles.carries_over(links, links_of(records), n => name_of(everyone, n), link.1, link.0)
-    cycles.carries_over(
+    reachability.carries_over(links, links_of(records), n => name_of(everyone, n), link.1, link.0)
+    reachability.carries_over(
       links_of(records),
       links,
       name => number_of(everyone, name),
@@ -51,8 +51,14 @@ proof fn numbers_stand_for_names(records: Records, everyone: People, links: [(In
         == leads(links_of(records), records.all[i].parent, records.all[j].parent)
     }
   } by {
-    cycles.carries_over(links, links_of(records), n => name_of(everyone, n), links[i].0, links[j].0)
-    cycles.carries_over(
+    reachability.carries_over(
+      links,
+      links_of(records),
+      n => name_of(everyone, n),
+      links[i].0,
+      links[j].0,
+    )
+    reachability.carries_over(
       links_of(records),
       links,
       name => number_of(everyone, name),
@@ -75,7 +81,7 @@ proof fn are_parents_in_one_loop(records: Records, ids: [Size?], a: Text, b: Tex
 
   links = links_of(records)
   prove every link in links { leads(links, link.0, link.1) } by {
-    cycles.extends(links, link.0, link.0, link.1)
+    reachability.extends(links, link.0, link.0, link.1)
   }
 
   prove every link in links {
@@ -84,6 +90,6 @@ proof fn are_parents_in_one_loop(records: Records, ids: [Size?], a: Text, b: Tex
       and (if leads(links, link.1, b) and leads(links, b, a) { leads(links, link.1, a) })
       and (if leads(links, link.1, a) and leads(links, a, b) { leads(links, link.1, b) })
   } by {
-    cycles.joins_up(links, link.0, link.1, b)
+    reachability.joins_up(links, link.0, link.1, b)
   }
 }

@@ -1,5 +1,5 @@
 // Lemmas about chains of links.
-part of cycles
+part of reachability
 
 pub proof fn extends<T: Exact>(links: [(T, T)], from: T, via: T, to: T) {
   claim if leads(links, from, via) and links.has((via, to)) { leads(links, from, to) }

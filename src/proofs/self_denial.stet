@@ -1,5 +1,5 @@
 // Lemmas that carry what's known of numbered relations over to their names.
-part of circles
+part of self_denial
 
 spec fn number_of(relations: [Text], name: Text) -> Int { relations.find(name) else 0 }
 spec fn name_of(relations: [Text], at: Int) -> Text { relations.get(at) else "" }
@@ -24,8 +24,8 @@ proof fn numbers_stand_for_names(
   require stands_for(relations, number_of(relations, to), to)
   claim leads(links, number_of(relations, from), number_of(relations, to)) == leads(named, from, to)
 
-  cycles.carries_over(named, links, name => number_of(relations, name), from, to)
-  cycles.carries_over(
+  reachability.carries_over(named, links, name => number_of(relations, name), from, to)
+  reachability.carries_over(
     links,
     named,
     at => name_of(relations, at),
@@ -39,8 +39,8 @@ proof fn are_same_links(links: [(Text, Text)], others: [(Text, Text)], from: Tex
   require every link in others { links.has(link) }
   claim leads(links, from, to) == leads(others, from, to)
 
-  cycles.carries_over(links, others, name => name, from, to)
+  reachability.carries_over(links, others, name => name, from, to)
 
   // And the other way around.
-  cycles.carries_over(others, links, name => name, from, to)
+  reachability.carries_over(others, links, name => name, from, to)
 }

@@ -1,10 +1,10 @@
-// Refuses rules in which a relation depends on its own absence. No order of evaluation could
-// complete such a relation before its `not` is judged.
-import ./cycles { leads }
+// Refuses rules in which a relation depends on its own absence, by a circle through a `not`. No
+// order of evaluation could complete such a relation before its `not` is judged.
 import ./failures { Mistake }
+import ./reachability { leads }
 import ./syntax { Rule }
 
-part proofs/circles
+part proofs/self_denial
 
 // Each pair is a relation, and one that's in a condition of one of its rules.
 spec fn links_of(rules: [Rule]) -> [(Text, Text)] {
@@ -27,7 +27,7 @@ pub fn refuse(relations: [Text], rules: [Rule]) {
 
   named = dependencies(rules)
   links = named.map(((from, to)) => (number(relations, from), number(relations, to)))
-  leader_of = cycles.leaders(relations.size, links)
+  leader_of = reachability.leaders(relations.size, links)
   for at, rule in rules {
     invariant every done in rules[..at] { not denies_itself(rules, done) }
 
@@ -39,9 +39,9 @@ pub fn refuse(relations: [Text], rules: [Rule]) {
       )
       proof are_same_links(named, links_of(rules), denial.atom.relation, rule.head.relation)
       prove named.has((rule.head.relation, denial.atom.relation))
-      proof cycles.extends(links, head, head, denied)
+      proof reachability.extends(links, head, head, denied)
       if leader_of[head] == leader_of[denied] {
-        chain = cycles.shortest_chain(relations.size, links, denied, head)
+        chain = reachability.shortest_chain(relations.size, links, denied, head)
         fail mistake(denial.line, relations, chain)
       }
     }

@@ -1,10 +1,11 @@
-// Divides people into groups who can all reach each other by links from parent to child.
+// Works out which nodes of a directed graph can all reach each other. The nodes are numbers, which
+// stand for people in loops.stet and for relations in self_denial.stet.
 //
 // The graph library proposes the groups, which it doesn't prove to be right. So they're checked, in
 // linear time, by a test that is proved to pass only the right ones.
 import graph { Graph }
 
-part proofs/cycles
+part proofs/reachability
 
 type Link = (Int, Int)
 
@@ -24,17 +25,18 @@ pub spec fn leads<T: Exact>(links: [(T, T)], from: T, to: T) -> Bool {
   any length: Length { leads_within(links, from, to, length.links) }
 }
 
-// Returns each person's leader, who stands for their group.
-pub fn leaders(people: Size, links: [Link]) -> List<Size> {
-  claim result.size == people
-  claim every a in 0..people {
-    every b in 0..people {
+// Returns each node's leader, which stands for its group: the nodes that it can reach, and that can
+// reach it.
+pub fn leaders(node_count: Size, links: [Link]) -> List<Size> {
+  claim result.size == node_count
+  claim every a in 0..node_count {
+    every b in 0..node_count {
       (result[a] == result[b]) == (leads(links, a, b) and leads(links, b, a))
     }
   }
 
-  groups = graph_of(people, links).strongly_connected_components()
-  proposed = List.filled_by(people, person => Size(groups.root_of(person)))
+  groups = graph_of(node_count, links).strongly_connected_components()
+  proposed = List.filled_by(node_count, node => Size(groups.root_of(node)))
   if not are_right(links, proposed, groups.labels) {
     panic("the graph library finds the right groups")
   }
@@ -43,14 +45,14 @@ pub fn leaders(people: Size, links: [Link]) -> List<Size> {
 }
 
 // Returns a chain with the fewest links, including both its ends. There has to be one.
-pub fn shortest_chain(people: Size, links: [Link], from: Int, to: Int) -> List<Int> {
+pub fn shortest_chain(node_count: Size, links: [Link], from: Int, to: Int) -> List<Int> {
   if from == to { return [from] }
-  graph_of(people, links).shortest_path(from, person => person == to)
+  graph_of(node_count, links).shortest_path(from, node => node == to)
     else panic("a chain leads from one to the other")
 }
 
 // No group is too small if every link between two goes down in rank, since then none leads back.
-// None is too large if all its people can be reached from its leader, and can reach the leader.
+// None is too large if all its nodes can be reached from its leader, and can reach the leader.
 fn are_right(links: [Link], leader_of: [Size], rank_of: [u32]) -> Bool {
   claim if result {
     every a in 0..leader_of.size {
@@ -79,11 +81,11 @@ fn are_right(links: [Link], leader_of: [Size], rank_of: [u32]) -> Bool {
       (leader_of[a] == leader_of[b]) == (leads(links, a, b) and leads(links, b, a))
     }
   } by {
-    // People with one leader reach each other by way of that leader.
+    // Nodes with one leader reach each other by way of that leader.
     joins_up(links, a, leader_of[a], b)
     joins_up(links, b, leader_of[b], a)
 
-    // People who reach each other can't differ in rank, so no link between them leaves a group.
+    // Nodes that reach each other can't differ in rank, so no link between them leaves a group.
     never_rises(links, leader_of, rank_of, a, b)
     never_rises(links, leader_of, rank_of, b, a)
   }
@@ -94,11 +96,10 @@ fn are_right(links: [Link], leader_of: [Size], rank_of: [u32]) -> Bool {
 fn are_ranked(links: [Link], leader_of: [Size], rank_of: [u32]) -> Bool {
   claim result == is_ranking(links, leader_of, rank_of)
 
-  leader_of.all(leader => leader < rank_of.size) and links.all(((parent, child)) => {
-    0 <= parent < leader_of.size
-      and 0 <= child < leader_of.size
-      and (leader_of[parent] == leader_of[child]
-        or rank_of[leader_of[parent]] > rank_of[leader_of[child]])
+  leader_of.all(leader => leader < rank_of.size) and links.all(((from, to)) => {
+    0 <= from < leader_of.size
+      and 0 <= to < leader_of.size
+      and (leader_of[from] == leader_of[to] or rank_of[leader_of[from]] > rank_of[leader_of[to]])
   })
 }
 
@@ -110,34 +111,33 @@ fn leaders_reach_all(links: [Link], leader_of: [Size]) -> Bool {
   }
 
   claim if result {
-    every person in 0..leader_of.size { leads(links, leader_of[person], person) }
+    every node in 0..leader_of.size { leads(links, leader_of[node], node) }
   }
 
-  starts =
-    List.filled_by(leader_of.size, person => person).filter(person => leader_of[person] == person)
+  starts = List.filled_by(leader_of.size, node => node).filter(node => leader_of[node] == node)
   tree = graph_of(leader_of.size, links)
   var is_reached = List.filled(leader_of.size, false)
   order = tree.reachable(starts)
-  for at, person in order {
+  for at, node in order {
     invariant every earlier in 0..at { is_reached[Int(order[earlier])] }
     invariant every n in 0..leader_of.size {
       if is_reached[n] { leads(links, leader_of[n], n) }
     }
 
     prove every earlier in 0..at {
-      if links.has((Int(order[earlier]), Int(person))) {
-        leads(links, leader_of[Int(person)], Int(person))
+      if links.has((Int(order[earlier]), Int(node))) {
+        leads(links, leader_of[Int(node)], Int(node))
       }
     } by {
-      extends(links, leader_of[Int(person)], Int(order[earlier]), Int(person))
+      extends(links, leader_of[Int(node)], Int(order[earlier]), Int(node))
     }
 
-    is_reached[Int(person)] = true
+    is_reached[Int(node)] = true
   }
 
   is_reached.all(is_set => is_set)
 }
 
-fn graph_of(people: Size, links: [Link]) -> Graph {
-  Graph.from_edges(people, links) else panic("over a billion records")
+fn graph_of(node_count: Size, links: [Link]) -> Graph {
+  Graph.from_edges(node_count, links) else panic("over a billion links")
 }

@@ -1,4 +1,4 @@
-// 0 and 1 are each other's parents, and 2 descends from them.
+// 0 and 1 lead to each other, and on to 2.
 const links: List<Link> = [(0, 1), (1, 0), (1, 2)]
 
 test "the check passes the right groups, and none that is too small or too large" {
@@ -8,8 +8,8 @@ test "the check passes the right groups, and none that is too small or too large
   expect not are_right(links, [2, 2, 2], [0, 0, 0])
 }
 
-test "a loop through a hundred thousand generations is one group" {
+test "a ring of a hundred thousand nodes is one group" {
   size = 100_000
-  found = leaders(size, List.filled_by(size, person => (person, (person + 1) % size)))
+  found = leaders(size, List.filled_by(size, node => (node, (node + 1) % size)))
   expect found.all(leader => leader == found[0])
 }
