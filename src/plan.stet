@@ -53,6 +53,7 @@ pub fn Plan.of(rules: Rules, people: People) -> Plan {
     invariant are_from_rules(joins, stages, rules)
 
     for new_at in 0..rule.body.size {
+      // The earlier rules keep their joins. Without this, the proof takes a long search.
       invariant every done in rules.all[..number] {
         has_joins(joins, stages, rules, done, done.body.size)
       }
